@@ -1,0 +1,17 @@
+# Notes
+
+## Open questions
+- **What does the chosen integer type limit?** It's read here as limiting answers, and not the
+  working. So a call reports overflow only if its answer doesn't fit, and a comparison never does.
+  Otherwise a value times its own reciprocal could overflow on the way to 1.
+- **How large may a number under a root be?** `sqrt` takes an Int whatever the chosen type, since
+  nobody knows a quick way to find the square factors of much larger numbers. Products of roots can
+  go beyond that.
+
+## Rules that must always hold
+1. Equal numbers always print the same expression, and different numbers never do.
+2. Adding, subtracting, multiplying and dividing give the exact answer.
+3. Any nonzero value times its reciprocal is exactly one.
+4. A comparison gives the true order, however close the two values are.
+5. A floor is exact, and every decimal digit is correct.
+6. An answer that doesn't fit the chosen type is reported as overflow, and one that fits never is.

@@ -1,0 +1,3 @@
+# surds
+
+Exact numbers built from fractions and square roots of integers.

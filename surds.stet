@@ -1,0 +1,3 @@
+// Exact numbers built from fractions and square roots of integers.
+
+pub module
