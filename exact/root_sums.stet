@@ -43,6 +43,37 @@ pub fn RootSum.neg(self) -> RootSum {
   RootSum { terms: @terms.map(term => Term { ..term, coefficient: term.coefficient.neg() }) }
 }
 
+// Multiplies by a positive whole number.
+pub fn RootSum.times(self, factor: Nat) -> RootSum {
+  require not factor.is_zero()
+
+  RootSum {
+    terms: @terms.map(term => Term { ..term, coefficient: times(term.coefficient, factor) }),
+  }
+}
+
+// Returns the largest factor of n that divides every coefficient.
+pub fn RootSum.common_factor(self, n: Nat) -> Nat {
+  var common = n
+  for term in @terms {
+    if common == one { break }
+    common = common.gcd(term.coefficient.magnitude)
+  }
+
+  common
+}
+
+// Divides by a number that's known to be a factor of every coefficient.
+pub fn RootSum.without_factor(self, factor: Nat) -> RootSum {
+  RootSum {
+    terms: @terms.map(term => {
+      magnitude = without_factor(term.coefficient.magnitude, factor)
+      coefficient = Integer.from_sign_and_magnitude(term.coefficient.negative, magnitude)
+      Term { ..term, coefficient }
+    }),
+  }
+}
+
 pub fn RootSum.add(self, other: RootSum) -> RootSum {
   var terms = List<Term>(), i = 0, j = 0
   while i < @terms.size and j < other.terms.size {

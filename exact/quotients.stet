@@ -1,0 +1,59 @@
+// A sum of roots over a whole denominator, with no limit on the size of its numbers.
+
+import big { Integer, Nat }
+import ./integers { one, without_factor }
+import ./root_sums { RootSum, Term }
+import ./square_factors
+
+// Always in lowest terms, so each number has just one form. Zero is 0/1.
+pub type Quotient { pub readonly numerator: RootSum, pub readonly denominator: Nat }
+
+pub fn Quotient.new(take numerator: RootSum, take denominator: Nat) -> Quotient {
+  require not denominator.is_zero()
+
+  common = numerator.common_factor(denominator)
+  if common == one { return Quotient { numerator, denominator } }
+  Quotient {
+    numerator: numerator.without_factor(common),
+    denominator: without_factor(denominator, common),
+  }
+}
+
+pub fn Quotient.zero() -> Quotient { Quotient { numerator: RootSum.zero(), denominator: one } }
+
+pub fn Quotient.whole(take n: Integer) -> Quotient {
+  Quotient { numerator: RootSum.of(Term { coefficient: n, radicand: one }), denominator: one }
+}
+
+pub fn Quotient.fraction(numerator: Integer, denominator: Integer) -> Quotient {
+  require not denominator.is_zero()
+
+  coefficient = if denominator.negative { numerator.neg() } else { numerator }
+  Quotient(RootSum.of(Term { coefficient, radicand: one }), denominator.magnitude)
+}
+
+pub fn Quotient.sqrt(n: Int) -> Quotient {
+  require n >= 0
+
+  if n == 0 { return Quotient.zero() }
+  split = square_factors.split(n)
+  term = Term {
+    coefficient: Integer.from_int(split.outside),
+    radicand: Nat.from_u64(u64(split.inside)),
+  }
+
+  Quotient { numerator: RootSum.of(term), denominator: one }
+}
+
+pub fn Quotient.neg(self) -> Quotient { Quotient { ..self, numerator: @numerator.neg() } }
+
+pub fn Quotient.add(self, other: Quotient) -> Quotient {
+  numerator = @numerator.times(other.denominator).add(other.numerator.times(@denominator))
+  Quotient(numerator, @denominator.mul(other.denominator))
+}
+
+pub fn Quotient.sub(self, other: Quotient) -> Quotient { @add(other.neg()) }
+
+pub fn Quotient.mul(self, other: Quotient) -> Quotient {
+  Quotient(@numerator.mul(other.numerator), @denominator.mul(other.denominator))
+}
