@@ -1,3 +1,144 @@
 // Exact numbers built from fractions and square roots of integers.
+//
+//     golden = Surd<Int>.sqrt(5).add(Surd.whole(1)).mul(Surd.fraction(1, 2))
+//     text = "{golden}"  // (1 + √5)/2
+//
+// The working is done in integers of any size. So a call fails with :overflow only if its answer
+// doesn't fit the integer type that you chose.
 
 pub module
+
+import big { Integer }
+import ./exact/notation
+import ./exact/quotients { Quotient }
+
+// An integer type that a Surd can use.
+pub trait Whole: Owned + Copy {
+  to_big(self) -> Integer uses nothing
+
+  // Returns none if n is out of the type's range, which has no gaps and includes 0 and 1.
+  from_big(n: Integer) -> Self? uses nothing
+}
+
+pub i32 is Whole {
+  fn to_big(self) -> Integer { Integer.from_int(self) }
+  fn from_big(n: Integer) -> i32? { i32.of(try n.to_int()) }
+}
+
+pub Int is Whole {
+  fn to_big(self) -> Integer { Integer.from_int(self) }
+  fn from_big(n: Integer) -> Int? { n.to_int() }
+}
+
+pub i128 is Whole {
+  fn to_big(self) -> Integer { Integer.from_i128(self) }
+  fn from_big(n: Integer) -> i128? { n.to_i128() }
+}
+
+pub Integer is Whole {
+  fn to_big(self) -> Integer { self }
+  fn from_big(n: Integer) -> Integer? { n }
+}
+
+pub type Problem = overflow | division_by_zero | negative_root
+
+Problem is Shown {
+  fn text(self) -> Text {
+    match self {
+      :overflow => "the answer doesn't fit the integer type"
+      :division_by_zero => "can't divide by zero"
+      :negative_root => "can't take the square root of a negative number"
+    }
+  }
+}
+
+// A number such as (1 + √5)/2, in which each coefficient, each radicand and the denominator fit in
+// a T. A number has only one form, so == compares values, and a Surd can be a Map's key.
+pub type Surd<T: Whole = Int> { value: Quotient }
+
+Surd is Equal
+
+Surd<T: Whole> is Shown {
+  fn text(self) -> Text { notation.expression(@value) }
+}
+
+// Stands for coefficient·√radicand. The radicand is positive, and has no square factor.
+pub data Term<T: Whole = Int> { coefficient: T, radicand: T }
+
+// Every answer comes through here.
+fn Surd.checked(take value: Quotient) -> Surd<T> fails Problem {
+  fits = T.from_big(value.denominator.to_integer()) is not none
+    and value.numerator.terms.all(term => {
+      T.from_big(term.coefficient) is not none
+        and T.from_big(term.radicand.to_integer()) is not none
+    })
+
+  if not fits { fail :overflow }
+  Surd { value }
+}
+
+pub fn Surd.whole(n: Int) -> Surd<T> fails Problem {
+  Surd.checked(Quotient.whole(Integer.from_int(n)))
+}
+
+// Like `whole`, for a number that may not fit in an Int.
+pub fn Surd.from_integer(n: T) -> Surd<T> { Surd { value: Quotient.whole(n.to_big()) } }
+
+pub fn Surd.fraction(numerator: Int, denominator: Int) -> Surd<T> fails Problem {
+  if denominator == 0 { fail :division_by_zero }
+  Surd.checked(Quotient.fraction(Integer.from_int(numerator), Integer.from_int(denominator)))
+}
+
+// Returns √n, with its square factors pulled out.
+pub fn Surd.sqrt(n: Int) -> Surd<T> fails Problem {
+  if n < 0 { fail :negative_root }
+  Surd.checked(Quotient.sqrt(n))
+}
+
+// Returns the same number with another integer type.
+pub fn Surd.convert<T: Whole, U: Whole>(self) -> Surd<U> fails Problem { Surd<U>.checked(@value) }
+
+// Returns the terms of the numerator, in rising order of radicand. Zero has none.
+pub fn Surd.terms(self) -> List<Term<T>> {
+  @value.numerator.terms.map(term => Term {
+    coefficient: stored<T>(term.coefficient),
+    radicand: stored<T>(term.radicand.to_integer()),
+  })
+}
+
+// Returns the denominator that the terms share, which is positive and as small as it can be.
+pub fn Surd.denominator(self) -> T { stored<T>(@value.denominator.to_integer()) }
+
+fn stored<T: Whole>(n: Integer) -> T { T.from_big(n) else panic("a Surd's numbers fit its type") }
+
+pub fn Surd.is_zero(self) -> Bool { @value.numerator.is_zero() }
+
+// Returns true if the number is whole or a fraction.
+pub fn Surd.is_rational(self) -> Bool { @value.numerator.to_integer() is not none }
+
+pub fn Surd.neg(self) -> Surd<T> fails Problem { Surd.checked(@value.neg()) }
+
+pub fn Surd.add(self, other: Surd<T>) -> Surd<T> fails Problem {
+  Surd.checked(@value.add(other.value))
+}
+
+pub fn Surd.sub(self, other: Surd<T>) -> Surd<T> fails Problem {
+  Surd.checked(@value.sub(other.value))
+}
+
+pub fn Surd.mul(self, other: Surd<T>) -> Surd<T> fails Problem {
+  Surd.checked(@value.mul(other.value))
+}
+
+// Adds up a list. On a long one that's much faster than calling `add` for each item, and only the
+// total has to fit.
+pub fn Surd.sum(values: [Surd<T>]) -> Surd<T> fails Problem {
+  // Adding in pairs copies each term about log n times, where a running total would copy it n
+  // times.
+  var totals = values.map(each => each.value)
+  while totals.size > 1 {
+    totals = totals.chunks(2).map(pair => if pair is [a, b] { a.add(b) } else { pair[0] })
+  }
+
+  Surd.checked(totals.pop() else Quotient.zero())
+}

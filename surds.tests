@@ -1,0 +1,68 @@
+fn whole(n: Int) -> Surd { Surd.whole(n) }
+fn fraction(numerator: Int, denominator: Int) -> Surd { Surd.fraction(numerator, denominator) }
+fn sqrt(n: Int) -> Surd { Surd.sqrt(n) }
+
+const largest = Int.max_value()
+const smallest = Int.min_value()
+
+test "a number that's reached in two ways is equal, and prints the same" {
+  golden = whole(1).add(sqrt(5)).mul(fraction(1, 2))
+  expect golden.mul(golden) == golden.add(whole(1))
+  expect "{golden.mul(golden)}" == "(3 + √5)/2"
+  expect sqrt(2).add(sqrt(8)) == sqrt(18)
+  expect sqrt(18).sub(sqrt(8)).sub(sqrt(2)).is_zero()
+  expect Set.of([sqrt(2).mul(sqrt(6)), sqrt(12), sqrt(3)]).size == 2
+}
+
+test "a number gives up its parts" {
+  value = sqrt(24).sub(whole(3)).mul(fraction(1, 4))
+  expect value.terms()
+    == [Term { coefficient: -3, radicand: 1 }, Term { coefficient: 2, radicand: 6 }]
+  expect value.denominator() == 4
+  expect whole(0).terms().is_empty() and whole(0).denominator() == 1
+  expect not value.is_rational() and sqrt(49).is_rational() and fraction(0, 3).is_rational()
+}
+
+test "what isn't a real number is refused" {
+  expect fraction(1, 0) fails :division_by_zero
+  expect fraction(0, 0) fails :division_by_zero
+  expect sqrt(-1) fails :negative_root
+}
+
+test "a coefficient, a denominator or a radicand that's too large is overflow" {
+  expect whole(largest).add(whole(1)) fails :overflow
+  expect whole(smallest).neg() fails :overflow
+  expect fraction(smallest, -1) fails :overflow
+  expect fraction(1, smallest) fails :overflow
+  expect fraction(1, largest).mul(fraction(1, 2)) fails :overflow
+  expect sqrt(4_294_967_291).mul(sqrt(4_294_967_279)) fails :overflow
+}
+
+test "an answer that fits is returned, however large the working" {
+  expect fraction(smallest, smallest) == whole(1)
+  expect whole(-1).sub(whole(smallest)) == whole(largest)
+  expect fraction(largest, 2).mul(fraction(6, largest)) == whole(3)
+  expect fraction(1, largest).add(fraction(1, largest)) == fraction(2, largest)
+  expect Surd.sum([whole(largest), whole(largest), whole(smallest)]) == whole(largest - 1)
+}
+
+test "each integer type has its own range" {
+  expect Surd<i32>.whole(1 << 31) fails :overflow
+  expect "{Surd<i32>.sqrt(1 << 61)}" == "1073741824√2"
+
+  wide = whole(largest).convert<i128>()
+  square = wide.mul(wide)
+  expect square == Surd<i128>.from_integer(i128(largest) * largest)
+  expect square.mul(wide) fails :overflow
+  expect square.convert<Int>() fails :overflow
+
+  unlimited = square.convert<Integer>()
+  expect unlimited.mul(unlimited) == Surd<Integer>.from_integer(Integer.from_int(largest).pow(4))
+}
+
+test "a sum of a list is its items added one by one" (radicands: List<u8>) {
+  values = radicands.map(n => sqrt(n).mul(fraction(Int(n) % 5 - 2, Int(n) % 3 + 1)))
+  var total = whole(0)
+  for value in values { total = total.add(value) }
+  expect Surd.sum(values) == total
+}
