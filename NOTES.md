@@ -7,6 +7,9 @@
 - **How large may a number under a root be?** `sqrt` takes an Int whatever the chosen type, since
   nobody knows a quick way to find the square factors of much larger numbers. Products of roots can
   go beyond that.
+- **May a division be refused for its cost?** The spec gives no limit, but the reciprocal of a sum of
+  20 unrelated roots has half a million huge terms, and would never finish. So a divisor with over 12
+  independent roots fails with `:too_many_roots`, unless the caller raises `max_roots`.
 
 ## Rules that must always hold
 1. Equal numbers always print the same expression, and different numbers never do.

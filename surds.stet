@@ -9,6 +9,7 @@
 pub module
 
 import big { Integer }
+import ./exact/conjugates
 import ./exact/notation
 import ./exact/quotients { Quotient }
 
@@ -40,7 +41,11 @@ pub Integer is Whole {
   fn from_big(n: Integer) -> Integer? { n }
 }
 
-pub type Problem = overflow | division_by_zero | negative_root
+// How many independent roots a divisor may have, unless the caller says otherwise.
+pub const default_max_roots = 12
+
+// :too_many_roots holds the limit that a divisor was over.
+pub type Problem = overflow | division_by_zero | negative_root | too_many_roots(Size)
 
 Problem is Shown {
   fn text(self) -> Text {
@@ -48,6 +53,8 @@ Problem is Shown {
       :overflow => "the answer doesn't fit the integer type"
       :division_by_zero => "can't divide by zero"
       :negative_root => "can't take the square root of a negative number"
+      :too_many_roots(limit) =>
+        "the divisor has more independent roots than max_roots, which is {limit}"
     }
   }
 }
@@ -128,6 +135,26 @@ pub fn Surd.sub(self, other: Surd<T>) -> Surd<T> fails Problem {
 
 pub fn Surd.mul(self, other: Surd<T>) -> Surd<T> fails Problem {
   Surd.checked(@value.mul(other.value))
+}
+
+// Divides, and clears the roots from the denominator.
+//
+// A divisor with k independent roots can give an answer with 2^k terms of 2^k digits each, and
+// there's no telling whether it fits until it's worked out. So one with more than `max_roots` is
+// refused. √2 + √3 + √6 has two, since √6 is √2·√3.
+pub fn Surd.div(self, divisor: Surd<T>, max_roots: Size = default_max_roots) -> Surd<T>
+    fails Problem {
+  if divisor.is_zero() { fail :division_by_zero }
+  if conjugates.has_more_independent_roots(divisor.value.numerator, max_roots) {
+    fail :too_many_roots(max_roots)
+  }
+
+  Surd.checked(@value.mul(divisor.value.reciprocal()))
+}
+
+// Returns 1 divided by the number. See `div` for `max_roots`.
+pub fn Surd.reciprocal(self, max_roots: Size = default_max_roots) -> Surd<T> fails Problem {
+  Surd<T>.whole(1).div(self, max_roots)
 }
 
 // Adds up a list. On a long one that's much faster than calling `add` for each item, and only the

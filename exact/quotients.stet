@@ -1,6 +1,7 @@
 // A sum of roots over a whole denominator, with no limit on the size of its numbers.
 
 import big { Integer, Nat }
+import ./conjugates
 import ./integers { one, without_factor }
 import ./root_sums { RootSum, Term }
 import ./square_factors
@@ -56,4 +57,20 @@ pub fn Quotient.sub(self, other: Quotient) -> Quotient { @add(other.neg()) }
 
 pub fn Quotient.mul(self, other: Quotient) -> Quotient {
   Quotient(@numerator.mul(other.numerator), @denominator.mul(other.denominator))
+}
+
+// Clears the roots from the denominator of 1/self. Each independent root can double both the number
+// of terms and their length.
+pub fn Quotient.reciprocal(self) -> Quotient {
+  require not @numerator.is_zero()
+
+  // A common factor is set aside, or it would be squared again for each root.
+  common = @numerator.common_factor(Nat.zero())
+  sum = @numerator.without_factor(common)
+  scale = Quotient.fraction(@denominator.to_integer(), common.to_integer())
+
+  // With no roots left, the sum is 1 or -1, which is its own reciprocal.
+  halves = conjugates.halves(sum) else return scale.mul(Quotient(sum, one))
+  simpler = Quotient(halves.difference_of_squares(), one)
+  scale.mul(Quotient(halves.conjugate(), one)).mul(simpler.reciprocal())
 }

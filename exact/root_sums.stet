@@ -9,6 +9,8 @@ import ./integers { one, times, without_factor }
 // Stands for coefficient·√radicand. A whole number has the radicand 1.
 pub data Term { coefficient: Integer, radicand: Nat }
 
+pub fn Term.root(radicand: Nat) -> Term { Term { coefficient: Integer.from_int(1), radicand } }
+
 // √a·√b is g·√(a/g · b/g), where g is their greatest common divisor. That has no square factor
 // either, so a product never has to be factored.
 pub fn Term.mul(self, other: Term) -> Term {
@@ -37,6 +39,10 @@ pub fn RootSum.to_integer(self) -> Integer? {
     [only] if only.radicand == one => only.coefficient
     else => none
   }
+}
+
+pub fn RootSum.filter(self, keep: pure fn(Term) -> Bool) -> RootSum {
+  RootSum { terms: @terms.filter(keep) }
 }
 
 pub fn RootSum.neg(self) -> RootSum {
