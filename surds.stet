@@ -12,6 +12,7 @@ import big { Integer }
 import ./exact/conjugates
 import ./exact/notation
 import ./exact/quotients { Quotient }
+import ./exact/signs
 
 // An integer type that a Surd can use.
 pub trait Whole: Owned + Copy {
@@ -169,3 +170,10 @@ pub fn Surd.sum(values: [Surd<T>]) -> Surd<T> fails Problem {
 
   Surd.checked(totals.pop() else Quotient.zero())
 }
+
+// Returns -1 if the number is negative, 0 if it's zero, and 1 if it's positive.
+pub fn Surd.sign(self) -> Int { signs.sign(@value.numerator) }
+
+// Returns -1, 0 or 1, as this number is less than, equal to or greater than the other. It can't
+// overflow, however close or large they are.
+pub fn Surd.compare(self, other: Surd<T>) -> Int { signs.sign(@value.sub(other.value).numerator) }

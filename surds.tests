@@ -113,3 +113,35 @@ test "a divisor is limited by its independent roots, and not by its terms" {
   expect value.reciprocal(max_roots: 1) fails :too_many_roots(1)
   expect value.reciprocal(max_roots: 2).mul(value) == whole(1)
 }
+
+test "numbers are put in order" {
+  expect [sqrt(2).neg(), whole(0), sqrt(2)].map(value => value.sign()) == [-1, 0, 1]
+  expect sum_of_roots<Int>([10, 11]).compare(sum_of_roots([5, 18])) == 1
+  expect sum_of_roots<Int>([2, 8]).compare(sqrt(18)) == 0
+  expect fraction(1, 3).compare(fraction(1, 2)) == -1
+}
+
+test "a comparison doesn't overflow where the difference would" {
+  expect whole(largest).compare(whole(smallest)) == 1
+  expect fraction(1, largest).compare(fraction(1, largest - 1)) == -1
+}
+
+test "the best fractions for √2 fall on alternate sides of it, up to the largest Int" {
+  var p = 1, q = 1, side = -1
+  while p < largest / 3 {
+    (p, q) = (p + 2 * q, p + q)
+    side = -side
+    expect fraction(p, q).compare(sqrt(2)) == side and sqrt(2).compare(fraction(p, q)) == -side
+  }
+}
+
+// Splitting 0..2^k by the parity of their bits gives two sums whose difference is a kth difference
+// of √x, which is tiny. The even sum is always the smaller, since √x's derivatives alternate in
+// sign.
+test "paths of up to 64 steps are ordered, though they agree to over 60 digits" {
+  offsets = List.filled_by(1 << each(2..=7), i => i)
+  even = offsets.filter(i => i.count_ones() % 2 == 0).map(i => 1_000_000_000_000 + i)
+  odd = offsets.filter(i => i.count_ones() % 2 == 1).map(i => 1_000_000_000_000 + i)
+  expect sum_of_roots<Int>(even).compare(sum_of_roots(odd)) == -1
+  expect sum_of_roots<Int>(odd).compare(sum_of_roots(even)) == 1
+}

@@ -1,0 +1,42 @@
+// Finds the sign of a sum of roots, with integers alone.
+
+import ./bounds
+import ./conjugates
+import ./root_sums { RootSum, Term }
+
+// Each independent root makes squaring about four times as slow, so a sum with more than this many
+// has its bounds narrowed instead. Both ways are exact.
+const max_squared_roots = 6
+
+// Returns -1, 0 or 1.
+pub fn sign(sum: RootSum) -> Int {
+  if sum.to_integer() is some(n) { return n.sign() }
+
+  // Most sums are far enough from 0 for rough bounds to tell.
+  if bounds.enclose(sum, 32).sign() is some(found) { return found }
+  if conjugates.has_more_independent_roots(sum, max_squared_roots) {
+    sign_by_narrowing(sum)
+  } else {
+    sign_by_squaring(sum)
+  }
+}
+
+// If a and b pull opposite ways, a + b has the sign of the one with the larger square. Each sum
+// whose sign this asks for has fewer independent roots than a + b, so it comes to an end.
+fn sign_by_squaring(sum: RootSum) -> Int {
+  halves = conjugates.halves(sum) else return sign(sum)
+  a = sign(halves.without_root)
+
+  // Multiplying b by one of its own roots keeps its sign, and removes the prime that its terms
+  // share.
+  root = RootSum.of(Term.root(halves.with_root.terms[0].radicand))
+  b = sign(halves.with_root.mul(root))
+  if a == 0 or a == b { b } else { a * sign(halves.difference_of_squares()) }
+}
+
+// A sum that has any terms isn't 0, so bounds that are close enough leave 0 out.
+fn sign_by_narrowing(sum: RootSum) -> Int {
+  require not sum.is_zero()
+
+  bounds.narrow_until(sum, (found, _) => found.sign())
+}
