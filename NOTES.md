@@ -18,3 +18,6 @@
 4. A comparison gives the true order, however close the two values are.
 5. A floor is exact, and every decimal digit is correct.
 6. An answer that doesn't fit the chosen type is reported as overflow, and one that fits never is.
+
+## Other rules
+- A negative number that rounds to zero prints without a sign, as in `0.00`.

@@ -12,10 +12,14 @@ import big { Integer }
 import ./exact/conjugates
 import ./exact/notation
 import ./exact/quotients { Quotient }
+import ./exact/rounding { scaled }
 import ./exact/signs
 
 // An integer type that a Surd can use.
 pub trait Whole: Owned + Copy {
+  // This is false if the type can hold every integer.
+  const is_bounded: Bool = true
+
   to_big(self) -> Integer uses nothing
 
   // Returns none if n is out of the type's range, which has no gaps and includes 0 and 1.
@@ -38,6 +42,7 @@ pub i128 is Whole {
 }
 
 pub Integer is Whole {
+  is_bounded = false
   fn to_big(self) -> Integer { self }
   fn from_big(n: Integer) -> Integer? { n }
 }
@@ -177,3 +182,38 @@ pub fn Surd.sign(self) -> Int { signs.sign(@value.numerator) }
 // Returns -1, 0 or 1, as this number is less than, equal to or greater than the other. It can't
 // overflow, however close or large they are.
 pub fn Surd.compare(self, other: Surd<T>) -> Int { signs.sign(@value.sub(other.value).numerator) }
+
+// Returns the largest integer that isn't above the number.
+pub fn Surd.floor(self) -> T fails Problem { @scaled(0, :floor) }
+
+// Returns the smallest integer that isn't below the number.
+pub fn Surd.ceiling(self) -> T fails Problem { @scaled(0, :ceiling) }
+
+// Returns the number times 10^places, as an integer. By default the digits after those are dropped,
+// so √3 to three places is 1732.
+pub fn Surd.scaled(self, places: Size, rounding: Round = :down) -> T fails Problem {
+  // This saves working out a huge number of digits only to refuse them.
+  if places > 100 and @max_places(rounding) is some(most) and places > most { fail :overflow }
+  T.from_big(scaled(@value, places, rounding)) else fail :overflow
+}
+
+// Writes the number with that many decimal places. Its digits are those of `scaled`, so they have
+// to fit in a T.
+pub fn Surd.decimal(self, places: Size, rounding: Round = :down) -> Text fails Problem {
+  notation.decimal(@scaled(places, rounding).to_big(), places)
+}
+
+// Returns the most places that `scaled` and `decimal` can give. That's none if there's no limit,
+// because the number is 0 or T has no bounds. It fails if even the whole part doesn't fit.
+pub fn Surd.max_places(self, rounding: Round = :down) -> Size? fails Problem {
+  if @is_zero() or not T.is_bounded { return none }
+  if not @has_room(0, rounding) { fail :overflow }
+
+  var too_many = 1
+  while @has_room(too_many, rounding) { too_many *= 2 }
+  too_many.partition_point(places => @has_room(places, rounding)) - 1
+}
+
+fn Surd.has_room(self, places: Size, rounding: Round) -> Bool {
+  T.from_big(scaled(@value, places, rounding)) is not none
+}

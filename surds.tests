@@ -145,3 +145,69 @@ test "paths of up to 64 steps are ordered, though they agree to over 60 digits" 
   expect sum_of_roots<Int>(even).compare(sum_of_roots(odd)) == -1
   expect sum_of_roots<Int>(odd).compare(sum_of_roots(even)) == 1
 }
+
+test "floors and ceilings go down and up, on both sides of zero" {
+  values = [sqrt(2), sqrt(2).neg(), fraction(7, 2), fraction(-7, 2), sqrt(9), whole(0)]
+  expect values.map(value => value.floor()) == [1, -2, 3, -4, 3, 0]
+  expect values.map(value => value.ceiling()) == [2, -1, 4, -3, 3, 0]
+}
+
+test "a floor is exact just beside an integer" {
+  root = 3_037_000_499
+  expect sqrt(root * root - 1).floor() == root - 1 and sqrt(root * root + 1).floor() == root
+
+  // (1 + √2)^n + (1 - √2)^n is a whole number, and its second part soon becomes tiny.
+  var power = whole(1)
+  for n in 1..=49 {
+    power = power.mul(whole(1).add(sqrt(2)))
+    expect power.floor() == 2 * power.terms()[0].coefficient - (if n % 2 == 0 { 1 } else { 0 })
+  }
+}
+
+test "a floor overflows only if it doesn't fit" {
+  value = whole(largest).add(sqrt(3).sub(sqrt(2)))
+  expect value.floor() == largest
+  expect value.ceiling() fails :overflow
+  expect whole(smallest).floor() == smallest
+  expect whole(smallest).sub(sqrt(2)).floor() fails :overflow
+  expect whole(largest).mul(sqrt(2)).max_places() fails :overflow
+}
+
+test "digits are cut off, unless a rounding is chosen" {
+  expect sqrt(3).scaled(3) == 1732
+  expect sqrt(5).decimal(4) == "2.2360" and sqrt(5).decimal(4, :half_up) == "2.2361"
+  expect sqrt(5).neg().decimal(4) == "-2.2360" and sqrt(5).neg().decimal(4, :floor) == "-2.2361"
+  expect sqrt(99).decimal(0) == "9" and sqrt(9999).decimal(1, :half_even) == "100.0"
+  expect fraction(1, 8).decimal(2, :half_even) == "0.12"
+  expect fraction(1, 8).decimal(2, :half_up) == "0.13"
+  expect fraction(-1, 400).decimal(5) == "-0.00250" and fraction(-1, 400).decimal(2) == "0.00"
+  expect whole(0).decimal(25) == "0.{"0".repeat(25)}"
+}
+
+// These digits are from Python's decimal module.
+const root_two = "1.41421356237309504880168872420969807856967187537694807317667973799073247846210703885038753432764157273501384623091229702"
+
+fn gives_places<T: Whole>(places: Size) -> Bool {
+  root = Surd<T>.sqrt(2)
+  root.max_places() == places and root.decimal(places) == root_two[..places + 2]
+}
+
+test "there are as many digits as the integer type holds" {
+  expect gives_places<i32>(9) and gives_places<Int>(18) and gives_places<i128>(38)
+  expect sqrt(2).decimal(19) fails :overflow
+  expect sqrt(99).max_places() == 17 and whole(largest).max_places() == 0
+  expect Surd<Integer>.sqrt(2).decimal(root_two.size - 2) == root_two
+  expect Surd<Integer>.sqrt(2).max_places() is none and whole(0).max_places() is none
+}
+
+test "a tiny number has more places, though its terms nearly cancel" {
+  var tiny = whole(1)
+  for _ in 0..40 { tiny = tiny.mul(sqrt(2).sub(whole(1))) }
+  expect tiny.max_places() == 34
+  expect tiny.decimal(34) == "0.0000000000000004886215156265627127"
+}
+
+test "an absurd number of places is answered at once" {
+  expect sqrt(2).decimal(1 << 50) fails :overflow
+  expect whole(0).scaled(1 << 50) == 0
+}

@@ -1,5 +1,6 @@
 // Writes numbers as a person would.
 
+import big { Integer }
 import ./integers { one }
 import ./quotients { Quotient }
 import ./root_sums { RootSum, Term }
@@ -42,4 +43,12 @@ fn unsigned_text(term: Term) -> Text {
   } else {
     "{term.coefficient.magnitude}√{term.radicand}"
   }
+}
+
+// Writes scaled / 10^places, with exactly that many digits after the point.
+pub fn decimal(scaled: Integer, places: Size) -> Text {
+  if places == 0 { return scaled.decimal() }
+  digits = scaled.magnitude.decimal().pad_start(places + 1, '0')
+  point = digits.size - places
+  "{if scaled.negative { "-" } else { "" }}{digits[..point]}.{digits[point..]}"
 }

@@ -1,5 +1,3 @@
-import big { Integer }
-
 fn fraction(numerator: Int, denominator: Int) -> Quotient {
   Quotient.fraction(Integer.from_int(numerator), Integer.from_int(denominator))
 }
