@@ -1,0 +1,177 @@
+// Compares the package with a model that knows no algebra, and just works to 600 decimal places.
+// Only the first 300 are trusted, which is far more than these small calculations can cancel.
+
+import big { Integer }
+import surds { Surd, Whole }
+
+const unit = Integer.from_int(10).pow(600)
+const tolerance = Integer.from_int(10).pow(300)
+
+// A number times `unit`.
+type Approximation { units: Integer }
+
+fn floor_div(a: Integer, b: Integer) -> Integer { a.div_rounded(b, :floor) else panic("b isn't 0") }
+
+fn approximate(text: Str) -> Approximation {
+  Approximation { units: unit.mul(Integer.parse_decimal(text) else panic("{text} is an integer")) }
+}
+
+// This is Newton's method.
+fn approximate_root(n: Int) -> Approximation {
+  square = unit.mul(unit).mul_int(n)
+  var root = unit.mul_int(n.isqrt() + 1)
+  for _ in 0..12 { root = root.add(floor_div(square, root)).shr(1) }
+  Approximation { units: if n == 0 { Integer.from_int(0) } else { root } }
+}
+
+const roots = List.filled_by(211, n => approximate_root(n))
+
+fn Approximation.add(self, other: Approximation) -> Approximation {
+  Approximation { units: @units.add(other.units) }
+}
+
+fn Approximation.neg(self) -> Approximation { Approximation { units: @units.neg() } }
+
+fn Approximation.mul(self, other: Approximation) -> Approximation {
+  Approximation { units: floor_div(@units.mul(other.units), unit) }
+}
+
+fn Approximation.div(self, other: Approximation) -> Approximation {
+  Approximation { units: floor_div(@units.mul(unit), other.units) }
+}
+
+fn Approximation.compare(self, other: Approximation) -> Int {
+  gap = @units.sub(other.units)
+  if gap.abs().compare(tolerance) < 0 { 0 } else { gap.sign() }
+}
+
+// Returns the floor of the number times 10^places.
+fn Approximation.floor(self, places: Size) -> Integer {
+  floor_div(@units.add(tolerance).mul(Integer.from_int(10).pow(places)), unit)
+}
+
+// Works out a printed expression, as its reader would.
+fn evaluate(expression: Str) -> Approximation {
+  (numerator, denominator) = expression.cut('/')
+  var total = approximate("0")
+  for term in numerator.trim_prefix("(").trim_suffix(")").replace(" - ", " + -").split_text(" + ") {
+    (coefficient, radicand) = term.cut_text("√")
+    factor = approximate(if coefficient is "" | "-" { "{coefficient}1" } else { coefficient })
+    total = total.add(factor.mul(roots[(radicand else "1").to_int() else panic("it's a number")]))
+  }
+
+  total.div(approximate(denominator else "1"))
+}
+
+// With only four primes between them, terms often combine and cancel.
+const radicands = [0, 1, 2, 3, 4, 5, 6, 7, 8, 10, 12, 14, 15, 18, 20, 45, 63, 210]
+
+type Small = Int where -9 <= it <= 9
+type Denominator = Int where 1 <= it <= 6
+data Part { numerator: Small, denominator: Denominator, pick: u8 }
+type Operand = List<Part> where it.size <= 4
+type Operation = add | sub | mul | div
+type Steps = List<(Operation, Operand)> where it.size <= 8
+
+fn Part.radicand(self) -> Int { radicands[Int(@pick) % radicands.size] }
+
+fn exactly<T: Whole>(parts: [Part]) -> Surd<T> {
+  Surd.sum(parts.map(part => {
+    Surd<T>.fraction(part.numerator, part.denominator).mul(Surd.sqrt(part.radicand()))
+  }))
+}
+
+fn roughly(parts: [Part]) -> Approximation {
+  var total = approximate("0")
+  for part in parts {
+    fraction = approximate("{part.numerator}").div(approximate("{part.denominator}"))
+    total = total.add(fraction.mul(roots[part.radicand()]))
+  }
+
+  total
+}
+
+fn apply<T: Whole>(left: Surd<T>, operation: Operation, right: Surd<T>) -> Surd<T> {
+  match operation {
+    :add => left.add(right)
+    :sub => left.sub(right)
+    :mul => left.mul(right)
+    :div => left.div(right)
+  }
+}
+
+fn apply_roughly(left: Approximation, operation: Operation, right: Approximation) -> Approximation {
+  match operation {
+    :add => left.add(right)
+    :sub => left.add(right.neg())
+    :mul => left.mul(right)
+    :div => left.div(right)
+  }
+}
+
+test "a calculation agrees with the model at each step" (start: Operand, steps: Steps) {
+  zero = approximate("0")
+  var value = exactly<Integer>(start), model = roughly(start)
+  for (operation, operand) in steps {
+    if operation is :div and roughly(operand).compare(zero) == 0 {
+      expect value.div(exactly(operand)) fails :division_by_zero
+      continue
+    }
+
+    next = apply(value, operation, exactly<Integer>(operand))
+    next_model = apply_roughly(model, operation, roughly(operand))
+
+    expect evaluate("{next}").compare(next_model) == 0
+    expect next.sign() == next_model.compare(zero)
+    expect next.compare(value) == next_model.compare(model)
+    expect ("{next}" == "{value}") == (next_model.compare(model) == 0)
+    expect next.floor() == next_model.floor(0)
+    expect next.ceiling() == next_model.neg().floor(0).neg()
+    expect next.scaled(40, :floor) == next_model.floor(40)
+    if not next.is_zero() { expect next.mul(next.reciprocal()) == Surd.whole(1) }
+
+    value = next
+    model = next_model
+  }
+}
+
+test "a number is between its first 60 digits and the next such fraction" (parts: Operand) {
+  value = exactly<Integer>(parts)
+  scale = Surd.from_integer(Integer.from_int(10).pow(60))
+  digits = roughly(parts).floor(60)
+  below = Approximation { units: digits.mul(Integer.from_int(10).pow(540)) }
+  expect value.compare(Surd.from_integer(digits).div(scale)) == roughly(parts).compare(below)
+  expect value.compare(Surd.from_integer(digits.add_int(1)).div(scale)) == -1
+}
+
+test "equal numbers print the same, by any route" (x: Operand, y: Operand, z: Operand) {
+  (a, b, c) = (exactly<Integer>(x), exactly<Integer>(y), exactly<Integer>(z))
+  expect "{a.mul(b.add(c))}" == "{c.mul(a).add(b.mul(a))}"
+  expect "{a.add(b).sub(b)}" == "{a}"
+  if not b.is_zero() and not c.is_zero() {
+    expect "{a.div(b).mul(b)}" == "{a}"
+    expect "{a.div(b).div(c)}" == "{a.div(c.mul(b))}"
+  }
+}
+
+// Whether every number that's written in the expression is within an i32's range.
+fn fits_i32(expression: Str) -> Bool {
+  var numbers = expression.replace(" - ", " -")
+  for mark in ["√", "(", ")", "/", "+"] { numbers = numbers.replace(mark, " ") }
+  numbers.words().all(word => word == "-" or (word.to_int() is some(n) and i32.of(n) is not none))
+}
+
+test "a small type gives the true answer exactly when it fits" (start: Operand, steps: Steps) {
+  var value = exactly<i32>(start)
+  for (operation, operand) in steps {
+    right = exactly<i32>(operand)
+    if operation is :div and right.is_zero() { continue }
+    truth = "{apply(value.convert<Integer>(), operation, right.convert<Integer>())}"
+    if fits_i32(truth) {
+      value = apply(value, operation, right)
+      expect "{value}" == truth
+    } else {
+      expect apply(value, operation, right) fails :overflow
+    }
+  }
+}
