@@ -1,5 +1,7 @@
 // Pulls square factors out from under a root, as in √72 = 6√2.
 
+import ./divisibility { are_coprime, has_no_factor_below, is_square_free }
+
 // Stands for outside·√inside.
 pub data Split { outside: Int, inside: Int }
 
@@ -7,15 +9,37 @@ pub data Split { outside: Int, inside: Int }
 // divisions at most.
 pub fn split(n: Int) -> Split {
   require n >= 1
+  claim result.outside >= 1 and result.inside >= 1
+  claim result.outside * result.outside * result.inside == n
+  claim is_square_free(result.inside)
 
   var outside = 1, inside = 1, rest = n, divisor = 2
   while i128(divisor) * divisor * divisor <= rest {
+    invariant outside >= 1 and inside >= 1 and rest >= 1
+    invariant outside * outside * inside * rest == n
+    invariant divisor == 2 or (divisor >= 3 and divisor % 2 == 1)
+    invariant has_no_factor_below(rest, divisor)
+    invariant is_square_free(inside) and are_coprime(inside, rest)
+
     if rest % divisor != 0 {
+      proof divisibility.divides_is_transitive(2, divisor + 1, rest)
       divisor += if divisor == 2 { 1 } else { 2 }
     } else if rest % (divisor * divisor) == 0 {
+      proof {
+        divisibility.divides_product(rest / (divisor * divisor), divisor * divisor, rest)
+        divisibility.factor_inherits(rest / (divisor * divisor), rest, divisor, inside)
+      }
+
       outside *= divisor
       rest /= divisor * divisor
     } else {
+      proof {
+        divisibility.first_factor_is_prime(rest, divisor)
+        divisibility.prime_moves_inside(divisor, inside, rest)
+        divisibility.divides_product(rest / divisor, divisor, rest)
+        divisibility.factor_inherits(rest / divisor, rest, divisor, inside)
+      }
+
       inside *= divisor
       rest /= divisor
     }
@@ -26,6 +50,11 @@ pub fn split(n: Int) -> Split {
   if root * root == rest {
     Split { outside: outside * root, inside }
   } else {
+    proof {
+      divisibility.short_product_is_square_free(rest, divisor, root)
+      divisibility.product_is_square_free(inside, rest)
+    }
+
     Split { outside, inside: inside * rest }
   }
 }
@@ -33,9 +62,12 @@ pub fn split(n: Int) -> Split {
 // Returns √n, rounded down. Int.isqrt would do, but it starts from a float.
 fn whole_root(n: Int) -> Int {
   require n >= 0
+  claim result >= 0 and result * result <= n < (result + 1) * (result + 1)
 
   var low = 0, high = min(n, 1 << 32) + 1
   while high - low > 1 {
+    invariant 0 <= low < high and low * low <= n < high * high
+
     middle = (low + high) / 2
     if i128(middle) * middle <= n { low = middle } else { high = middle }
   }
