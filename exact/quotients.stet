@@ -72,5 +72,7 @@ pub fn Quotient.reciprocal(self) -> Quotient {
   // With no roots left, the sum is 1 or -1, which is its own reciprocal.
   halves = conjugates.halves(sum) else return scale.mul(Quotient(sum, one))
   simpler = Quotient(halves.difference_of_squares(), one)
+
+  // allow(may-not-terminate): `simpler` has fewer independent roots than `sum`.
   scale.mul(Quotient(halves.conjugate(), one)).mul(simpler.reciprocal())
 }

@@ -17,6 +17,7 @@ pub fn sign(sum: RootSum) -> Int {
   if conjugates.has_more_independent_roots(sum, max_squared_roots) {
     sign_by_narrowing(sum)
   } else {
+    // allow(may-not-terminate): each level has one root fewer, from at most max_squared_roots.
     sign_by_squaring(sum)
   }
 }
