@@ -11,7 +11,7 @@ pub module
 import big { Integer }
 import ./exact/conjugates
 import ./exact/notation
-import ./exact/quotients { Quotient }
+import ./exact/quotients { Quotient, is_sum }
 import ./exact/rounding { scaled }
 import ./exact/signs
 
@@ -132,10 +132,14 @@ pub fn Surd.is_rational(self) -> Bool { @value.numerator.to_integer() is not non
 pub fn Surd.neg(self) -> Surd<T> fails Problem { Surd.checked(@value.neg()) }
 
 pub fn Surd.add(self, other: Surd<T>) -> Surd<T> fails Problem {
+  claim if succeeds { is_sum(result.value, @value, other.value) }
+
   Surd.checked(@value.add(other.value))
 }
 
 pub fn Surd.sub(self, other: Surd<T>) -> Surd<T> fails Problem {
+  claim if succeeds { is_sum(@value, result.value, other.value) }
+
   Surd.checked(@value.sub(other.value))
 }
 

@@ -6,11 +6,15 @@ pub const one = Nat.from_u64(1)
 
 // Divides by a number that's known to be a factor.
 pub fn without_factor(n: Nat, factor: Nat) -> Nat {
+  claim factor.value() > 0 and result.value() * factor.value() == n.value()
+
   division = n.div_rem(factor) else panic("a factor is never 0")
   if not division.remainder.is_zero() { panic("a factor leaves no remainder") }
   division.quotient
 }
 
 pub fn times(n: Integer, factor: Nat) -> Integer {
+  claim result.value() == n.value() * factor.value()
+
   Integer.from_sign_and_magnitude(n.negative, n.magnitude.mul(factor))
 }

@@ -3,14 +3,33 @@
 import big { Integer, Nat }
 import ./conjugates
 import ./integers { one, without_factor }
-import ./root_sums { RootSum, Term }
+import ./root_sums { RootSum, Term, coefficient_of }
 import ./square_factors
 
 // Always in lowest terms, so each number has just one form. Zero is 0/1.
 pub type Quotient { pub readonly numerator: RootSum, pub readonly denominator: Nat }
+  claim @denominator.value() > 0
+
+// The coefficient of √radicand in the numerator.
+pub spec fn Quotient.coefficient(self, radicand: Int) -> Int {
+  coefficient_of(@numerator.terms, radicand)
+}
+
+// Whether total = a + b, root by root. The fractions are compared by multiplying across.
+pub spec fn is_sum(total: Quotient, a: Quotient, b: Quotient) -> Bool {
+  every r: Int {
+    total.coefficient(r) * (a.denominator.value() * b.denominator.value())
+      == (a.coefficient(r) * b.denominator.value() + b.coefficient(r) * a.denominator.value())
+        * total.denominator.value()
+  }
+}
 
 pub fn Quotient.new(take numerator: RootSum, take denominator: Nat) -> Quotient {
   require not denominator.is_zero()
+  claim every r: Int {
+    result.coefficient(r) * (old denominator).value()
+      == coefficient_of((old numerator).terms, r) * result.denominator.value()
+  }
 
   common = numerator.common_factor(denominator)
   if common == one { return Quotient { numerator, denominator } }
@@ -49,11 +68,17 @@ pub fn Quotient.sqrt(n: Int) -> Quotient {
 pub fn Quotient.neg(self) -> Quotient { Quotient { ..self, numerator: @numerator.neg() } }
 
 pub fn Quotient.add(self, other: Quotient) -> Quotient {
+  claim is_sum(result, self, other)
+
   numerator = @numerator.times(other.denominator).add(other.numerator.times(@denominator))
   Quotient(numerator, @denominator.mul(other.denominator))
 }
 
-pub fn Quotient.sub(self, other: Quotient) -> Quotient { @add(other.neg()) }
+pub fn Quotient.sub(self, other: Quotient) -> Quotient {
+  claim is_sum(self, result, other)
+
+  @add(other.neg())
+}
 
 pub fn Quotient.mul(self, other: Quotient) -> Quotient {
   Quotient(@numerator.mul(other.numerator), @denominator.mul(other.denominator))

@@ -23,6 +23,18 @@ pub fn Term.mul(self, other: Term) -> Term {
 
 // The terms are in rising order of radicand, and none is 0. So zero has no terms.
 pub type RootSum { pub readonly terms: List<Term> }
+  claim are_tidy(@terms)
+
+pub spec fn are_tidy(terms: [Term]) -> Bool {
+  (every term in terms { term.coefficient.value() != 0 }) and every j in 0..terms.size {
+    every i in 0..j { terms[i].radicand.value() < terms[j].radicand.value() }
+  }
+}
+
+// The coefficient of √radicand in a list of terms.
+pub spec fn coefficient_of(terms: [Term], radicand: Int) -> Int {
+  terms.sum(term => if term.radicand.value() == radicand { term.coefficient.value() } else { 0 })
+}
 
 pub fn RootSum.zero() -> RootSum { RootSum { terms: [] } }
 
@@ -46,12 +58,19 @@ pub fn RootSum.filter(self, keep: pure fn(Term) -> Bool) -> RootSum {
 }
 
 pub fn RootSum.neg(self) -> RootSum {
+  claim every r: Int {
+    coefficient_of(result.terms, r) == -coefficient_of(@terms, r)
+  }
+
   RootSum { terms: @terms.map(term => Term { ..term, coefficient: term.coefficient.neg() }) }
 }
 
 // Multiplies by a positive whole number.
 pub fn RootSum.times(self, factor: Nat) -> RootSum {
   require not factor.is_zero()
+  claim every r: Int {
+    coefficient_of(result.terms, r) == coefficient_of(@terms, r) * factor.value()
+  }
 
   RootSum {
     terms: @terms.map(term => Term { ..term, coefficient: times(term.coefficient, factor) }),
@@ -71,6 +90,10 @@ pub fn RootSum.common_factor(self, n: Nat) -> Nat {
 
 // Divides by a number that's known to be a factor of every coefficient.
 pub fn RootSum.without_factor(self, factor: Nat) -> RootSum {
+  claim every r: Int {
+    coefficient_of(result.terms, r) * factor.value() == coefficient_of(@terms, r)
+  }
+
   RootSum {
     terms: @terms.map(term => {
       magnitude = without_factor(term.coefficient.magnitude, factor)
@@ -81,8 +104,23 @@ pub fn RootSum.without_factor(self, factor: Nat) -> RootSum {
 }
 
 pub fn RootSum.add(self, other: RootSum) -> RootSum {
+  claim every r: Int {
+    coefficient_of(result.terms, r) == coefficient_of(@terms, r) + coefficient_of(other.terms, r)
+  }
+
   var terms = List<Term>(), i = 0, j = 0
   while i < @terms.size and j < other.terms.size {
+    invariant 0 <= i <= @terms.size and 0 <= j <= other.terms.size and are_tidy(terms)
+    invariant every r: Int {
+      coefficient_of(terms, r)
+        == coefficient_of(@terms[..i], r) + coefficient_of(other.terms[..j], r)
+    }
+
+    invariant i == @terms.size
+      or every term in terms { term.radicand.value() < @terms[i].radicand.value() }
+    invariant j == other.terms.size
+      or every term in terms { term.radicand.value() < other.terms[j].radicand.value() }
+
     left = @terms[i]
     right = other.terms[j]
     order = left.radicand.compare(right.radicand)
@@ -115,10 +153,26 @@ pub fn RootSum.mul(self, other: RootSum) -> RootSum {
     }
   }
 
-  var terms = coefficients.filter_map((radicand, coefficient) => {
-    if coefficient.is_zero() { none } else { Term { coefficient, radicand } }
-  })
+  RootSum.of_coefficients(coefficients)
+}
 
-  terms.sort_with((a, b) => a.radicand.compare(b.radicand) < 0)
+fn RootSum.of_coefficients(take coefficients: Map<Nat, Integer>) -> RootSum {
+  var entries = coefficients.into_list()
+  entries.sort_with((a, b) => a.0.compare(b.0) < 0)
+  prove every j in 0..entries.size {
+    every i in 0..j { entries[i].0.value() < entries[j].0.value() }
+  } by {
+    entries[i].0.equals_by_value(entries[j].0)
+  }
+
+  var terms = List<Term>()
+  for at, (radicand, coefficient) in entries {
+    invariant are_tidy(terms)
+    invariant at == entries.size
+      or every term in terms { term.radicand.value() < entries[at].0.value() }
+
+    if not coefficient.is_zero() { terms.push(Term { coefficient, radicand }) }
+  }
+
   RootSum { terms }
 }
