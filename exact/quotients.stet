@@ -11,13 +11,13 @@ pub type Quotient { pub readonly numerator: RootSum, pub readonly denominator: N
   claim @denominator.value() > 0
 
 // The coefficient of √radicand in the numerator.
-pub spec fn Quotient.coefficient(self, radicand: Int) -> Int {
+pub spec fn Quotient.coefficient(self, radicand: Nat) -> Int {
   coefficient_of(@numerator.terms, radicand)
 }
 
 // Whether total = a + b, root by root. The fractions are compared by multiplying across.
 pub spec fn is_sum(total: Quotient, a: Quotient, b: Quotient) -> Bool {
-  every r: Int {
+  every r: Nat {
     total.coefficient(r) * (a.denominator.value() * b.denominator.value())
       == (a.coefficient(r) * b.denominator.value() + b.coefficient(r) * a.denominator.value())
         * total.denominator.value()
@@ -26,7 +26,7 @@ pub spec fn is_sum(total: Quotient, a: Quotient, b: Quotient) -> Bool {
 
 pub fn Quotient.new(take numerator: RootSum, take denominator: Nat) -> Quotient {
   require not denominator.is_zero()
-  claim every r: Int {
+  claim every r: Nat {
     result.coefficient(r) * (old denominator).value()
       == coefficient_of((old numerator).terms, r) * result.denominator.value()
   }

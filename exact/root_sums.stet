@@ -32,8 +32,27 @@ pub spec fn are_tidy(terms: [Term]) -> Bool {
 }
 
 // The coefficient of √radicand in a list of terms.
-pub spec fn coefficient_of(terms: [Term], radicand: Int) -> Int {
-  terms.sum(term => if term.radicand.value() == radicand { term.coefficient.value() } else { 0 })
+pub spec fn coefficient_of(terms: [Term], radicand: Nat) -> Int {
+  terms.sum(term => if term.radicand.value() == radicand.value() {
+    term.coefficient.value()
+  } else {
+    0
+  })
+}
+
+proof fn coefficients_scale(terms: [Term], scaled: [Term], factor: Int, radicand: Nat) {
+  require scaled.size == terms.size
+  require every i in 0..terms.size {
+    scaled[i].radicand == terms[i].radicand
+      and scaled[i].coefficient.value() == terms[i].coefficient.value() * factor
+  }
+
+  decreases terms.size
+  claim coefficient_of(scaled, radicand) == coefficient_of(terms, radicand) * factor
+
+  if terms.size > 0 {
+    coefficients_scale(terms[..terms.size - 1], scaled[..terms.size - 1], factor, radicand)
+  }
 }
 
 pub fn RootSum.zero() -> RootSum { RootSum { terms: [] } }
@@ -58,7 +77,7 @@ pub fn RootSum.filter(self, keep: pure fn(Term) -> Bool) -> RootSum {
 }
 
 pub fn RootSum.neg(self) -> RootSum {
-  claim every r: Int {
+  claim every r: Nat {
     coefficient_of(result.terms, r) == -coefficient_of(@terms, r)
   }
 
@@ -68,8 +87,10 @@ pub fn RootSum.neg(self) -> RootSum {
 // Multiplies by a positive whole number.
 pub fn RootSum.times(self, factor: Nat) -> RootSum {
   require not factor.is_zero()
-  claim every r: Int {
+  claim every r: Nat {
     coefficient_of(result.terms, r) == coefficient_of(@terms, r) * factor.value()
+  } by {
+    coefficients_scale(@terms, result.terms, factor.value(), r)
   }
 
   RootSum {
@@ -90,8 +111,10 @@ pub fn RootSum.common_factor(self, n: Nat) -> Nat {
 
 // Divides by a number that's known to be a factor of every coefficient.
 pub fn RootSum.without_factor(self, factor: Nat) -> RootSum {
-  claim every r: Int {
+  claim every r: Nat {
     coefficient_of(result.terms, r) * factor.value() == coefficient_of(@terms, r)
+  } by {
+    coefficients_scale(result.terms, @terms, factor.value(), r)
   }
 
   RootSum {
@@ -104,14 +127,14 @@ pub fn RootSum.without_factor(self, factor: Nat) -> RootSum {
 }
 
 pub fn RootSum.add(self, other: RootSum) -> RootSum {
-  claim every r: Int {
+  claim every r: Nat {
     coefficient_of(result.terms, r) == coefficient_of(@terms, r) + coefficient_of(other.terms, r)
   }
 
   var terms = List<Term>(), i = 0, j = 0
   while i < @terms.size and j < other.terms.size {
     invariant 0 <= i <= @terms.size and 0 <= j <= other.terms.size and are_tidy(terms)
-    invariant every r: Int {
+    invariant every r: Nat {
       coefficient_of(terms, r)
         == coefficient_of(@terms[..i], r) + coefficient_of(other.terms[..j], r)
     }
