@@ -18,3 +18,14 @@ pub fn times(n: Integer, factor: Nat) -> Integer {
 
   Integer.from_sign_and_magnitude(n.negative, n.magnitude.mul(factor))
 }
+
+// Returns √n, rounded down. Nat.sqrt isn't proved, and every sign and digit rests on it, so its
+// answer is checked.
+pub fn floor_of_root(n: Nat) -> Nat {
+  claim result.value() * result.value() <= n.value() < (result.value() + 1) * (result.value() + 1)
+
+  root = n.sqrt()
+  excess = n.checked_sub(root.mul(root)) else panic("Nat.sqrt rounds down")
+  if excess.compare(root.add(root)) > 0 { panic("Nat.sqrt is less than 1 below the root") }
+  root
+}
