@@ -18,7 +18,7 @@ import ./exact/signs
 // An integer type that a Surd can use.
 pub trait Whole: Owned + Copy {
   // This is false if the type can hold every integer.
-  const is_bounded: Bool = true
+  const is_bounded: Bool
 
   to_big(self) -> Integer uses nothing
 
@@ -27,16 +27,19 @@ pub trait Whole: Owned + Copy {
 }
 
 pub i32 is Whole {
+  is_bounded = true
   fn to_big(self) -> Integer { Integer.from_int(self) }
   fn from_big(n: Integer) -> i32? { i32.of(try n.to_int()) }
 }
 
 pub Int is Whole {
+  is_bounded = true
   fn to_big(self) -> Integer { Integer.from_int(self) }
   fn from_big(n: Integer) -> Int? { n.to_int() }
 }
 
 pub i128 is Whole {
+  is_bounded = true
   fn to_big(self) -> Integer { Integer.from_i128(self) }
   fn from_big(n: Integer) -> i128? { n.to_i128() }
 }

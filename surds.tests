@@ -211,3 +211,29 @@ test "an absurd number of places is answered at once" {
   expect sqrt(2).decimal(1 << 50) fails :overflow
   expect whole(0).scaled(1 << 50) == 0
 }
+
+test "each problem says what went wrong" {
+  expect "{Problem.overflow}" == "the answer doesn't fit the integer type"
+  expect "{Problem.division_by_zero}" == "can't divide by zero"
+  expect "{Problem.negative_root}" == "can't take the square root of a negative number"
+  expect "{Problem.too_many_roots(3)}"
+    == "the divisor has more independent roots than max_roots, which is 3"
+}
+
+type Digit { value: Int }
+
+Digit is Whole {
+  is_bounded = true
+  fn to_big(self) -> Integer { Integer.from_int(@value) }
+  fn from_big(n: Integer) -> Digit? {
+    value = try n.to_int()
+    if 0 <= value <= 9 { Digit { value } } else { none }
+  }
+}
+
+test "a caller can bring an integer type of their own" {
+  root = Surd<Digit>.sqrt(72)
+  expect "{root}" == "6√2" and root.floor() == Digit { value: 8 } and root.max_places() == 0
+  expect root.add(root) fails :overflow
+  expect root.neg() fails :overflow
+}
