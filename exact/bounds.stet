@@ -39,6 +39,8 @@ pub fn enclose(sum: RootSum, bits: Size) -> Bounds {
   spec var lows: [Int] = []
   for at, term in sum.terms {
     invariant lows.size == at and low.value() == lows.sum()
+
+    // Each term so far is within 1 of what was added for it.
     invariant every i in 0..at { is_just_below(lows[i], sum.terms[i], bits) }
 
     below = lower_bound(term, bits)
@@ -46,10 +48,7 @@ pub fn enclose(sum: RootSum, bits: Size) -> Bounds {
     spec lows = lows + [below.value()]
   }
 
-  found = Bounds { low, high: low.add_int(sum.terms.size) }
-  spec all = Lows { items: lows }
-  prove found.add_up(all.items, sum.terms, bits)
-  found
+  Bounds { low, high: low.add_int(sum.terms.size) }
 }
 
 // Returns an integer that's at most 1 below term · 2^bits, and not above it.

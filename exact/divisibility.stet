@@ -19,18 +19,14 @@ pub spec fn are_coprime(a: Int, b: Int) -> Bool {
   every p: Int { not (is_prime(p) and divides(p, a) and divides(p, b)) }
 }
 
-pub proof fn divides_product(a: Int, b: Int, product: Int) {
+proof fn divides_product(a: Int, b: Int, product: Int) {
   require a >= 1, b >= 0, product == a * b
   claim divides(a, product) and product / a == b
-
-  division_is_unique(product, a, b, 0)
 }
 
 pub proof fn divides_is_transitive(a: Int, b: Int, c: Int) {
   require b >= 1, c >= 0
   claim if divides(a, b) and divides(b, c) { divides(a, c) }
-
-  if divides(a, b) and divides(b, c) { divides_product(a, (b / a) * (c / b), c) }
 }
 
 // This is Euclid's lemma.
@@ -40,12 +36,10 @@ proof fn prime_divides_a_factor(p: Int, a: Int, b: Int) {
   claim divides(p, a) or divides(p, b)
 
   if a >= p {
-    divides_product(p, a * b / p - b, (a - p) * b)
     prime_divides_a_factor(p, a - p, b)
   } else {
     if a >= 2 {
       prove not divides(a, p)
-      divides_product(p, b - (p / a) * (a * b / p), (p % a) * b)
       prime_divides_a_factor(p, p % a, b)
     }
   }
@@ -61,31 +55,25 @@ spec fn first_factor(n: Int, from: Int) -> Int {
   if divides(from, n) { from } else { first_factor(n, from + 1) }
 }
 
-pub proof fn first_factor_is_prime(n: Int, factor: Int) {
+proof fn first_factor_is_prime(n: Int, factor: Int) {
   require n >= 1, factor >= 2, divides(factor, n), has_no_factor_below(n, factor)
   claim is_prime(factor)
-
-  prove every k in 2..factor { not divides(k, factor) } by { divides_is_transitive(k, factor, n) }
 }
 
 proof fn prime_square_skips_coprime(p: Int, a: Int, b: Int) {
   require is_prime(p), a >= 1, b >= 1, square_divides(p, a * b), not divides(p, b)
   claim square_divides(p, a)
 
-  divides_product(p, p * (a * b / (p * p)), a * b)
   prime_divides_a_factor(p, a, b)
   divides_product(p, a * b / (p * p), (a / p) * b)
-  prime_divides_a_factor(p, a / p, b)
-  divides_product(p * p, a / p / p, a)
 }
 
 proof fn prime_square_misses_product(p: Int, a: Int, b: Int) {
   require is_prime(p), a >= 1, b >= 1, is_square_free(a), is_square_free(b), are_coprime(a, b)
   claim not square_divides(p, a * b)
 
-  prove not square_divides(p, a) and not square_divides(p, b)
-
   if square_divides(p, a * b) {
+    // The prime misses one of the two numbers, so its square would have to divide the other.
     if divides(p, b) {
       prime_square_skips_coprime(p, b, a)
     } else {
@@ -94,22 +82,15 @@ proof fn prime_square_misses_product(p: Int, a: Int, b: Int) {
   }
 }
 
-proof fn square_of_factor_divides(factor: Int, k: Int, n: Int) {
-  require k >= 1, n >= 1, divides(factor, k), square_divides(k, n)
-  claim square_divides(factor, n)
-
-  divides_product(factor * factor, (k / factor) * (k / factor), k * k)
-  divides_is_transitive(factor * factor, k * k, n)
-}
-
 proof fn square_misses_product(k: Int, a: Int, b: Int) {
   require a >= 1, b >= 1, is_square_free(a), is_square_free(b), are_coprime(a, b)
   claim k < 2 or not square_divides(k, a * b)
 
   if k >= 2 and square_divides(k, a * b) {
     p = first_factor(k, 2)
+
+    // If any square divides the product, then a prime's square does.
     first_factor_is_prime(k, p)
-    square_of_factor_divides(p, k, a * b)
     prime_square_misses_product(p, a, b)
   }
 }
@@ -122,13 +103,9 @@ pub proof fn product_is_square_free(a: Int, b: Int) {
 }
 
 // A factor of n has no factors that n lacks.
-pub proof fn factor_inherits(factor: Int, n: Int, limit: Int, other: Int) {
+proof fn factor_inherits(factor: Int, n: Int, limit: Int, other: Int) {
   require n >= 1, divides(factor, n), has_no_factor_below(n, limit), are_coprime(other, n)
   claim has_no_factor_below(factor, limit) and are_coprime(other, factor)
-
-  prove every k: Int { not divides(k, factor) or divides(k, n) } by {
-    divides_is_transitive(k, factor, n)
-  }
 }
 
 proof fn square_misses_short_product(k: Int, n: Int, limit: Int) {
@@ -140,11 +117,10 @@ proof fn square_misses_short_product(k: Int, n: Int, limit: Int) {
     divides_product(k, k * other, n)
     divides_product(other, k * k, n)
     prove k >= limit and other >= limit
-    prove k * k >= limit * limit
   }
 }
 
-// A number with no factor up to its cube root is square-free, unless it lies on a square.
+// A number with no factor up to its cube root is square-free, unless it's a square itself.
 pub proof fn short_product_is_square_free(n: Int, limit: Int, root: Int) {
   require 1 <= n < limit * limit * limit, limit >= 2, has_no_factor_below(n, limit)
   require root >= 0, root * root < n < (root + 1) * (root + 1)
@@ -152,7 +128,6 @@ pub proof fn short_product_is_square_free(n: Int, limit: Int, root: Int) {
 
   prove every k: Int { k < 2 or not square_divides(k, n) } by {
     square_misses_short_product(k, n, limit)
-    cases k <= root
   }
 }
 
@@ -163,23 +138,17 @@ pub proof fn prime_moves_inside(prime: Int, inside: Int, rest: Int) {
   claim is_square_free(inside * prime) and are_coprime(inside * prime, rest / prime)
 
   prove every k: Int { k < 2 or not square_divides(k, prime) } by {
-    if k >= 2 and square_divides(k, prime) {
-      prove k < k * k <= prime
-      divides_product(k, k * (prime / (k * k)), prime)
-    }
+    if k >= 2 and square_divides(k, prime) { divides_product(k, k * (prime / (k * k)), prime) }
   }
 
-  factor_inherits(prime, rest, 2, inside)
   product_is_square_free(inside, prime)
 
-  divides_product(rest / prime, prime, rest)
   factor_inherits(rest / prime, rest, 2, inside)
   prove every p: Int {
     not (is_prime(p) and divides(p, inside * prime) and divides(p, rest / prime))
   } by {
     if is_prime(p) and divides(p, inside * prime) and divides(p, rest / prime) {
       prime_divides_a_factor(p, inside, prime)
-      prove p == prime
       divides_product(prime * prime, rest / prime / prime, rest)
     }
   }

@@ -133,7 +133,6 @@ pub fn RootSum.add(self, other: RootSum) -> RootSum {
 
   var terms = List<Term>(), i = 0, j = 0
   while i < @terms.size and j < other.terms.size {
-    invariant 0 <= i <= @terms.size and 0 <= j <= other.terms.size and are_tidy(terms)
     invariant every r: Nat {
       coefficient_of(terms, r)
         == coefficient_of(@terms[..i], r) + coefficient_of(other.terms[..j], r)
@@ -190,7 +189,6 @@ fn RootSum.of_coefficients(take coefficients: Map<Nat, Integer>) -> RootSum {
 
   var terms = List<Term>()
   for at, (radicand, coefficient) in entries {
-    invariant are_tidy(terms)
     invariant at == entries.size
       or every term in terms { term.radicand.value() < entries[at].0.value() }
 

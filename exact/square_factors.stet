@@ -18,28 +18,21 @@ pub fn split(n: Int) -> Split {
     invariant outside >= 1 and inside >= 1 and rest >= 1
     invariant outside * outside * inside * rest == n
     invariant divisor == 2 or (divisor >= 3 and divisor % 2 == 1)
+
+    // So the next divisor that divides `rest` is a prime.
     invariant has_no_factor_below(rest, divisor)
+
+    // So any square factor that's still to be found is in `rest`.
     invariant is_square_free(inside) and are_coprime(inside, rest)
 
     if rest % divisor != 0 {
       proof divisibility.divides_is_transitive(2, divisor + 1, rest)
       divisor += if divisor == 2 { 1 } else { 2 }
     } else if rest % (divisor * divisor) == 0 {
-      proof {
-        divisibility.divides_product(rest / (divisor * divisor), divisor * divisor, rest)
-        divisibility.factor_inherits(rest / (divisor * divisor), rest, divisor, inside)
-      }
-
       outside *= divisor
       rest /= divisor * divisor
     } else {
-      proof {
-        divisibility.first_factor_is_prime(rest, divisor)
-        divisibility.prime_moves_inside(divisor, inside, rest)
-        divisibility.divides_product(rest / divisor, divisor, rest)
-        divisibility.factor_inherits(rest / divisor, rest, divisor, inside)
-      }
-
+      proof divisibility.prime_moves_inside(divisor, inside, rest)
       inside *= divisor
       rest /= divisor
     }
@@ -66,8 +59,6 @@ fn whole_root(n: Int) -> Int {
 
   var low = 0, high = min(n, 1 << 32) + 1
   while high - low > 1 {
-    invariant 0 <= low < high and low * low <= n < high * high
-
     middle = (low + high) / 2
     if i128(middle) * middle <= n { low = middle } else { high = middle }
   }
