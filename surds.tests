@@ -146,6 +146,23 @@ test "paths of up to 64 steps are ordered, though they agree to over 60 digits" 
   expect sum_of_roots<Int>(odd).compare(sum_of_roots(even)) == 1
 }
 
+// Returns (1 - √2)^n. That's about 0.41^n in size, and it's negative if n is odd.
+fn tiny_power(n: Size) -> Surd<Integer> {
+  base = Surd<Integer>.whole(1).sub(Surd.sqrt(2))
+  var power = Surd<Integer>.whole(1)
+  for _ in 0..n { power = power.mul(base) }
+  power
+}
+
+// Three roots are settled by squaring, and ten by narrowing the bounds.
+test "numbers that agree to thousands of digits are ordered, with few roots or many" {
+  n = each(100, 101, 500, 501, 2000, 2001, 8000, 8001)
+  value = sum_of_roots<Integer>(primes[..each(3, 10)])
+  nudged = value.add(value.mul(tiny_power(n)))
+  side = if n % 2 == 0 { 1 } else { -1 }
+  expect nudged.compare(value) == side and value.compare(nudged) == -side
+}
+
 test "floors and ceilings go down and up, on both sides of zero" {
   values = [sqrt(2), sqrt(2).neg(), fraction(7, 2), fraction(-7, 2), sqrt(9), whole(0)]
   expect values.map(value => value.floor()) == [1, -2, 3, -4, 3, 0]
@@ -162,6 +179,39 @@ test "a floor is exact just beside an integer" {
     power = power.mul(whole(1).add(sqrt(2)))
     expect power.floor() == 2 * power.terms()[0].coefficient - (if n % 2 == 0 { 1 } else { 0 })
   }
+}
+
+test "a number that's thousands of digits from an integer or a tie rounds from its own side" {
+  n = each(100, 101, 500, 501, 2000, 2001, 8000, 8001)
+  base = each(-3, 0, 2)
+  (below, above) = (Integer.from_int(base - 1), Integer.from_int(base + 1))
+  at = Integer.from_int(base)
+
+  // With just one root, the lower bound would always be the exact floor.
+  near_whole = Surd<Integer>.whole(base).add(tiny_power(n).mul(sum_of_roots([3, 5])))
+  expect near_whole.floor() == if n % 2 == 0 { at } else { below }
+  expect near_whole.ceiling() == if n % 2 == 0 { above } else { at }
+
+  near_tie = near_whole.add(Surd.fraction(1, 2))
+  for rounding in [Round.half_up, :half_down, :half_even] {
+    expect near_tie.scaled(0, rounding) == if n % 2 == 0 { above } else { at }
+  }
+}
+
+// Rounds √2, √3, 3/2 and 5/2, and then the negative of each.
+fn rounded_samples(rounding: Round) -> List<Int> {
+  samples = [sqrt(2), sqrt(3), fraction(3, 2), fraction(5, 2)]
+  samples.map(x => x.scaled(0, rounding)) + samples.map(x => x.neg().scaled(0, rounding))
+}
+
+test rounded_samples {
+  :up        => [2, 2, 2, 3, -2, -2, -2, -3]
+  :down      => [1, 1, 1, 2, -1, -1, -1, -2]
+  :ceiling   => [2, 2, 2, 3, -1, -1, -1, -2]
+  :floor     => [1, 1, 1, 2, -2, -2, -2, -3]
+  :half_up   => [1, 2, 2, 3, -1, -2, -2, -3]
+  :half_down => [1, 2, 1, 2, -1, -2, -1, -2]
+  :half_even => [1, 2, 2, 2, -1, -2, -2, -2]
 }
 
 test "a floor overflows only if it doesn't fit" {
@@ -205,6 +255,50 @@ test "a tiny number has more places, though its terms nearly cancel" {
   for _ in 0..40 { tiny = tiny.mul(sqrt(2).sub(whole(1))) }
   expect tiny.max_places() == 34
   expect tiny.decimal(34) == "0.0000000000000004886215156265627127"
+}
+
+test "the rounding decides whether the last place fits" {
+  last = each(1..=9)
+  shift = Surd<i32>.fraction(1, 10.pow(last - 1))
+
+  // The largest i32 is 2147483647, and this has the digits 214748364732…
+  positive = Surd<i32>.whole(214_748_363).add(Surd.sqrt(3)).mul(shift)
+  expect positive.max_places(:down) == last and positive.max_places(:half_up) == last
+  expect positive.max_places(:up) == last - 1 and positive.max_places(:ceiling) == last - 1
+
+  // The smallest is -2147483648, and this has the digits -214748364872…
+  negative = Surd<i32>.whole(-214_748_361).sub(Surd.sqrt(15)).mul(shift)
+  expect negative.max_places(:down) == last and negative.max_places(:ceiling) == last
+  expect negative.max_places(:floor) == last - 1 and negative.max_places(:half_even) == last - 1
+
+  // This is 2147483647.414…
+  top = Surd<i32>.whole(2_147_483_646).add(Surd.sqrt(2))
+  expect top.max_places(:half_up) == 0
+  expect top.max_places(:up) fails :overflow
+}
+
+// An integer of up to 120 digits. Beyond 100 places, `scaled` looks ahead for an overflow.
+type Wide { value: Integer }
+
+Wide is Whole {
+  is_bounded = true
+  fn to_big(self) -> Integer { @value }
+  fn from_big(n: Integer) -> Wide? {
+    if n.magnitude.decimal().size <= 120 { Wide { value: n } } else { none }
+  }
+}
+
+test "every place that fits is given, even beyond 100" {
+  root = Surd<Wide>.sqrt(2)
+  expect root.max_places() == 119
+  for places in 99..=119 { expect root.decimal(places) == root_two[..places + 2] }
+  expect root.decimal(120) fails :overflow
+
+  // This is 0.999…, with over 120 nines, so rounding it up takes one more digit.
+  gap = tiny_power(301).mul(Surd.fraction(1, 1_000_000_000))
+  almost_one = Surd<Integer>.whole(1).add(gap).convert<Wide>()
+  expect almost_one.decimal(120, :down) == "0.{"9".repeat(120)}"
+  expect almost_one.decimal(120, :up) fails :overflow
 }
 
 test "an absurd number of places is answered at once" {

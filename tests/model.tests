@@ -50,6 +50,26 @@ fn Approximation.floor(self, places: Size) -> Integer {
   floor_div(@units.add(tolerance).mul(Integer.from_int(10).pow(places)), unit)
 }
 
+// Returns the number times 10^places, rounded.
+fn Approximation.scaled(self, places: Size, rounding: Round) -> Integer {
+  below = @floor(places)
+  above = @neg().floor(places).neg()
+  (inner, outer) = if below.negative { (above, below) } else { (below, above) }
+  doubled = @mul(approximate("2{"0".repeat(places)}"))
+  versus_middle = doubled.compare(approximate("{below.add(above)}"))
+  match rounding {
+    :up => outer
+    :down => inner
+    :ceiling => above
+    :floor => below
+    :half_up | :half_down | :half_even if versus_middle < 0 => below
+    :half_up | :half_down | :half_even if versus_middle > 0 => above
+    :half_up => outer
+    :half_down => inner
+    :half_even => if below.magnitude.is_odd() { above } else { below }
+  }
+}
+
 // Works out a printed expression, as its reader would.
 fn evaluate(expression: Str) -> Approximation {
   (numerator, denominator) = expression.cut('/')
@@ -142,6 +162,30 @@ test "a number is between its first 60 digits and the next such fraction" (parts
   below = Approximation { units: digits.mul(Integer.from_int(10).pow(540)) }
   expect value.compare(Surd.from_integer(digits).div(scale)) == roughly(parts).compare(below)
   expect value.compare(Surd.from_integer(digits.add_int(1)).div(scale)) == -1
+}
+
+type Places = Int where 0 <= it <= 30
+
+test "each rounding gives the model's digits" (parts: Operand, places: Places) {
+  for rounding in Round.all {
+    expect exactly<Integer>(parts).scaled(places, rounding)
+      == roughly(parts).scaled(places, rounding)
+  }
+}
+
+test "an i32 has every place that fits, and no more" (parts: Operand, rounding: Round) {
+  value = exactly<i32>(parts)
+  most = value.max_places(rounding)
+  expect (most is none) == value.is_zero()
+  for places in 0..20 {
+    digits = roughly(parts).scaled(places, rounding)
+    if fits_i32("{digits}") {
+      expect places <= (most else places) and "{value.scaled(places, rounding)}" == "{digits}"
+    } else {
+      expect most is some(limit) and places > limit
+      expect value.scaled(places, rounding) fails :overflow
+    }
+  }
 }
 
 test "equal numbers print the same, by any route" (x: Operand, y: Operand, z: Operand) {
