@@ -153,3 +153,66 @@ pub proof fn prime_moves_inside(prime: Int, inside: Int, rest: Int) {
     }
   }
 }
+
+// The greatest common divisor, by Euclid's definition. If one number is 0, that's the other.
+pub spec fn greatest_common(a: Int, b: Int) -> Int {
+  require a >= 0, b >= 0
+  decreases b
+  claim result >= 0 and (result == 0) == (a == 0 and b == 0)
+
+  if b == 0 { a } else { greatest_common(b, a % b) }
+}
+
+// This is what makes it the greatest: its factors are just those that the two numbers share.
+pub proof fn common_factor(factor: Int, a: Int, b: Int) {
+  require a >= 0, b >= 0
+  decreases b
+  claim divides(factor, greatest_common(a, b)) == (divides(factor, a) and divides(factor, b))
+
+  if b > 0 {
+    common_factor(factor, b, a % b)
+    divides_combination(factor, a, b, 1, -(a / b))
+    divides_combination(factor, a % b, b, 1, a / b)
+  }
+}
+
+pub proof fn divides_multiple(factor: Int, times: Int) {
+  require factor >= 1
+  claim divides(factor, factor * times) and factor * times / factor == times
+}
+
+pub proof fn divides_combination(factor: Int, x: Int, y: Int, a: Int, b: Int) {
+  claim if divides(factor, x) and divides(factor, y) { divides(factor, a * x + b * y) }
+
+  if divides(factor, x) and divides(factor, y) {
+    prove a * x + b * y == factor * (a * (x / factor) + b * (y / factor))
+    divides_multiple(factor, a * (x / factor) + b * (y / factor))
+  }
+}
+
+pub proof fn order_keeps_common(a: Int, b: Int) {
+  require a >= 0, b >= 0
+  claim greatest_common(a, b) == greatest_common(b, a)
+}
+
+// Each new number is a combination of the old ones, and each old one is a combination of the new.
+pub proof fn steps_keep_common(x: Int, y: Int, a: Int, b: Int, c: Int, d: Int) {
+  require x >= 0, y >= 0, a * x - b * y >= 0, d * y - c * x >= 0, a * d - b * c == 1
+  claim greatest_common(a * x - b * y, d * y - c * x) == greatest_common(x, y)
+
+  (new_x, new_y) = (a * x - b * y, d * y - c * x)
+  prove x == d * new_x + b * new_y and y == c * new_x + a * new_y
+  combinations_share_common(x, y, new_x, new_y, a, -b, -c, d)
+  combinations_share_common(new_x, new_y, x, y, d, b, c, a)
+}
+
+proof fn combinations_share_common(x: Int, y: Int, u: Int, v: Int, a: Int, b: Int, c: Int, d: Int) {
+  require x >= 0, y >= 0, u >= 0, v >= 0, u == a * x + b * y, v == c * x + d * y
+  claim greatest_common(u, v) == 0 or 0 < greatest_common(x, y) <= greatest_common(u, v)
+
+  common = greatest_common(x, y)
+  common_factor(common, x, y)
+  divides_combination(common, x, y, a, b)
+  divides_combination(common, x, y, c, d)
+  common_factor(common, u, v)
+}

@@ -4,6 +4,7 @@
 // fractions, so two sums are the same number only if they have the same terms.
 
 import big { Integer, Nat }
+import ./common_factors { gcd }
 import ./integers { one, times, without_factor }
 
 // Stands for coefficient·√radicand. A whole number has the radicand 1.
@@ -14,7 +15,7 @@ pub fn Term.root(radicand: Nat) -> Term { Term { coefficient: Integer.from_int(1
 // √a·√b is g·√(a/g · b/g), where g is their greatest common divisor. That has no square factor
 // either, so a product never has to be factored.
 pub fn Term.mul(self, other: Term) -> Term {
-  common = @radicand.gcd(other.radicand)
+  common = gcd(@radicand, other.radicand)
   Term {
     coefficient: times(@coefficient.mul(other.coefficient), common),
     radicand: without_factor(@radicand, common).mul(without_factor(other.radicand, common)),
@@ -103,7 +104,7 @@ pub fn RootSum.common_factor(self, n: Nat) -> Nat {
   var common = n
   for term in @terms {
     if common == one { break }
-    common = common.gcd(term.coefficient.magnitude)
+    common = gcd(common, term.coefficient.magnitude)
   }
 
   common

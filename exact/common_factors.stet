@@ -1,0 +1,171 @@
+// Finds greatest common divisors. Lowest terms and tidy products both rest on them, and Nat.gcd
+// isn't proved, so this stands in for it.
+
+import big { Nat, limbs_value, place_value }
+import ./divisibility { greatest_common }
+
+// Returns the greatest common divisor. If one number is 0, that's the other.
+pub fn gcd(a: Nat, b: Nat) -> Nat {
+  claim result.value() == greatest_common(a.value(), b.value())
+
+  short_gcd(a, b) else long_gcd(a, b)
+}
+
+// Returns none unless both numbers fit in a u64.
+fn short_gcd(a: Nat, b: Nat) -> Nat? {
+  claim if result is some(common) { common.value() == greatest_common(a.value(), b.value()) }
+
+  var x = try a.to_u64(), y = try b.to_u64()
+  while y != 0 {
+    invariant greatest_common(x, y) == greatest_common(a.value(), b.value())
+
+    (x, y) = (y, x % y)
+  }
+
+  Nat.from_u64(x)
+}
+
+// This is Lehmer's algorithm. It's Euclid's, but takes many steps at once where it can.
+fn long_gcd(a: Nat, b: Nat) -> Nat {
+  claim result.value() == greatest_common(a.value(), b.value())
+
+  var x = copy a, y = copy b
+  loop {
+    invariant greatest_common(x.value(), y.value()) == greatest_common(a.value(), b.value())
+
+    proof divisibility.order_keeps_common(x.value(), y.value())
+    if x.compare(y) < 0 { swap(edit x, edit y) }
+    if y.is_zero() { return x }
+    if short_gcd(x, y) is some(common) { return common }
+    if leading_steps(x, y) is some(steps) {
+      spec (x_before, y_before) = (x.value(), y.value())
+      steps.apply(edit x, edit y)
+      proof divisibility.steps_keep_common(x_before, y_before, steps.a, steps.b, steps.c, steps.d)
+    } else {
+      proof divisibility.order_keeps_common(x.value() % y.value(), y.value())
+      x = (x.div_rem(y) else panic("y isn't 0")).remainder
+    }
+  }
+}
+
+// Takes (x, y) to (a·x - b·y, d·y - c·x). The claim says that this can be undone in whole numbers,
+// so it keeps the common factors, however it was chosen.
+type Steps { a: u32, b: u32, c: u32, d: u32 }
+  claim @a * @d - @b * @c == 1
+
+// Returns as many of Euclid's steps as can be read from the top 64 bits, or none if there aren't
+// any. A step is only taken if the bits that were dropped can't make its remainder negative.
+fn leading_steps(large: Nat, small: Nat) -> Steps? {
+  dropped = max(large.bit_length() - 64, 0)
+  var x = bits_from(large, dropped), y = bits_from(small, dropped)
+  var steps = Steps { a: 1, b: 0, c: 0, d: 1 }
+  while y > 0 {
+    a = u32.of(steps.a + i128(x / y) * steps.c) else break
+    b = u32.of(steps.b + i128(x / y) * steps.d) else break
+    x %= y
+    if x < b or x == 0 { break }
+    steps = Steps { ..steps, a, b }
+
+    c = u32.of(steps.c + i128(y / x) * a) else break
+    d = u32.of(steps.d + i128(y / x) * b) else break
+    y %= x
+    if y < c { break }
+    steps = Steps { a, b, c, d }
+  }
+
+  if steps.b == 0 { none } else { steps }
+}
+
+// Returns the 64 bits of n that start at `from`, without allocating.
+fn bits_from(n: Nat, from: Size) -> u64 {
+  (low, high) = (n.limbs.get(from / 64) else 0, n.limbs.get(from / 64 + 1) else 0)
+  if from % 64 == 0 { low } else { (low >> (from % 64)) | (high <<% (64 - from % 64)) }
+}
+
+// This makes one pass over both numbers, and allocates nothing.
+fn Steps.apply(self, edit x: Nat, edit y: Nat) {
+  claim x.value() == @a * (old x).value() - @b * (old y).value()
+  claim y.value() == @d * (old y).value() - @c * (old x).value()
+
+  var xs = replace(edit x, Nat.zero()).limbs, ys = replace(edit y, Nat.zero()).limbs
+  while ys.size < xs.size {
+    invariant limbs_value(ys) == (old y).value()
+
+    proof big.value_after_push(ys, 0)
+    ys.push(0)
+  }
+
+  if ys.size > xs.size { panic("x is the larger") }
+  spec (old_xs, old_ys) = (xs, ys)
+  var x_carry = 0, y_carry = 0
+  for i in 0..xs.size {
+    invariant xs[i..] == old_xs[i..] and ys[i..] == old_ys[i..]
+    invariant is_difference(xs, x_carry, i, @a, old_xs, @b, old_ys)
+    invariant is_difference(ys, y_carry, i, @d, old_ys, @c, old_xs)
+
+    x_total = i128(@a) * xs[i] - i128(@b) * ys[i] + x_carry
+    y_total = i128(@d) * ys[i] - i128(@c) * xs[i] + y_carry
+    proof {
+      difference_grows(xs, x_carry, i, @a, old_xs, @b, old_ys, u64.wrap(x_total), x_total >> 64)
+      difference_grows(ys, y_carry, i, @d, old_ys, @c, old_xs, u64.wrap(y_total), y_total >> 64)
+    }
+
+    (xs[i], x_carry) = (u64.wrap(x_total), Int(x_total >> 64))
+    (ys[i], y_carry) = (u64.wrap(y_total), Int(y_total >> 64))
+  }
+
+  if x_carry != 0 or y_carry != 0 { panic("a remainder is never negative, and never grows") }
+  (x, y) = (trimmed(xs), trimmed(ys))
+}
+
+fn trimmed(take limbs: List<u64>) -> Nat {
+  claim result.value() == limbs_value(old limbs)
+
+  while limbs.last() == 0 {
+    invariant limbs_value(limbs) == limbs_value(old limbs)
+
+    proof big.prefix_value_step(limbs, limbs.size - 1)
+    _ = limbs.pop()
+  }
+
+  Nat { limbs }
+}
+
+// Whether the first `done` limbs, with the carry above them, are those of a·x - b·y.
+spec fn is_difference(
+  limbs: [u64],
+  carry: Int,
+  done: Int,
+  a: Int,
+  x: [u64],
+  b: Int,
+  y: [u64],
+) -> Bool {
+  0 <= done <= limbs.size
+    and limbs.size == x.size
+    and x.size == y.size
+    and limbs_value(limbs[..done]) + carry * place_value(2 * done)
+      == a * limbs_value(x[..done]) - b * limbs_value(y[..done])
+}
+
+proof fn difference_grows(
+  limbs: [u64],
+  carry: Int,
+  at: Int,
+  a: Int,
+  x: [u64],
+  b: Int,
+  y: [u64],
+  limb: u64,
+  next_carry: Int,
+) {
+  require is_difference(limbs, carry, at, a, x, b, y), at < limbs.size
+  require limb + (next_carry << 64) == a * x[at] - b * y[at] + carry
+  claim is_difference(limbs.with_item_at(at, limb), next_carry, at + 1, a, x, b, y)
+
+  big.prefix_value_step(x, at)
+  big.prefix_value_step(y, at)
+  big.prefix_value_step(limbs.with_item_at(at, limb), at)
+  prove limbs.with_item_at(at, limb)[..at] == limbs[..at]
+  big.limb_and_carry_value(at, limb, next_carry, a * x[at] - b * y[at] + carry)
+}
