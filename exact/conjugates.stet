@@ -29,13 +29,13 @@ pub fn Halves.difference_of_squares(self) -> RootSum {
 // So √2 + √3 + √6 has two independent roots, and √2 + √3 + √5 has three.
 pub fn has_more_independent_roots(sum: RootSum, limit: Size) -> Bool {
   // This is Gaussian elimination, on whether each prime divides a radicand.
-  var terms = sum.terms.map(term => Term.root(term.radicand)), count = 0
+  var terms = sum.terms.map(term => term.root()), count = 0
   while splitting_factor(terms) is some(factor) {
     count += 1
     if count > limit { return true }
     pivot = terms.first_where(term => has_factor(term, factor)) else panic("a term gave the factor")
     terms = terms.map(term => {
-      if has_factor(term, factor) { Term.root(term.mul(pivot).radicand) } else { term }
+      if has_factor(term, factor) { term.mul(pivot).root() } else { term }
     })
   }
 

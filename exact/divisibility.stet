@@ -1,12 +1,15 @@
-// The number theory behind the proof that no square factor is left under a root. None of this is
-// compiled.
+// The number theory behind square-free radicands and lowest terms. None of this is compiled.
+//
+// These rules go over ranges, since `every k: Int` would only cover factors of 64 bits.
+
+import big
 
 pub spec fn divides(factor: Int, n: Int) -> Bool { factor >= 1 and n % factor == 0 }
 
 pub spec fn square_divides(k: Int, n: Int) -> Bool { divides(k * k, n) }
 
 pub spec fn is_square_free(n: Int) -> Bool {
-  every k: Int { k < 2 or not square_divides(k, n) }
+  n >= 1 and every k in 2..=n { not square_divides(k, n) }
 }
 
 pub spec fn has_no_factor_below(n: Int, limit: Int) -> Bool {
@@ -16,7 +19,7 @@ pub spec fn has_no_factor_below(n: Int, limit: Int) -> Bool {
 pub spec fn is_prime(n: Int) -> Bool { n >= 2 and has_no_factor_below(n, n) }
 
 pub spec fn are_coprime(a: Int, b: Int) -> Bool {
-  every p: Int { not (is_prime(p) and divides(p, a) and divides(p, b)) }
+  every p in 2..=a { not (is_prime(p) and divides(p, a) and divides(p, b)) }
 }
 
 proof fn divides_product(a: Int, b: Int, product: Int) {
@@ -99,7 +102,7 @@ pub proof fn product_is_square_free(a: Int, b: Int) {
   require a >= 1, b >= 1, is_square_free(a), is_square_free(b), are_coprime(a, b)
   claim is_square_free(a * b)
 
-  prove every k: Int { k < 2 or not square_divides(k, a * b) } by { square_misses_product(k, a, b) }
+  prove every k in 2..=a * b { not square_divides(k, a * b) } by { square_misses_product(k, a, b) }
 }
 
 // A factor of n has no factors that n lacks.
@@ -126,7 +129,7 @@ pub proof fn short_product_is_square_free(n: Int, limit: Int, root: Int) {
   require root >= 0, root * root < n < (root + 1) * (root + 1)
   claim is_square_free(n)
 
-  prove every k: Int { k < 2 or not square_divides(k, n) } by {
+  prove every k in 2..=n { not square_divides(k, n) } by {
     square_misses_short_product(k, n, limit)
   }
 }
@@ -137,14 +140,14 @@ pub proof fn prime_moves_inside(prime: Int, inside: Int, rest: Int) {
   require is_prime(prime), divides(prime, rest), not square_divides(prime, rest)
   claim is_square_free(inside * prime) and are_coprime(inside * prime, rest / prime)
 
-  prove every k: Int { k < 2 or not square_divides(k, prime) } by {
+  prove every k in 2..=prime { not square_divides(k, prime) } by {
     if k >= 2 and square_divides(k, prime) { divides_product(k, k * (prime / (k * k)), prime) }
   }
 
   product_is_square_free(inside, prime)
 
   factor_inherits(rest / prime, rest, 2, inside)
-  prove every p: Int {
+  prove every p in 2..=inside * prime {
     not (is_prime(p) and divides(p, inside * prime) and divides(p, rest / prime))
   } by {
     if is_prime(p) and divides(p, inside * prime) and divides(p, rest / prime) {
@@ -215,4 +218,56 @@ proof fn combinations_share_common(x: Int, y: Int, u: Int, v: Int, a: Int, b: In
   divides_combination(common, x, y, a, b)
   divides_combination(common, x, y, c, d)
   common_factor(common, u, v)
+}
+
+// What's left of two numbers without their greatest common divisor has nothing in common.
+pub proof fn cofactors(a: Int, b: Int) {
+  require a >= 0, b >= 0, a + b >= 1
+
+  spec common = greatest_common(a, b)
+
+  claim a == common * (a / common) and b == common * (b / common)
+  claim greatest_common(a / common, b / common) == 1
+
+  common_factor(common, a, b)
+  common_scales(a / common, b / common, common)
+}
+
+pub proof fn common_scales(a: Int, b: Int, factor: Int) {
+  require a >= 0, b >= 0, factor >= 1
+  decreases b
+  claim greatest_common(factor * a, factor * b) == factor * greatest_common(a, b)
+
+  if b > 0 {
+    big.division_is_unique(factor * a, factor * b, a / b, factor * (a % b))
+    common_scales(b, a % b, factor)
+  }
+}
+
+pub proof fn factor_is_square_free(factor: Int, other: Int) {
+  require factor >= 1, other >= 1, is_square_free(factor * other)
+  claim is_square_free(factor)
+
+  prove every k in 2..=factor { not square_divides(k, factor) } by {
+    divides_combination(k * k, factor, 0, other, 0)
+    prove k <= factor * other
+  }
+}
+
+// This is why a product of two roots never has to be factored.
+pub proof fn cofactors_are_square_free(a: Int, b: Int) {
+  require is_square_free(a), is_square_free(b)
+
+  spec common = greatest_common(a, b)
+
+  claim is_square_free((a / common) * (b / common))
+
+  cofactors(a, b)
+  factor_is_square_free(a / common, common)
+  factor_is_square_free(b / common, common)
+  prove every p in 2..=a / common { not (divides(p, a / common) and divides(p, b / common)) } by {
+    common_factor(p, a / common, b / common)
+  }
+
+  product_is_square_free(a / common, b / common)
 }

@@ -4,7 +4,6 @@ import big { Integer, Nat }
 import ./conjugates
 import ./integers { one, without_factor }
 import ./root_sums { RootSum, Term, coefficient_of }
-import ./square_factors
 
 // Always in lowest terms, so each number has just one form. Zero is 0/1.
 pub type Quotient { pub readonly numerator: RootSum, pub readonly denominator: Nat }
@@ -42,27 +41,21 @@ pub fn Quotient.new(take numerator: RootSum, take denominator: Nat) -> Quotient 
 pub fn Quotient.zero() -> Quotient { Quotient { numerator: RootSum.zero(), denominator: one } }
 
 pub fn Quotient.whole(take n: Integer) -> Quotient {
-  Quotient { numerator: RootSum.of(Term { coefficient: n, radicand: one }), denominator: one }
+  Quotient { numerator: RootSum.of(Term.whole(n)), denominator: one }
 }
 
 pub fn Quotient.fraction(numerator: Integer, denominator: Integer) -> Quotient {
   require not denominator.is_zero()
 
   coefficient = if denominator.negative { numerator.neg() } else { numerator }
-  Quotient(RootSum.of(Term { coefficient, radicand: one }), denominator.magnitude)
+  Quotient(RootSum.of(Term.whole(coefficient)), denominator.magnitude)
 }
 
 pub fn Quotient.sqrt(n: Int) -> Quotient {
   require n >= 0
 
   if n == 0 { return Quotient.zero() }
-  split = square_factors.split(n)
-  term = Term {
-    coefficient: Integer.from_int(split.outside),
-    radicand: Nat.from_u64(u64(split.inside)),
-  }
-
-  Quotient { numerator: RootSum.of(term), denominator: one }
+  Quotient { numerator: RootSum.of(Term.sqrt(n)), denominator: one }
 }
 
 pub fn Quotient.neg(self) -> Quotient { Quotient { ..self, numerator: @numerator.neg() } }

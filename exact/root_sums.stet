@@ -5,17 +5,36 @@
 
 import big { Integer, Nat }
 import ./common_factors { gcd }
+import ./divisibility { is_square_free }
 import ./integers { one, times, without_factor }
+import ./square_factors
 
 // Stands for coefficient·√radicand. A whole number has the radicand 1.
-pub data Term { coefficient: Integer, radicand: Nat }
+pub type Term { pub readonly coefficient: Integer, pub readonly radicand: Nat }
+  claim is_square_free(@radicand.value())
 
-pub fn Term.root(radicand: Nat) -> Term { Term { coefficient: Integer.from_int(1), radicand } }
+pub fn Term.whole(take n: Integer) -> Term { Term { coefficient: n, radicand: one } }
+
+pub fn Term.sqrt(n: Int) -> Term {
+  require n >= 1
+
+  split = square_factors.split(n)
+  Term { coefficient: Integer.from_int(split.outside), radicand: Nat.from_u64(u64(split.inside)) }
+}
+
+// Returns another multiple of the same root.
+fn Term.with_coefficient(self, take coefficient: Integer) -> Term {
+  Term { coefficient, radicand: @radicand }
+}
+
+// Returns the root without its coefficient.
+pub fn Term.root(self) -> Term { @with_coefficient(Integer.from_int(1)) }
 
 // √a·√b is g·√(a/g · b/g), where g is their greatest common divisor. That has no square factor
 // either, so a product never has to be factored.
 pub fn Term.mul(self, other: Term) -> Term {
   common = gcd(@radicand, other.radicand)
+  proof divisibility.cofactors_are_square_free(@radicand.value(), other.radicand.value())
   Term {
     coefficient: times(@coefficient.mul(other.coefficient), common),
     radicand: without_factor(@radicand, common).mul(without_factor(other.radicand, common)),
@@ -82,7 +101,7 @@ pub fn RootSum.neg(self) -> RootSum {
     coefficient_of(result.terms, r) == -coefficient_of(@terms, r)
   }
 
-  RootSum { terms: @terms.map(term => Term { ..term, coefficient: term.coefficient.neg() }) }
+  RootSum { terms: @terms.map(term => term.with_coefficient(term.coefficient.neg())) }
 }
 
 // Multiplies by a positive whole number.
@@ -94,9 +113,7 @@ pub fn RootSum.times(self, factor: Nat) -> RootSum {
     coefficients_scale(@terms, result.terms, factor.value(), r)
   }
 
-  RootSum {
-    terms: @terms.map(term => Term { ..term, coefficient: times(term.coefficient, factor) }),
-  }
+  RootSum { terms: @terms.map(term => term.with_coefficient(times(term.coefficient, factor))) }
 }
 
 // Returns the largest factor of n that divides every coefficient.
@@ -122,7 +139,7 @@ pub fn RootSum.without_factor(self, factor: Nat) -> RootSum {
     terms: @terms.map(term => {
       magnitude = without_factor(term.coefficient.magnitude, factor)
       coefficient = Integer.from_sign_and_magnitude(term.coefficient.negative, magnitude)
-      Term { ..term, coefficient }
+      term.with_coefficient(coefficient)
     }),
   }
 }
@@ -155,7 +172,7 @@ pub fn RootSum.add(self, other: RootSum) -> RootSum {
       j += 1
     } else {
       coefficient = left.coefficient.add(right.coefficient)
-      if not coefficient.is_zero() { terms.push(Term { ..left, coefficient }) }
+      if not coefficient.is_zero() { terms.push(left.with_coefficient(coefficient)) }
       i += 1
       j += 1
     }
@@ -169,7 +186,11 @@ pub fn RootSum.add(self, other: RootSum) -> RootSum {
 pub fn RootSum.mul(self, other: RootSum) -> RootSum {
   var coefficients = Map<Nat, Integer>()
   for left in @terms {
+    invariant every radicand, _ in coefficients { is_square_free(radicand.value()) }
+
     for right in other.terms {
+      invariant every radicand, _ in coefficients { is_square_free(radicand.value()) }
+
       product = left.mul(right)
       edit total = coefficients.get_or_insert(product.radicand, Integer.from_int(0))
       total = total.add(product.coefficient)
@@ -180,6 +201,8 @@ pub fn RootSum.mul(self, other: RootSum) -> RootSum {
 }
 
 fn RootSum.of_coefficients(take coefficients: Map<Nat, Integer>) -> RootSum {
+  proved require every radicand, _ in coefficients { is_square_free(radicand.value()) }
+
   var entries = coefficients.into_list()
   entries.sort_with((a, b) => a.0.compare(b.0) < 0)
   prove every j in 0..entries.size {

@@ -2,7 +2,7 @@
 
 import ./bounds
 import ./conjugates
-import ./root_sums { RootSum, Term }
+import ./root_sums { RootSum }
 
 // Each independent root makes squaring about four times as slow, so a sum with more than this many
 // has its bounds narrowed instead. Both ways are exact.
@@ -30,7 +30,7 @@ fn sign_by_squaring(sum: RootSum) -> Int {
 
   // Multiplying b by one of its own roots keeps its sign, and removes the prime that its terms
   // share.
-  root = RootSum.of(Term.root(halves.with_root.terms[0].radicand))
+  root = RootSum.of(halves.with_root.terms[0].root())
   b = sign(halves.with_root.mul(root))
   if a == 0 or a == b { b } else { a * sign(halves.difference_of_squares()) }
 }

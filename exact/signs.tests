@@ -1,9 +1,10 @@
-import big { Integer, Nat }
+import big { Integer }
+import ./root_sums { Term }
 
-const radicands: List<u64> = [2, 3, 5, 6, 7, 10, 14, 15, 21, 30, 35, 11]
+const radicands: List<Int> = [2, 3, 5, 6, 7, 10, 14, 15, 21, 30, 35, 11]
 
-fn term(coefficient: Integer, radicand: u64) -> RootSum {
-  RootSum.of(Term { coefficient, radicand: Nat.from_u64(radicand) })
+fn term(coefficient: Integer, radicand: Int) -> RootSum {
+  RootSum.of(Term.whole(coefficient).mul(Term.sqrt(radicand)))
 }
 
 fn sum_of(parts: [(i8, u8)]) -> RootSum {
