@@ -184,6 +184,13 @@ pub proof fn divides_multiple(factor: Int, times: Int) {
   claim divides(factor, factor * times) and factor * times / factor == times
 }
 
+pub proof fn divides_scales(factor: Int, n: Int, times: Int) {
+  require times >= 1
+  claim if divides(factor, n) { divides(factor * times, n * times) }
+
+  if divides(factor, n) { divides_multiple(factor * times, n / factor) }
+}
+
 pub proof fn divides_combination(factor: Int, x: Int, y: Int, a: Int, b: Int) {
   claim if divides(factor, x) and divides(factor, y) { divides(factor, a * x + b * y) }
 

@@ -2,12 +2,18 @@
 
 import big { Integer, Nat }
 import ./conjugates
+import ./divisibility { divides }
 import ./integers { one, without_factor }
-import ./root_sums { RootSum, Term, coefficient_of }
+import ./root_sums { Factor, RootSum, Term, coefficient_of, divides_all, is_multiple }
 
 // Always in lowest terms, so each number has just one form. Zero is 0/1.
 pub type Quotient { pub readonly numerator: RootSum, pub readonly denominator: Nat }
   claim @denominator.value() > 0
+  claim is_in_lowest_terms(@numerator.terms, @denominator.value())
+
+pub spec fn is_in_lowest_terms(terms: [Term], denominator: Int) -> Bool {
+  every k in 2..=denominator { not (divides(k, denominator) and divides_all(k, terms)) }
+}
 
 // The coefficient of √radicand in the numerator.
 pub spec fn Quotient.coefficient(self, radicand: Nat) -> Int {
@@ -31,10 +37,46 @@ pub fn Quotient.new(take numerator: RootSum, take denominator: Nat) -> Quotient 
   }
 
   common = numerator.common_factor(denominator)
-  if common == one { return Quotient { numerator, denominator } }
-  Quotient {
-    numerator: numerator.without_factor(common),
-    denominator: without_factor(denominator, common),
+  if common == one {
+    proof nothing_else_is_common(numerator, denominator, common, numerator, denominator)
+    return Quotient { numerator, denominator }
+  }
+
+  (top, bottom) = (numerator.without_factor(common), without_factor(denominator, common))
+  proof nothing_else_is_common(numerator, denominator, common, top, bottom)
+  Quotient { numerator: top, denominator: bottom }
+}
+
+// If k still divided everything, k · common would have been a larger common factor.
+proof fn nothing_else_is_common(
+  numerator: RootSum,
+  denominator: Nat,
+  common: Nat,
+  top: RootSum,
+  bottom: Nat,
+) {
+  require common.value() >= 1, bottom.value() * common.value() == denominator.value()
+  require is_multiple(numerator.terms, top.terms, common.value())
+  require every k: Factor {
+    if divides(k.value, denominator.value()) and divides_all(k.value, numerator.terms) {
+      divides(k.value, common.value())
+    }
+  }
+
+  claim is_in_lowest_terms(top.terms, bottom.value())
+
+  prove every k in 2..=bottom.value() {
+    not (divides(k, bottom.value()) and divides_all(k, top.terms))
+  } by {
+    larger = Factor { value: k * common.value() }
+    divisibility.divides_scales(k, bottom.value(), common.value())
+    prove every i in 0..top.terms.size {
+      divides(larger.value, numerator.terms[i].coefficient.magnitude.value())
+    } by {
+      divisibility.divides_scales(k, top.terms[i].coefficient.magnitude.value(), common.value())
+    }
+
+    prove divides(larger.value, common.value())
   }
 }
 

@@ -5,7 +5,7 @@
 
 import big { Integer, Nat }
 import ./common_factors { gcd }
-import ./divisibility { is_square_free }
+import ./divisibility { divides, is_square_free }
 import ./integers { one, times, without_factor }
 import ./square_factors
 
@@ -60,13 +60,16 @@ pub spec fn coefficient_of(terms: [Term], radicand: Nat) -> Int {
   })
 }
 
-proof fn coefficients_scale(terms: [Term], scaled: [Term], factor: Int, radicand: Nat) {
-  require scaled.size == terms.size
-  require every i in 0..terms.size {
+// Whether `scaled` is `terms`, with each coefficient multiplied by `factor`.
+pub spec fn is_multiple(scaled: [Term], terms: [Term], factor: Int) -> Bool {
+  scaled.size == terms.size and every i in 0..terms.size {
     scaled[i].radicand == terms[i].radicand
       and scaled[i].coefficient.value() == terms[i].coefficient.value() * factor
   }
+}
 
+proof fn coefficients_scale(terms: [Term], scaled: [Term], factor: Int, radicand: Nat) {
+  require is_multiple(scaled, terms, factor)
   decreases terms.size
   claim coefficient_of(scaled, radicand) == coefficient_of(terms, radicand) * factor
 
@@ -116,12 +119,35 @@ pub fn RootSum.times(self, factor: Nat) -> RootSum {
   RootSum { terms: @terms.map(term => term.with_coefficient(times(term.coefficient, factor))) }
 }
 
+pub spec fn divides_all(factor: Int, terms: [Term]) -> Bool {
+  every term in terms { divides(factor, term.coefficient.magnitude.value()) }
+}
+
+// An `every` over Int would only cover numbers of 64 bits.
+pub spec data Factor { value: Int }
+
 // Returns the largest factor of n that divides every coefficient.
 pub fn RootSum.common_factor(self, n: Nat) -> Nat {
+  claim every k: Factor {
+    divides(k.value, result.value())
+      == (divides(k.value, n.value()) and divides_all(k.value, @terms))
+  }
+
   var common = n
-  for term in @terms {
+  for at, term in @terms {
+    invariant every k: Factor {
+      divides(k.value, common.value())
+        == (divides(k.value, n.value()) and divides_all(k.value, @terms[..at]))
+    }
+
     if common == one { break }
+    spec (a, b) = (common.value(), term.coefficient.magnitude.value())
     common = gcd(common, term.coefficient.magnitude)
+    prove every k: Factor {
+      divides(k.value, common.value()) == (divides(k.value, a) and divides(k.value, b))
+    } by {
+      divisibility.common_factor(k.value, a, b)
+    }
   }
 
   common
@@ -129,6 +155,7 @@ pub fn RootSum.common_factor(self, n: Nat) -> Nat {
 
 // Divides by a number that's known to be a factor of every coefficient.
 pub fn RootSum.without_factor(self, factor: Nat) -> RootSum {
+  claim is_multiple(@terms, result.terms, factor.value())
   claim every r: Nat {
     coefficient_of(result.terms, r) * factor.value() == coefficient_of(@terms, r)
   } by {
