@@ -11,9 +11,15 @@ pub module
 import big { Integer }
 import ./exact/conjugates
 import ./exact/notation
-import ./exact/quotients { Quotient, is_sum }
+import ./exact/quotients { Quotient }
 import ./exact/rounding { scaled }
 import ./exact/signs
+import ./theory/numbers
+import ./theory/sums
+
+pub type Root = sums.Root
+
+pub type Number = numbers.Number
 
 // An integer type that a Surd can use.
 pub trait Whole: Owned + Copy {
@@ -71,6 +77,9 @@ Problem is Shown {
 // A number such as (1 + √5)/2, in which each coefficient, each radicand and the denominator fit in
 // a T. A number has only one form, so == compares values, and a Surd can be a Map's key.
 pub type Surd<T: Whole = Int> { value: Quotient }
+
+// The number, as claims see it.
+pub spec fn Surd.number(self) -> Number { @value.value() }
 
 Surd is Equal
 
@@ -132,21 +141,27 @@ pub fn Surd.is_zero(self) -> Bool { @value.numerator.is_zero() }
 // Returns true if the number is whole or a fraction.
 pub fn Surd.is_rational(self) -> Bool { @value.numerator.to_integer() is not none }
 
-pub fn Surd.neg(self) -> Surd<T> fails Problem { Surd.checked(@value.neg()) }
+pub fn Surd.neg(self) -> Surd<T> fails Problem {
+  claim if succeeds { result.number().equals(@number().negated()) }
+
+  Surd.checked(@value.neg())
+}
 
 pub fn Surd.add(self, other: Surd<T>) -> Surd<T> fails Problem {
-  claim if succeeds { is_sum(result.value, @value, other.value) }
+  claim if succeeds { result.number().equals(@number().plus(other.number())) }
 
   Surd.checked(@value.add(other.value))
 }
 
 pub fn Surd.sub(self, other: Surd<T>) -> Surd<T> fails Problem {
-  claim if succeeds { is_sum(@value, result.value, other.value) }
+  claim if succeeds { result.number().equals(@number().minus(other.number())) }
 
   Surd.checked(@value.sub(other.value))
 }
 
 pub fn Surd.mul(self, other: Surd<T>) -> Surd<T> fails Problem {
+  claim if succeeds { result.number().equals(@number().times(other.number())) }
+
   Surd.checked(@value.mul(other.value))
 }
 

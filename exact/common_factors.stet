@@ -2,7 +2,7 @@
 // isn't proved, so this stands in for it.
 
 import big { Nat, limbs_value, place_value }
-import ./divisibility { greatest_common }
+import ../theory/divisibility { greatest_common }
 
 // Returns the greatest common divisor. If one number is 0, that's the other.
 pub fn gcd(a: Nat, b: Nat) -> Nat {

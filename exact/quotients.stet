@@ -2,9 +2,10 @@
 
 import big { Integer, Nat }
 import ./conjugates
-import ./divisibility { divides }
+import ../theory/divisibility { divides }
+import ../theory/numbers { Number }
 import ./integers { one, without_factor }
-import ./root_sums { Factor, RootSum, Term, coefficient_of, divides_all, is_multiple }
+import ./root_sums { Factor, RootSum, Term, divides_all, is_multiple }
 
 // Always in lowest terms, so each number has just one form. Zero is 0/1.
 pub type Quotient { pub readonly numerator: RootSum, pub readonly denominator: Nat }
@@ -15,26 +16,14 @@ pub spec fn is_in_lowest_terms(terms: [Term], denominator: Int) -> Bool {
   every k in 2..=denominator { not (divides(k, denominator) and divides_all(k, terms)) }
 }
 
-// The coefficient of √radicand in the numerator.
-pub spec fn Quotient.coefficient(self, radicand: Nat) -> Int {
-  coefficient_of(@numerator.terms, radicand)
-}
-
-// Whether total = a + b, root by root. The fractions are compared by multiplying across.
-pub spec fn is_sum(total: Quotient, a: Quotient, b: Quotient) -> Bool {
-  every r: Nat {
-    total.coefficient(r) * (a.denominator.value() * b.denominator.value())
-      == (a.coefficient(r) * b.denominator.value() + b.coefficient(r) * a.denominator.value())
-        * total.denominator.value()
-  }
+// The number, as claims see it.
+pub spec fn Quotient.value(self) -> Number {
+  Number { sum: @numerator.value(), denominator: @denominator.value() }
 }
 
 pub fn Quotient.new(take numerator: RootSum, take denominator: Nat) -> Quotient {
   require not denominator.is_zero()
-  claim every r: Nat {
-    result.coefficient(r) * (old denominator).value()
-      == coefficient_of((old numerator).terms, r) * result.denominator.value()
-  }
+  claim result.value().equals(Number { sum: numerator.value(), denominator: denominator.value() })
 
   common = numerator.common_factor(denominator)
   if common == one {
@@ -100,22 +89,28 @@ pub fn Quotient.sqrt(n: Int) -> Quotient {
   Quotient { numerator: RootSum.of(Term.sqrt(n)), denominator: one }
 }
 
-pub fn Quotient.neg(self) -> Quotient { Quotient { ..self, numerator: @numerator.neg() } }
+pub fn Quotient.neg(self) -> Quotient {
+  claim result.value().equals(@value().negated())
+
+  Quotient { ..self, numerator: @numerator.neg() }
+}
 
 pub fn Quotient.add(self, other: Quotient) -> Quotient {
-  claim is_sum(result, self, other)
+  claim result.value().equals(@value().plus(other.value()))
 
   numerator = @numerator.times(other.denominator).add(other.numerator.times(@denominator))
   Quotient(numerator, @denominator.mul(other.denominator))
 }
 
 pub fn Quotient.sub(self, other: Quotient) -> Quotient {
-  claim is_sum(self, result, other)
+  claim result.value().equals(@value().minus(other.value()))
 
   @add(other.neg())
 }
 
 pub fn Quotient.mul(self, other: Quotient) -> Quotient {
+  claim result.value().equals(@value().times(other.value()))
+
   Quotient(@numerator.mul(other.numerator), @denominator.mul(other.denominator))
 }
 

@@ -5,13 +5,18 @@
 
 import big { Integer, Nat }
 import ./common_factors { gcd }
-import ./divisibility { divides, is_square_free }
+import ../theory/divisibility { divides, is_square_free }
 import ./integers { one, times, without_factor }
 import ./square_factors
+import ../theory/sums { Radicand, Root, multiple, product, same }
 
 // Stands for coefficient·√radicand. A whole number has the radicand 1.
 pub type Term { pub readonly coefficient: Integer, pub readonly radicand: Nat }
   claim is_square_free(@radicand.value())
+
+pub spec fn Term.value(self) -> Root {
+  Root { coefficient: @coefficient.value(), radicand: @radicand.value() }
+}
 
 pub fn Term.whole(take n: Integer) -> Term { Term { coefficient: n, radicand: one } }
 
@@ -33,6 +38,8 @@ pub fn Term.root(self) -> Term { @with_coefficient(Integer.from_int(1)) }
 // √a·√b is g·√(a/g · b/g), where g is their greatest common divisor. That has no square factor
 // either, so a product never has to be factored.
 pub fn Term.mul(self, other: Term) -> Term {
+  claim result.value() == @value().times(other.value())
+
   common = gcd(@radicand, other.radicand)
   proof divisibility.cofactors_are_square_free(@radicand.value(), other.radicand.value())
   Term {
@@ -52,13 +59,20 @@ pub spec fn are_tidy(terms: [Term]) -> Bool {
 }
 
 // The coefficient of √radicand in a list of terms.
-pub spec fn coefficient_of(terms: [Term], radicand: Nat) -> Int {
-  terms.sum(term => if term.radicand.value() == radicand.value() {
-    term.coefficient.value()
-  } else {
-    0
-  })
+pub spec fn coefficient_of(terms: [Term], radicand: Int) -> Int {
+  terms.sum(term => if term.radicand.value() == radicand { term.coefficient.value() } else { 0 })
 }
+
+pub spec fn values(terms: [Term]) -> [Root] {
+  claim every r: Radicand {
+    sums.coefficient(result, r.value) == coefficient_of(terms, r.value)
+  }
+
+  terms.map(term => term.value())
+}
+
+// The sum, as claims see it.
+pub spec fn RootSum.value(self) -> [Root] { values(@terms) }
 
 // Whether `scaled` is `terms`, with each coefficient multiplied by `factor`.
 pub spec fn is_multiple(scaled: [Term], terms: [Term], factor: Int) -> Bool {
@@ -68,7 +82,7 @@ pub spec fn is_multiple(scaled: [Term], terms: [Term], factor: Int) -> Bool {
   }
 }
 
-proof fn coefficients_scale(terms: [Term], scaled: [Term], factor: Int, radicand: Nat) {
+proof fn coefficients_scale(terms: [Term], scaled: [Term], factor: Int, radicand: Int) {
   require is_multiple(scaled, terms, factor)
   decreases terms.size
   claim coefficient_of(scaled, radicand) == coefficient_of(terms, radicand) * factor
@@ -100,8 +114,8 @@ pub fn RootSum.filter(self, keep: pure fn(Term) -> Bool) -> RootSum {
 }
 
 pub fn RootSum.neg(self) -> RootSum {
-  claim every r: Nat {
-    coefficient_of(result.terms, r) == -coefficient_of(@terms, r)
+  claim every r: Radicand {
+    coefficient_of(result.terms, r.value) == -coefficient_of(@terms, r.value)
   }
 
   RootSum { terms: @terms.map(term => term.with_coefficient(term.coefficient.neg())) }
@@ -110,10 +124,10 @@ pub fn RootSum.neg(self) -> RootSum {
 // Multiplies by a positive whole number.
 pub fn RootSum.times(self, factor: Nat) -> RootSum {
   require not factor.is_zero()
-  claim every r: Nat {
-    coefficient_of(result.terms, r) == coefficient_of(@terms, r) * factor.value()
+  claim every r: Radicand {
+    coefficient_of(result.terms, r.value) == coefficient_of(@terms, r.value) * factor.value()
   } by {
-    coefficients_scale(@terms, result.terms, factor.value(), r)
+    coefficients_scale(@terms, result.terms, factor.value(), r.value)
   }
 
   RootSum { terms: @terms.map(term => term.with_coefficient(times(term.coefficient, factor))) }
@@ -156,10 +170,10 @@ pub fn RootSum.common_factor(self, n: Nat) -> Nat {
 // Divides by a number that's known to be a factor of every coefficient.
 pub fn RootSum.without_factor(self, factor: Nat) -> RootSum {
   claim is_multiple(@terms, result.terms, factor.value())
-  claim every r: Nat {
-    coefficient_of(result.terms, r) * factor.value() == coefficient_of(@terms, r)
+  claim every r: Radicand {
+    coefficient_of(result.terms, r.value) * factor.value() == coefficient_of(@terms, r.value)
   } by {
-    coefficients_scale(result.terms, @terms, factor.value(), r)
+    coefficients_scale(result.terms, @terms, factor.value(), r.value)
   }
 
   RootSum {
@@ -172,15 +186,16 @@ pub fn RootSum.without_factor(self, factor: Nat) -> RootSum {
 }
 
 pub fn RootSum.add(self, other: RootSum) -> RootSum {
-  claim every r: Nat {
-    coefficient_of(result.terms, r) == coefficient_of(@terms, r) + coefficient_of(other.terms, r)
+  claim every r: Radicand {
+    coefficient_of(result.terms, r.value)
+      == coefficient_of(@terms, r.value) + coefficient_of(other.terms, r.value)
   }
 
   var terms = List<Term>(), i = 0, j = 0
   while i < @terms.size and j < other.terms.size {
-    invariant every r: Nat {
-      coefficient_of(terms, r)
-        == coefficient_of(@terms[..i], r) + coefficient_of(other.terms[..j], r)
+    invariant every r: Radicand {
+      coefficient_of(terms, r.value)
+        == coefficient_of(@terms[..i], r.value) + coefficient_of(other.terms[..j], r.value)
     }
 
     invariant i == @terms.size
@@ -211,24 +226,42 @@ pub fn RootSum.add(self, other: RootSum) -> RootSum {
 }
 
 pub fn RootSum.mul(self, other: RootSum) -> RootSum {
+  claim same(result.value(), product(@value(), other.value()))
+
   var coefficients = Map<Nat, Integer>()
-  for left in @terms {
-    invariant every radicand, _ in coefficients { is_square_free(radicand.value()) }
+  for i, left in @terms {
+    invariant gathers(coefficients, product(@value()[..i], other.value()))
 
-    for right in other.terms {
-      invariant every radicand, _ in coefficients { is_square_free(radicand.value()) }
+    spec done = product(@value()[..i], other.value())
+    for j, right in other.terms {
+      invariant gathers(coefficients, done + left.value().times_each(other.value()[..j]))
 
-      product = left.mul(right)
-      edit total = coefficients.get_or_insert(product.radicand, Integer.from_int(0))
-      total = total.add(product.coefficient)
+      term = left.mul(right)
+      edit total = coefficients.get_or_insert(term.radicand, Integer.from_int(0))
+      total = total.add(term.coefficient)
     }
   }
 
   RootSum.of_coefficients(coefficients)
 }
 
+// Whether a Map from radicands to coefficients adds up to this sum.
+spec fn gathers(coefficients: Map<Nat, Integer>, sum: [Root]) -> Bool {
+  (every radicand, _ in coefficients { is_square_free(radicand.value()) }) and every r: Radicand {
+    gathered(coefficients, r.value) == sums.coefficient(sum, r.value)
+  }
+}
+
+spec fn gathered(coefficients: Map<Nat, Integer>, radicand: Int) -> Int {
+  coefficients.entry_list()
+    .sum(entry => if entry.key.value() == radicand { entry.value.value() } else { 0 })
+}
+
 fn RootSum.of_coefficients(take coefficients: Map<Nat, Integer>) -> RootSum {
   proved require every radicand, _ in coefficients { is_square_free(radicand.value()) }
+  claim every r: Radicand {
+    coefficient_of(result.terms, r.value) == gathered(coefficients, r.value)
+  }
 
   var entries = coefficients.into_list()
   entries.sort_with((a, b) => a.0.compare(b.0) < 0)
@@ -242,6 +275,10 @@ fn RootSum.of_coefficients(take coefficients: Map<Nat, Integer>) -> RootSum {
   for at, (radicand, coefficient) in entries {
     invariant at == entries.size
       or every term in terms { term.radicand.value() < entries[at].0.value() }
+    invariant every r: Radicand {
+      coefficient_of(terms, r.value)
+        == entries[..at].sum(entry => if entry.0.value() == r.value { entry.1.value() } else { 0 })
+    }
 
     if not coefficient.is_zero() { terms.push(Term { coefficient, radicand }) }
   }

@@ -1,6 +1,6 @@
 // Pulls square factors out from under a root, as in √72 = 6√2.
 
-import ./divisibility { are_coprime, has_no_factor_below, is_square_free }
+import ../theory/divisibility { are_coprime, has_no_factor_below, is_square_free }
 
 // Stands for outside·√inside.
 pub data Split { outside: Int, inside: Int }
