@@ -103,6 +103,8 @@ fn Surd.checked(take value: Quotient) -> Surd<T> fails Problem {
 }
 
 pub fn Surd.whole(n: Int) -> Surd<T> fails Problem {
+  claim if succeeds { result.number().equals(Number.whole(n)) }
+
   Surd.checked(Quotient.whole(Integer.from_int(n)))
 }
 
@@ -172,16 +174,20 @@ pub fn Surd.mul(self, other: Surd<T>) -> Surd<T> fails Problem {
 // refused. √2 + √3 + √6 has two, since √6 is √2·√3.
 pub fn Surd.div(self, divisor: Surd<T>, max_roots: Size = default_max_roots) -> Surd<T>
     fails Problem {
+  claim if succeeds { divisor.number().times(result.number()).equals(@number()) }
+
   if divisor.is_zero() { fail :division_by_zero }
   if conjugates.has_more_independent_roots(divisor.value.numerator, max_roots) {
     fail :too_many_roots(max_roots)
   }
 
-  Surd.checked(@value.mul(divisor.value.reciprocal()))
+  Surd.checked(@value.div(divisor.value))
 }
 
 // Returns 1 divided by the number. See `div` for `max_roots`.
 pub fn Surd.reciprocal(self, max_roots: Size = default_max_roots) -> Surd<T> fails Problem {
+  claim if succeeds { @number().times(result.number()).equals(Number.whole(1)) }
+
   Surd<T>.whole(1).div(self, max_roots)
 }
 

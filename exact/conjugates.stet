@@ -4,24 +4,43 @@
 // conjugate is a - b, and their product a² - b² has no p under any root.
 
 import big { Nat }
+import ../theory/products
+import ../theory/sums { Root, multiple, product, same }
+import ./common_factors { gcd }
 import ./integers { one }
 import ./root_sums { RootSum, Term }
 
 pub data Halves { without_root: RootSum, with_root: RootSum }
 
-// Splits a sum by one of the primes under its roots. Returns none if it has no roots.
-pub fn halves(sum: RootSum) -> Halves? {
-  factor = try splitting_factor(sum.terms)
-  Halves {
-    without_root: sum.filter(term => not has_factor(term, factor)),
-    with_root: sum.filter(term => has_factor(term, factor)),
-  }
+// a + b
+pub spec fn Halves.total(self) -> [Root] { @without_root.value() + @with_root.value() }
+
+// a - b
+pub spec fn Halves.difference(self) -> [Root] {
+  multiple(@with_root.value(), -1) + @without_root.value()
 }
 
-pub fn Halves.conjugate(self) -> RootSum { @without_root.add(@with_root.neg()) }
+// Splits a sum by one of the primes under its roots. Returns none if it has no roots.
+pub fn halves(sum: RootSum) -> Halves? {
+  claim if result is some(found) { same(found.total(), sum.value()) }
+  claim (result is none) == every term in sum.terms { term.radicand == one }
+
+  factor = try splitting_factor(sum.terms)
+  (with_root, without_root) = sum.partition(term => has_factor(term, factor))
+  Halves { without_root, with_root }
+}
+
+pub fn Halves.conjugate(self) -> RootSum {
+  claim same(result.value(), @difference())
+
+  @without_root.add(@with_root.neg())
+}
 
 // Returns the sum times its conjugate.
 pub fn Halves.difference_of_squares(self) -> RootSum {
+  claim same(result.value(), product(@total(), @difference()))
+
+  proof products.difference_of_squares(@without_root.value(), @with_root.value())
   @without_root.mul(@without_root).add(@with_root.mul(@with_root).neg())
 }
 
@@ -47,7 +66,7 @@ pub fn has_more_independent_roots(sum: RootSum, limit: Size) -> Bool {
 fn splitting_factor(terms: [Term]) -> Nat? {
   var factor = (try terms.last_where(term => term.radicand != one)).radicand
   for term in terms {
-    common = factor.gcd(term.radicand)
+    common = gcd(factor, term.radicand)
     if common != one { factor = common }
   }
 
@@ -55,4 +74,4 @@ fn splitting_factor(terms: [Term]) -> Nat? {
 }
 
 // This is only for a factor that `splitting_factor` chose.
-fn has_factor(term: Term, factor: Nat) -> Bool { term.radicand.gcd(factor) != one }
+fn has_factor(term: Term, factor: Nat) -> Bool { gcd(term.radicand, factor) != one }

@@ -1,9 +1,14 @@
 // A sum of roots over a whole denominator, with no limit on the size of its numbers.
 
+part proofs/quotients
+
 import big { Integer, Nat }
 import ./conjugates
 import ../theory/divisibility { divides }
+import ../theory/laws
+import ../theory/products
 import ../theory/numbers { Number }
+import ../theory/sums { multiple, same }
 import ./integers { one, without_factor }
 import ./root_sums { Factor, RootSum, Term, divides_all, is_multiple }
 
@@ -36,47 +41,20 @@ pub fn Quotient.new(take numerator: RootSum, take denominator: Nat) -> Quotient 
   Quotient { numerator: top, denominator: bottom }
 }
 
-// If k still divided everything, k · common would have been a larger common factor.
-proof fn nothing_else_is_common(
-  numerator: RootSum,
-  denominator: Nat,
-  common: Nat,
-  top: RootSum,
-  bottom: Nat,
-) {
-  require common.value() >= 1, bottom.value() * common.value() == denominator.value()
-  require is_multiple(numerator.terms, top.terms, common.value())
-  require every k: Factor {
-    if divides(k.value, denominator.value()) and divides_all(k.value, numerator.terms) {
-      divides(k.value, common.value())
-    }
-  }
+fn Quotient.of(take sum: RootSum) -> Quotient { Quotient { numerator: sum, denominator: one } }
 
-  claim is_in_lowest_terms(top.terms, bottom.value())
-
-  prove every k in 2..=bottom.value() {
-    not (divides(k, bottom.value()) and divides_all(k, top.terms))
-  } by {
-    larger = Factor { value: k * common.value() }
-    divisibility.divides_scales(k, bottom.value(), common.value())
-    prove every i in 0..top.terms.size {
-      divides(larger.value, numerator.terms[i].coefficient.magnitude.value())
-    } by {
-      divisibility.divides_scales(k, top.terms[i].coefficient.magnitude.value(), common.value())
-    }
-
-    prove divides(larger.value, common.value())
-  }
-}
-
-pub fn Quotient.zero() -> Quotient { Quotient { numerator: RootSum.zero(), denominator: one } }
+pub fn Quotient.zero() -> Quotient { Quotient.of(RootSum.zero()) }
 
 pub fn Quotient.whole(take n: Integer) -> Quotient {
-  Quotient { numerator: RootSum.of(Term.whole(n)), denominator: one }
+  claim result.value().equals(Number.whole(n.value()))
+
+  Quotient.of(RootSum.of(Term.whole(n)))
 }
 
 pub fn Quotient.fraction(numerator: Integer, denominator: Integer) -> Quotient {
   require not denominator.is_zero()
+  claim result.value()
+    .equals(Number.fraction(numerator.value() * denominator.sign(), denominator.magnitude.value()))
 
   coefficient = if denominator.negative { numerator.neg() } else { numerator }
   Quotient(RootSum.of(Term.whole(coefficient)), denominator.magnitude)
@@ -86,7 +64,7 @@ pub fn Quotient.sqrt(n: Int) -> Quotient {
   require n >= 0
 
   if n == 0 { return Quotient.zero() }
-  Quotient { numerator: RootSum.of(Term.sqrt(n)), denominator: one }
+  Quotient.of(RootSum.of(Term.sqrt(n)))
 }
 
 pub fn Quotient.neg(self) -> Quotient {
@@ -114,20 +92,75 @@ pub fn Quotient.mul(self, other: Quotient) -> Quotient {
   Quotient(@numerator.mul(other.numerator), @denominator.mul(other.denominator))
 }
 
+pub fn Quotient.div(self, divisor: Quotient) -> Quotient {
+  require not divisor.numerator.is_zero()
+  claim divisor.value().times(result.value()).equals(@value())
+
+  reciprocal = divisor.reciprocal()
+  quotient = @mul(reciprocal)
+  proof laws.quotient_multiplies_back(
+    @value(),
+    divisor.value(),
+    reciprocal.value(),
+    quotient.value(),
+  )
+  quotient
+}
+
 // Clears the roots from the denominator of 1/self. Each independent root can double both the number
 // of terms and their length.
 pub fn Quotient.reciprocal(self) -> Quotient {
   require not @numerator.is_zero()
+  claim @value().times(result.value()).equals(Number.whole(1))
 
   // A common factor is set aside, or it would be squared again for each root.
   common = @numerator.common_factor(Nat.zero())
+  spec factor = common.value()
   sum = @numerator.without_factor(common)
   scale = Quotient.fraction(@denominator.to_integer(), common.to_integer())
+  proof scale_leaves_sum(self, factor, sum, scale.value())
 
   // With no roots left, the sum is 1 or -1, which is its own reciprocal.
-  halves = conjugates.halves(sum) else return scale.mul(Quotient(sum, one))
-  simpler = Quotient(halves.difference_of_squares(), one)
+  halves = conjugates.halves(sum) else {
+    proof only_a_sign_is_left(@numerator, factor, sum)
+    spec sign = Number.of(sum.value())
+    answer = scale.mul(Quotient.of(sum))
+    proof laws.one_more_factor(@value(), scale.value(), sign, sign, answer.value(), Number.whole(1))
+    return answer
+  }
+
+  // self · partial is `simpler`, so self · partial · rest is 1.
+  simpler = Quotient.of(halves.difference_of_squares())
+  conjugate = Quotient.of(halves.conjugate())
+  partial = scale.mul(conjugate)
 
   // allow(may-not-terminate): `simpler` has fewer independent roots than `sum`.
-  scale.mul(Quotient(halves.conjugate(), one)).mul(simpler.reciprocal())
+  rest = simpler.reciprocal()
+  answer = partial.mul(rest)
+  proof {
+    products.product_keeps_same(
+      sum.value(),
+      conjugate.value().sum,
+      halves.total(),
+      halves.difference(),
+    )
+    laws.one_more_factor(
+      @value(),
+      scale.value(),
+      Number.of(sum.value()),
+      conjugate.value(),
+      partial.value(),
+      simpler.value(),
+    )
+    laws.one_more_factor(
+      @value(),
+      partial.value(),
+      simpler.value(),
+      rest.value(),
+      answer.value(),
+      Number.whole(1),
+    )
+  }
+
+  answer
 }

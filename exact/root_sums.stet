@@ -109,8 +109,27 @@ pub fn RootSum.to_integer(self) -> Integer? {
   }
 }
 
-pub fn RootSum.filter(self, keep: pure fn(Term) -> Bool) -> RootSum {
-  RootSum { terms: @terms.filter(keep) }
+// Returns the terms that pass a test, and then the rest.
+pub fn RootSum.partition(self, test: pure fn(Term) -> Bool) -> (RootSum, RootSum) {
+  claim same(result.0.value() + result.1.value(), @value())
+
+  var passed = List<Term>(), rest = List<Term>()
+  for at, term in @terms {
+    invariant every r: Radicand {
+      coefficient_of(passed, r.value) + coefficient_of(rest, r.value)
+        == coefficient_of(@terms[..at], r.value)
+    }
+
+    invariant are_tidy(passed) and are_tidy(rest)
+    invariant at == @terms.size
+      or every done in passed { done.radicand.value() < @terms[at].radicand.value() }
+    invariant at == @terms.size
+      or every done in rest { done.radicand.value() < @terms[at].radicand.value() }
+
+    if test(term) { passed.push(term) } else { rest.push(term) }
+  }
+
+  (RootSum { terms: passed }, RootSum { terms: rest })
 }
 
 pub fn RootSum.neg(self) -> RootSum {

@@ -278,3 +278,47 @@ pub proof fn cofactors_are_square_free(a: Int, b: Int) {
 
   product_is_square_free(a / common, b / common)
 }
+
+// This is Gauss's lemma.
+pub proof fn divides_other_factor(a: Int, b: Int, c: Int) {
+  require a >= 1, b >= 0, c >= 0, greatest_common(a, b) == 1, divides(a, b * c)
+  claim divides(a, c)
+
+  if c >= 1 {
+    common_scales(a, b, c)
+    divides_multiple(a, c)
+    common_factor(a, c * a, c * b)
+  }
+}
+
+// There's only one way to write a number as a square times a number with no square factor.
+pub proof fn split_is_unique(x: Int, a: Int, y: Int, b: Int) {
+  require x >= 1, y >= 1, is_square_free(a), is_square_free(b), x * x * a == y * y * b
+  claim x == y and a == b
+
+  outside_divides(x, a, y, b)
+  outside_divides(y, b, x, a)
+}
+
+proof fn outside_divides(x: Int, a: Int, y: Int, b: Int) {
+  require x >= 1, y >= 1, a >= 1, is_square_free(b), x * x * a == y * y * b
+  claim divides(x, y)
+
+  common = greatest_common(x, y)
+  (p, q) = (x / common, y / common)
+  cofactors(x, y)
+  prove common * common * (p * p * a) == common * common * (q * q * b)
+  prove p * (p * a) == q * (q * b)
+
+  // p has nothing in common with q, so it divides b twice over.
+  divides_multiple(p, p * a)
+  divides_other_factor(p, q, q * b)
+  divides_other_factor(p, q, b)
+  prove p * a == q * (q * (b / p))
+  divides_multiple(p, a)
+  divides_other_factor(p, q, q * (b / p))
+  divides_other_factor(p, q, b / p)
+  divides_multiple(p * p, b / p / p)
+  prove square_divides(p, b) and p <= b
+  prove p == 1
+}

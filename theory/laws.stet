@@ -1,0 +1,85 @@
+// Shows that numbers follow the usual laws of arithmetic.
+
+import ./numbers { Number }
+import ./products
+import ./sums { Radicand, Root, coefficient, multiple, product, same }
+
+pub proof fn equals_is_transitive(a: Number, b: Number, c: Number) {
+  require a.equals(b), b.equals(c)
+  claim a.equals(c)
+
+  prove every r: Radicand {
+    coefficient(a.sum, r.value) * c.denominator == coefficient(c.sum, r.value) * a.denominator
+  } by {
+    (x, y, z) =
+      (coefficient(a.sum, r.value), coefficient(b.sum, r.value), coefficient(c.sum, r.value))
+    prove x * b.denominator == y * a.denominator and y * c.denominator == z * b.denominator
+    prove (x * c.denominator) * b.denominator == (z * a.denominator) * b.denominator
+  }
+}
+
+pub proof fn times_commutes(a: Number, b: Number) {
+  claim a.times(b).equals(b.times(a))
+
+  products.product_commutes(a.sum, b.sum)
+}
+
+pub proof fn times_associates(a: Number, b: Number, c: Number) {
+  claim a.times(b).times(c) == a.times(b.times(c))
+
+  products.product_associates(a.sum, b.sum, c.sum)
+}
+
+pub proof fn times_fraction(a: Number, numerator: Int, denominator: Int) {
+  require denominator >= 1
+  claim same(a.times(Number.fraction(numerator, denominator)).sum, multiple(a.sum, numerator))
+
+  products.product_commutes(a.sum, Number.fraction(numerator, denominator).sum)
+  products.product_with_whole(numerator, a.sum)
+}
+
+// Multiplying equal numbers by the same number, from either side, gives equal numbers.
+pub proof fn times_keeps_equal(a: Number, b: Number, factor: Number) {
+  require a.equals(b)
+  claim factor.times(a).equals(factor.times(b)) and a.times(factor).equals(b.times(factor))
+
+  common = multiple(a.sum, b.denominator)
+  products.product_scales(factor.sum, common, a.sum, b.denominator)
+  products.product_scales(factor.sum, common, b.sum, a.denominator)
+  prove same(
+    multiple(product(factor.sum, a.sum), b.denominator),
+    multiple(product(factor.sum, b.sum), a.denominator),
+  )
+  prove factor.times(a).equals(factor.times(b))
+  products.product_commutes(factor.sum, a.sum)
+  products.product_commutes(factor.sum, b.sum)
+}
+
+// If x·a is y, then x·(a·b) is y·b. This follows a product that's built one factor at a time.
+pub proof fn one_more_factor(x: Number, a: Number, y: Number, b: Number, ab: Number, yb: Number) {
+  require x.times(a).equals(y), ab.equals(a.times(b)), y.times(b).equals(yb)
+  claim x.times(ab).equals(yb)
+
+  times_keeps_equal(ab, a.times(b), x)
+  times_associates(x, a, b)
+  times_keeps_equal(x.times(a), y, b)
+  equals_is_transitive(x.times(ab), x.times(a).times(b), y.times(b))
+  equals_is_transitive(x.times(ab), y.times(b), yb)
+}
+
+// Multiplying by a reciprocal is dividing.
+pub proof fn quotient_multiplies_back(
+  dividend: Number,
+  divisor: Number,
+  reciprocal: Number,
+  quotient: Number,
+) {
+  require divisor.times(reciprocal).equals(Number.whole(1)),
+    quotient.equals(dividend.times(reciprocal))
+  claim divisor.times(quotient).equals(dividend)
+
+  times_commutes(dividend, reciprocal)
+  equals_is_transitive(quotient, dividend.times(reciprocal), reciprocal.times(dividend))
+  products.product_with_whole(1, dividend.sum)
+  one_more_factor(divisor, reciprocal, Number.whole(1), dividend, quotient, dividend)
+}
