@@ -10,6 +10,7 @@ pub module
 
 import big { Integer }
 import ./exact/conjugates
+import ./exact/forms
 import ./exact/notation
 import ./exact/quotients { Quotient }
 import ./exact/rounding { scaled }
@@ -79,7 +80,13 @@ Problem is Shown {
 pub type Surd<T: Whole = Int> { value: Quotient }
 
 // The number, as claims see it.
-pub spec fn Surd.number(self) -> Number { @value.value() }
+internal spec fn Surd.number(self) -> Number { @value.value() }
+
+internal proof fn Surd.has_one_form(self, other: Surd<T>) {
+  claim @number().equals(other.number()) == (self == other)
+
+  forms.is_unique(@value, other.value)
+}
 
 Surd is Equal
 
