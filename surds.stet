@@ -15,6 +15,7 @@ import ./exact/notation
 import ./exact/quotients { Quotient }
 import ./exact/rounding { scaled }
 import ./exact/signs
+import ./theory/laws
 import ./theory/numbers
 import ./theory/sums
 
@@ -97,20 +98,52 @@ Surd<T: Whole> is Shown {
 // Stands for coefficient·√radicand. The radicand is positive, and has no square factor.
 pub data Term<T: Whole = Int> { coefficient: T, radicand: T }
 
+// Whether each integer in a number's one form is within T's range.
+internal spec fn fits<T: Whole>(number: Number) -> Bool {
+  any form: Quotient { form.value().equals(number) and has_parts_in_range<T>(form) }
+}
+
+spec fn has_parts_in_range<T: Whole>(form: Quotient) -> Bool {
+  T.from_big(form.denominator.to_integer()) is not none and every term in form.numerator.terms {
+    T.from_big(term.coefficient) is not none and T.from_big(term.radicand.to_integer()) is not none
+  }
+}
+
 // Every answer comes through here.
 fn Surd.checked(take value: Quotient) -> Surd<T> fails Problem {
-  fits = T.from_big(value.denominator.to_integer()) is not none
+  claim if succeeds { result.value == value } else { fails :overflow }
+  claim every number: Number {
+    if value.value().equals(number) { succeeds == fits<T>(number) }
+  } by {
+    fits_by_its_form<T>(value, number)
+  }
+
+  is_in_range = T.from_big(value.denominator.to_integer()) is not none
     and value.numerator.terms.all(term => {
       T.from_big(term.coefficient) is not none
         and T.from_big(term.radicand.to_integer()) is not none
     })
 
-  if not fits { fail :overflow }
+  if not is_in_range { fail :overflow }
   Surd { value }
 }
 
+proof fn fits_by_its_form<T: Whole>(value: Quotient, number: Number) {
+  claim if value.value().equals(number) { fits<T>(number) == has_parts_in_range<T>(value) }
+
+  prove every form: Quotient {
+    if value.value().equals(number) and form.value().equals(number) { form == value }
+  } by {
+    laws.equals_is_transitive(form.value(), number, value.value())
+    forms.is_unique(form, value)
+  }
+}
+
 pub fn Surd.whole(n: Int) -> Surd<T> fails Problem {
-  claim if succeeds { result.number().equals(Number.whole(n)) }
+  spec exact = Number.whole(n)
+
+  claim succeeds == fits<T>(exact)
+  claim if succeeds { result.number().equals(exact) } else { fails :overflow }
 
   Surd.checked(Quotient.whole(Integer.from_int(n)))
 }
@@ -151,25 +184,37 @@ pub fn Surd.is_zero(self) -> Bool { @value.numerator.is_zero() }
 pub fn Surd.is_rational(self) -> Bool { @value.numerator.to_integer() is not none }
 
 pub fn Surd.neg(self) -> Surd<T> fails Problem {
-  claim if succeeds { result.number().equals(@number().negated()) }
+  spec exact = @number().negated()
+
+  claim succeeds == fits<T>(exact)
+  claim if succeeds { result.number().equals(exact) } else { fails :overflow }
 
   Surd.checked(@value.neg())
 }
 
 pub fn Surd.add(self, other: Surd<T>) -> Surd<T> fails Problem {
-  claim if succeeds { result.number().equals(@number().plus(other.number())) }
+  spec exact = @number().plus(other.number())
+
+  claim succeeds == fits<T>(exact)
+  claim if succeeds { result.number().equals(exact) } else { fails :overflow }
 
   Surd.checked(@value.add(other.value))
 }
 
 pub fn Surd.sub(self, other: Surd<T>) -> Surd<T> fails Problem {
-  claim if succeeds { result.number().equals(@number().minus(other.number())) }
+  spec exact = @number().minus(other.number())
+
+  claim succeeds == fits<T>(exact)
+  claim if succeeds { result.number().equals(exact) } else { fails :overflow }
 
   Surd.checked(@value.sub(other.value))
 }
 
 pub fn Surd.mul(self, other: Surd<T>) -> Surd<T> fails Problem {
-  claim if succeeds { result.number().equals(@number().times(other.number())) }
+  spec exact = @number().times(other.number())
+
+  claim succeeds == fits<T>(exact)
+  claim if succeeds { result.number().equals(exact) } else { fails :overflow }
 
   Surd.checked(@value.mul(other.value))
 }
