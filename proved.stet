@@ -1,5 +1,6 @@
 // The spec's rules, in terms of the calls that other programs make.
 
+import big { Integer }
 import ./surds { Surd, Whole }
 import ./theory/laws
 import ./theory/numbers { Number }
@@ -33,4 +34,21 @@ pub fn times_its_reciprocal_is_one<T: Whole>(value: Surd<T>, max_roots: Size) ->
   }
 
   product == one
+}
+
+// A generic function is proved for the types that it's called with, so this calls each one with
+// each of the package's integer types.
+pub fn call_with_each_type() {
+  call_everything<i32>()
+  call_everything<Int>()
+  call_everything<i128>()
+  call_everything<Integer>()
+}
+
+fn call_everything<T: Whole>() {
+  (a, b) = (Surd<T>.sqrt(2), Surd<T>.fraction(1, 3))
+  proof equal_numbers_print_the_same(a, a)
+  _ = times_its_reciprocal_is_one(a, 1)
+  _ = Surd.sum([a.add(b), a.sub(b), a.div(b), a.neg(), Surd.from_integer(b.denominator())])
+  _ = a.convert<Integer>().convert<T>()
 }

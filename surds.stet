@@ -16,12 +16,7 @@ import ./exact/quotients { Quotient }
 import ./exact/rounding { scaled }
 import ./exact/signs
 import ./theory/laws
-import ./theory/numbers
-import ./theory/sums
-
-pub type Root = sums.Root
-
-pub type Number = numbers.Number
+import ./theory/numbers { Number, total }
 
 // An integer type that a Surd can use.
 pub trait Whole: Owned + Copy {
@@ -149,21 +144,42 @@ pub fn Surd.whole(n: Int) -> Surd<T> fails Problem {
 }
 
 // Like `whole`, for a number that may not fit in an Int.
-pub fn Surd.from_integer(n: T) -> Surd<T> { Surd { value: Quotient.whole(n.to_big()) } }
+pub fn Surd.from_integer(n: T) -> Surd<T> {
+  claim result.number().equals(Number.whole(n.to_big().value()))
+
+  Surd { value: Quotient.whole(n.to_big()) }
+}
 
 pub fn Surd.fraction(numerator: Int, denominator: Int) -> Surd<T> fails Problem {
+  spec exact = Number.fraction(numerator * denominator.sign(), max(denominator.abs(), 1))
+
+  claim (fails :division_by_zero) == (denominator == 0)
+  claim succeeds == (denominator != 0 and fits<T>(exact))
+  claim if succeeds { result.number().equals(exact) }
+
   if denominator == 0 { fail :division_by_zero }
   Surd.checked(Quotient.fraction(Integer.from_int(numerator), Integer.from_int(denominator)))
 }
 
 // Returns √n, with its square factors pulled out.
 pub fn Surd.sqrt(n: Int) -> Surd<T> fails Problem {
+  claim (fails :negative_root) == (n < 0)
+  claim succeeds == (n >= 0 and fits<T>(Quotient.sqrt(n).value()))
+  claim if succeeds {
+    result.number().times(result.number()).equals(Number.whole(n))
+  }
+
   if n < 0 { fail :negative_root }
   Surd.checked(Quotient.sqrt(n))
 }
 
 // Returns the same number with another integer type.
-pub fn Surd.convert<T: Whole, U: Whole>(self) -> Surd<U> fails Problem { Surd<U>.checked(@value) }
+pub fn Surd.convert<T: Whole, U: Whole>(self) -> Surd<U> fails Problem {
+  claim succeeds == fits<U>(@number())
+  claim if succeeds { result.number() == @number() } else { fails :overflow }
+
+  Surd<U>.checked(@value)
+}
 
 // Returns the terms of the numerator, in rising order of radicand. Zero has none.
 pub fn Surd.terms(self) -> List<Term<T>> {
@@ -178,7 +194,12 @@ pub fn Surd.denominator(self) -> T { stored<T>(@value.denominator.to_integer()) 
 
 fn stored<T: Whole>(n: Integer) -> T { T.from_big(n) else panic("a Surd's numbers fit its type") }
 
-pub fn Surd.is_zero(self) -> Bool { @value.numerator.is_zero() }
+pub fn Surd.is_zero(self) -> Bool {
+  claim result == @number().equals(Number.whole(0))
+
+  proof forms.is_zero_only_without_terms(@value)
+  @value.numerator.is_zero()
+}
 
 // Returns true if the number is whole or a fraction.
 pub fn Surd.is_rational(self) -> Bool { @value.numerator.to_integer() is not none }
@@ -227,6 +248,12 @@ pub fn Surd.mul(self, other: Surd<T>) -> Surd<T> fails Problem {
 pub fn Surd.div(self, divisor: Surd<T>, max_roots: Size = default_max_roots) -> Surd<T>
     fails Problem {
   claim if succeeds { divisor.number().times(result.number()).equals(@number()) }
+  claim (fails :division_by_zero) == divisor.number().equals(Number.whole(0))
+  claim every exact: Number {
+    if divisor.number().times(exact).equals(@number()) and fits<T>(exact) {
+      never (fails :overflow)
+    }
+  }
 
   if divisor.is_zero() { fail :division_by_zero }
   if conjugates.has_more_independent_roots(divisor.value.numerator, max_roots) {
@@ -239,21 +266,27 @@ pub fn Surd.div(self, divisor: Surd<T>, max_roots: Size = default_max_roots) -> 
 // Returns 1 divided by the number. See `div` for `max_roots`.
 pub fn Surd.reciprocal(self, max_roots: Size = default_max_roots) -> Surd<T> fails Problem {
   claim if succeeds { @number().times(result.number()).equals(Number.whole(1)) }
+  claim (fails :division_by_zero) == @number().equals(Number.whole(0))
+  claim every exact: Number {
+    if @number().times(exact).equals(Number.whole(1)) and fits<T>(exact) { never (fails :overflow) }
+  }
 
-  Surd<T>.whole(1).div(self, max_roots)
+  one = Surd<T> { value: Quotient.whole(Integer.from_int(1)) }
+  prove one.number() == Number.whole(1)
+  one.div(self, max_roots)
 }
 
 // Adds up a list. On a long one that's much faster than calling `add` for each item, and only the
 // total has to fit.
 pub fn Surd.sum(values: [Surd<T>]) -> Surd<T> fails Problem {
-  // Adding in pairs copies each term about log n times, where a running total would copy it n
-  // times.
-  var totals = values.map(each => each.value)
-  while totals.size > 1 {
-    totals = totals.chunks(2).map(pair => if pair is [a, b] { a.add(b) } else { pair[0] })
-  }
+  spec exact = total(values.map(each => each.number()))
 
-  Surd.checked(totals.pop() else Quotient.zero())
+  claim succeeds == fits<T>(exact)
+  claim if succeeds { result.number().equals(exact) } else { fails :overflow }
+
+  items = values.map(each => each.value)
+  prove quotients.values_of(items) == values.map(each => each.number())
+  Surd.checked(Quotient.sum(items))
 }
 
 // Returns -1 if the number is negative, 0 if it's zero, and 1 if it's positive.

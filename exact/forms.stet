@@ -1,6 +1,7 @@
 // Shows that each number has just one form. None of this is compiled.
 
 import ../theory/divisibility { divides, greatest_common }
+import ../theory/numbers { Number }
 import ../theory/sums { Radicand }
 import ./quotients { Quotient }
 import ./root_sums { Term, are_tidy, coefficient_of, divides_all }
@@ -13,6 +14,16 @@ pub proof fn is_unique(a: Quotient, b: Quotient) {
     denominator_divides(b, a)
     a.denominator.equals_by_value(b.denominator)
     terms_are_unique(a.numerator.terms, b.numerator.terms)
+  }
+}
+
+pub proof fn is_zero_only_without_terms(a: Quotient) {
+  claim a.value().equals(Number.whole(0)) == a.numerator.terms.is_empty()
+
+  if a.numerator.terms.first() is some(term) {
+    coefficient_at(a.numerator.terms, 0)
+    r = Radicand { value: term.radicand.value() }
+    prove sums.coefficient(a.value().sum, r.value) != 0
   }
 }
 

@@ -7,7 +7,7 @@ import ./conjugates
 import ../theory/divisibility { divides }
 import ../theory/laws
 import ../theory/products
-import ../theory/numbers { Number }
+import ../theory/numbers { Number, is_only_quotient, total }
 import ../theory/sums { multiple, same }
 import ./integers { one, without_factor }
 import ./root_sums { Factor, RootSum, Term, divides_all, is_multiple }
@@ -62,9 +62,12 @@ pub fn Quotient.fraction(numerator: Integer, denominator: Integer) -> Quotient {
 
 pub fn Quotient.sqrt(n: Int) -> Quotient {
   require n >= 0
+  claim result.value().times(result.value()).equals(Number.whole(n))
 
   if n == 0 { return Quotient.zero() }
-  Quotient.of(RootSum.of(Term.sqrt(n)))
+  root = Term.sqrt(n)
+  proof products.root_squared(root.value())
+  Quotient.of(RootSum.of(root))
 }
 
 pub fn Quotient.neg(self) -> Quotient {
@@ -86,6 +89,70 @@ pub fn Quotient.sub(self, other: Quotient) -> Quotient {
   @add(other.neg())
 }
 
+// Adding in pairs copies each term about log n times, where a running total would copy it n times.
+pub fn Quotient.sum(take items: List<Quotient>) -> Quotient {
+  claim result.value().equals(total(values_of(old items)))
+
+  while items.size > 1 {
+    invariant total(values_of(items)).equals(total(values_of(old items)))
+
+    spec before = total(values_of(items))
+    items = add_pairs(items)
+    proof laws.equals_is_transitive(total(values_of(items)), before, total(values_of(old items)))
+  }
+
+  spec last = total(values_of(items))
+  answer = items.pop() else Quotient.zero()
+  proof laws.equals_is_transitive(answer.value(), last, total(values_of(old items)))
+  answer
+}
+
+pub spec fn values_of(items: [Quotient]) -> [Number] { items.map(item => item.value()) }
+
+fn add_pairs(items: [Quotient]) -> List<Quotient> {
+  claim total(values_of(result)).equals(total(values_of(items)))
+
+  var sums = List<Quotient>()
+  for pair in 0..items.size / 2 {
+    invariant total(values_of(sums)).equals(total(values_of(items[..2 * pair])))
+
+    (a, b) = (items[2 * pair], items[2 * pair + 1])
+    sum = a.add(b)
+    proof {
+      laws.total_with_pair(
+        values_of(sums),
+        sum.value(),
+        values_of(items[..2 * pair]),
+        a.value(),
+        b.value(),
+      )
+      prove values_of(items[..2 * pair + 2])
+        == values_of(items[..2 * pair]) + [a.value()] + [b.value()]
+      prove values_of(sums + [sum]) == values_of(sums) + [sum.value()]
+    }
+
+    sums.push(sum)
+  }
+
+  if items.size % 2 == 1 {
+    last = items[items.size - 1]
+    proof {
+      laws.plus_keeps_equal(
+        total(values_of(sums)),
+        last.value(),
+        total(values_of(items[..items.size - 1])),
+        last.value(),
+      )
+      prove values_of(items) == values_of(items[..items.size - 1]) + [last.value()]
+      prove values_of(sums + [last]) == values_of(sums) + [last.value()]
+    }
+
+    sums.push(last)
+  }
+
+  sums
+}
+
 pub fn Quotient.mul(self, other: Quotient) -> Quotient {
   claim result.value().equals(@value().times(other.value()))
 
@@ -94,16 +161,11 @@ pub fn Quotient.mul(self, other: Quotient) -> Quotient {
 
 pub fn Quotient.div(self, divisor: Quotient) -> Quotient {
   require not divisor.numerator.is_zero()
-  claim divisor.value().times(result.value()).equals(@value())
+  claim is_only_quotient(result.value(), @value(), divisor.value())
 
   reciprocal = divisor.reciprocal()
   quotient = @mul(reciprocal)
-  proof laws.quotient_multiplies_back(
-    @value(),
-    divisor.value(),
-    reciprocal.value(),
-    quotient.value(),
-  )
+  proof laws.reciprocal_divides(@value(), divisor.value(), reciprocal.value(), quotient.value())
   quotient
 }
 

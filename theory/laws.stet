@@ -1,6 +1,7 @@
 // Shows that numbers follow the usual laws of arithmetic.
 
-import ./numbers { Number }
+import big
+import ./numbers { Number, is_only_quotient, total }
 import ./products
 import ./sums { Radicand, Root, coefficient, multiple, product, same }
 
@@ -68,7 +69,7 @@ pub proof fn one_more_factor(x: Number, a: Number, y: Number, b: Number, ab: Num
 }
 
 // Multiplying by a reciprocal is dividing.
-pub proof fn quotient_multiplies_back(
+pub proof fn reciprocal_divides(
   dividend: Number,
   divisor: Number,
   reciprocal: Number,
@@ -76,10 +77,76 @@ pub proof fn quotient_multiplies_back(
 ) {
   require divisor.times(reciprocal).equals(Number.whole(1)),
     quotient.equals(dividend.times(reciprocal))
-  claim divisor.times(quotient).equals(dividend)
+  claim is_only_quotient(quotient, dividend, divisor)
 
   times_commutes(dividend, reciprocal)
   equals_is_transitive(quotient, dividend.times(reciprocal), reciprocal.times(dividend))
   products.product_with_whole(1, dividend.sum)
   one_more_factor(divisor, reciprocal, Number.whole(1), dividend, quotient, dividend)
+  prove every other: Number {
+    if divisor.times(other).equals(dividend) { quotient.equals(other) }
+  } by {
+    equals_is_transitive(divisor.times(quotient), dividend, divisor.times(other))
+    divisor_cancels(divisor, reciprocal, quotient, other)
+  }
+}
+
+proof fn divisor_cancels(divisor: Number, reciprocal: Number, a: Number, b: Number) {
+  require divisor.times(reciprocal).equals(Number.whole(1))
+  claim if divisor.times(a).equals(divisor.times(b)) { a.equals(b) }
+
+  if divisor.times(a).equals(divisor.times(b)) {
+    times_commutes(reciprocal, divisor)
+    equals_is_transitive(reciprocal.times(divisor), divisor.times(reciprocal), Number.whole(1))
+    products.product_with_whole(1, a.sum)
+    products.product_with_whole(1, b.sum)
+    one_more_factor(reciprocal, divisor, Number.whole(1), a, divisor.times(b), a)
+    one_more_factor(reciprocal, divisor, Number.whole(1), b, divisor.times(b), b)
+    equals_is_transitive(a, reciprocal.times(divisor.times(b)), b)
+  }
+}
+
+pub proof fn plus_keeps_equal(a: Number, b: Number, other_a: Number, other_b: Number) {
+  require a.equals(other_a), b.equals(other_b)
+  claim a.plus(b).equals(other_a.plus(other_b))
+
+  (sum, other) = (a.plus(b), other_a.plus(other_b))
+  prove every r: Radicand {
+    coefficient(sum.sum, r.value) * other.denominator
+      == coefficient(other.sum, r.value) * sum.denominator
+  } by {
+    big.multiply_both_sides(
+      b.denominator * other_b.denominator,
+      coefficient(a.sum, r.value) * other_a.denominator,
+      coefficient(other_a.sum, r.value) * a.denominator,
+    )
+    big.multiply_both_sides(
+      a.denominator * other_a.denominator,
+      coefficient(b.sum, r.value) * other_b.denominator,
+      coefficient(other_b.sum, r.value) * b.denominator,
+    )
+  }
+}
+
+pub proof fn plus_associates(a: Number, b: Number, c: Number) {
+  claim a.plus(b.plus(c)).equals(a.plus(b).plus(c))
+
+  prove same(a.plus(b.plus(c)).sum, a.plus(b).plus(c).sum)
+}
+
+// Putting the sum of two neighbors in their place doesn't change a total.
+pub proof fn total_with_pair(sums: [Number], sum: Number, items: [Number], a: Number, b: Number) {
+  require total(sums).equals(total(items)), sum.equals(a.plus(b))
+  claim total(sums + [sum]).equals(total(items + [a] + [b]))
+
+  prove total(sums + [sum]) == total(sums).plus(sum)
+  prove total(items + [a] + [b]) == total(items).plus(a).plus(b)
+
+  plus_keeps_equal(total(sums), sum, total(items), a.plus(b))
+  plus_associates(total(items), a, b)
+  equals_is_transitive(
+    total(sums).plus(sum),
+    total(items).plus(a.plus(b)),
+    total(items).plus(a).plus(b),
+  )
 }

@@ -35,3 +35,15 @@ pub spec fn Number.minus(self, other: Number) -> Number { @plus(other.negated())
 pub spec fn Number.times(self, other: Number) -> Number {
   Number { sum: product(@sum, other.sum), denominator: @denominator * other.denominator }
 }
+
+pub spec fn total(numbers: [Number]) -> Number {
+  last = numbers.last() else return Number.whole(0)
+  total(numbers[..numbers.size - 1]).plus(last)
+}
+
+// Whether `quotient` multiplies back to the dividend, and no other number does.
+pub spec fn is_only_quotient(quotient: Number, dividend: Number, divisor: Number) -> Bool {
+  divisor.times(quotient).equals(dividend) and every other: Number {
+    if divisor.times(other).equals(dividend) { quotient.equals(other) }
+  }
+}

@@ -243,3 +243,12 @@ pub proof fn difference_of_squares(a: [Root], b: [Root]) {
   product_of_joined(a, b, b)
   product_commutes(a, b)
 }
+
+pub proof fn root_squared(root: Root) {
+  claim product([root], [root])
+    == [Root { coefficient: root.coefficient * root.coefficient * root.radicand, radicand: 1 }]
+
+  prove greatest_common(root.radicand, root.radicand) == root.radicand
+  prove root.times(root).radicand == 1
+  prove product([root], [root]) == [root.times(root)]
+}
