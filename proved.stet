@@ -50,5 +50,6 @@ fn call_everything<T: Whole>() {
   proof equal_numbers_print_the_same(a, a)
   _ = times_its_reciprocal_is_one(a, 1)
   _ = Surd.sum([a.add(b), a.sub(b), a.div(b), a.neg(), Surd.from_integer(b.denominator())])
+  _ = (a.sign(), a.compare(b))
   _ = a.convert<Integer>().convert<T>()
 }

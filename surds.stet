@@ -15,6 +15,7 @@ import ./exact/notation
 import ./exact/quotients { Quotient }
 import ./exact/rounding { scaled }
 import ./exact/signs
+import ./theory/comparisons
 import ./theory/laws
 import ./theory/numbers { Number, total }
 
@@ -290,11 +291,21 @@ pub fn Surd.sum(values: [Surd<T>]) -> Surd<T> fails Problem {
 }
 
 // Returns -1 if the number is negative, 0 if it's zero, and 1 if it's positive.
-pub fn Surd.sign(self) -> Int { signs.sign(@value.numerator) }
+pub fn Surd.sign(self) -> Int {
+  claim result == @number().sign()
+
+  signs.sign(@value.numerator)
+}
 
 // Returns -1, 0 or 1, as this number is less than, equal to or greater than the other. It can't
 // overflow, however close or large they are.
-pub fn Surd.compare(self, other: Surd<T>) -> Int { signs.sign(@value.sub(other.value).numerator) }
+pub fn Surd.compare(self, other: Surd<T>) -> Int {
+  claim result == @number().compare(other.number())
+
+  difference = @value.sub(other.value)
+  proof comparisons.equal_signs(difference.value(), @number().minus(other.number()))
+  signs.sign(difference.numerator)
+}
 
 // Returns the largest integer that isn't above the number.
 pub fn Surd.floor(self) -> T fails Problem { @scaled(0, :floor) }

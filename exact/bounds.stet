@@ -1,59 +1,75 @@
 // Traps a sum of roots between two integers.
 
 import big { Integer }
+import ../theory/comparisons { versus }
+import ../theory/divisibility
+import ../theory/order { true_sign }
+import ../theory/sign_laws { signed_square }
+import ../theory/sums { Root }
 import ./integers { floor_of_root }
-import ./root_sums { RootSum, Term }
+import ./root_sums { RootSum, Term, values }
 
 // Both ends are included.
 pub data Bounds { low: Integer, high: Integer }
 
-// x·|x| rises with x, so comparing these compares the numbers, and needs no roots.
-spec fn signed_square(x: Int) -> Int {
-  if x < 0 { -(x * x) } else { x * x }
+// Whether low <= sum · unit <= high. The low end is only reached by a sum that has no roots.
+pub spec fn is_between(sum: [Root], low: Int, high: Int, unit: Int) -> Bool {
+  versus(sum, low, unit) >= 0
+    and versus(sum, high, unit) <= 0
+    and (versus(sum, low, unit) > 0 or every root in sum { root.radicand == 1 })
 }
 
-// Whether n <= term · 2^bits <= n + 1.
-spec fn is_just_below(n: Int, term: Term, bits: Int) -> Bool {
-  square = signed_square(term.coefficient.value() * big.power(2, bits)) * term.radicand.value()
-  signed_square(n) <= square <= signed_square(n + 1)
-}
-
-// An `any` over a plain list would only cover numbers of 64 bits.
-spec data Lows { items: List<Int> }
-
-// Whether each term · 2^bits is between its item of `lows` and the next integer, and the bounds are
-// the totals of those.
-spec fn Bounds.add_up(self, lows: [Int], terms: [Term], bits: Int) -> Bool {
-  lows.size == terms.size
-    and (every i in 0..terms.size { is_just_below(lows[i], terms[i], bits) })
-    and @low.value() == lows.sum()
-    and @high.value() == lows.sum() + lows.size
+pub spec fn Bounds.hold(self, sum: RootSum, bits: Int) -> Bool {
+  is_between(sum.value(), @low.value(), @high.value(), big.power(2, bits))
 }
 
 // Returns bounds on sum · 2^bits. They're one apart for each term, whatever `bits` is, so more bits
 // say more about the sum.
 pub fn enclose(sum: RootSum, bits: Size) -> Bounds {
-  claim any lows: Lows { result.add_up(lows.items, sum.terms, bits) }
+  spec unit = big.power(2, bits)
+
+  claim result.hold(sum, bits)
+  claim result.high.value() == result.low.value() + sum.terms.size
 
   var low = Integer.from_int(0)
-  spec var lows: [Int] = []
+  proof comparisons.of_whole([], 0, 0, unit)
   for at, term in sum.terms {
-    invariant lows.size == at and low.value() == lows.sum()
-
-    // Each term so far is within 1 of what was added for it.
-    invariant every i in 0..at { is_just_below(lows[i], sum.terms[i], bits) }
+    invariant is_between(sum.value()[..at], low.value(), low.value() + at, unit)
 
     below = lower_bound(term, bits)
+    proof one_more_term(sum.value(), at, low.value(), below.value(), unit)
     low = low.add(below)
-    spec lows = lows + [below.value()]
   }
 
   Bounds { low, high: low.add_int(sum.terms.size) }
 }
 
+proof fn one_more_term(sum: [Root], at: Int, low: Int, below: Int, unit: Int) {
+  require 0 <= at < sum.size, is_between(sum[..at], low, low + at, unit)
+  require is_just_below(below, sum[at], unit), unit >= 1, sum[at].coefficient != 0
+  claim is_between(sum[..at + 1], low + below, low + below + at + 1, unit)
+
+  root = sum[at]
+  comparisons.of_root(root, below, unit)
+  comparisons.of_root(root, below + 1, unit)
+  if versus([root], below, unit) == 0 {
+    divisibility.split_is_unique((root.coefficient * unit).abs(), root.radicand, below.abs(), 1)
+  }
+
+  prove sum[..at + 1] == sum[..at] + [root]
+  comparisons.of_sum(sum[..at], low, [root], below, unit)
+  comparisons.of_sum(sum[..at], low + at, [root], below + 1, unit)
+}
+
+// Whether n <= root · unit <= n + 1.
+spec fn is_just_below(n: Int, root: Root, unit: Int) -> Bool {
+  square = signed_square(root.coefficient * unit) * root.radicand
+  signed_square(n) <= square <= signed_square(n + 1)
+}
+
 // Returns an integer that's at most 1 below term · 2^bits, and not above it.
 fn lower_bound(term: Term, bits: Size) -> Integer {
-  claim is_just_below(result.value(), term, bits)
+  claim is_just_below(result.value(), term.value(), big.power(2, bits))
 
   scaled = term.coefficient.magnitude.shl(bits)
   root = floor_of_root(scaled.mul(scaled).mul(term.radicand)).to_integer()
@@ -69,6 +85,17 @@ pub fn Bounds.sign(self) -> Int? {
   claim (result is none) == (@low.value() <= 0 <= @high.value())
 
   if @low.sign() > 0 { 1 } else if @high.sign() < 0 { -1 } else { none }
+}
+
+// Bounds that are on one side of 0 show the sum's sign.
+pub proof fn Bounds.show_sign(self, sum: RootSum, bits: Int) {
+  require @hold(sum, bits)
+  claim if @low.value() > 0 { true_sign(sum.value()) == 1 }
+  claim if @high.value() < 0 { true_sign(sum.value()) == -1 }
+
+  comparisons.with_zero(sum.value())
+  comparisons.with_other_fraction(sum.value(), @low.value(), big.power(2, bits), 0, 1)
+  comparisons.with_other_fraction(sum.value(), @high.value(), big.power(2, bits), 0, 1)
 }
 
 // Tries more and more bits until `decide` has an answer. It has to have one for bounds that are

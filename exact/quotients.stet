@@ -8,6 +8,7 @@ import ../theory/divisibility { divides }
 import ../theory/laws
 import ../theory/products
 import ../theory/numbers { Number, is_only_quotient, total }
+import ../theory/sign_laws
 import ../theory/sums { multiple, same }
 import ./integers { one, without_factor }
 import ./root_sums { Factor, RootSum, Term, divides_all, is_multiple }
@@ -63,6 +64,13 @@ pub fn Quotient.fraction(numerator: Integer, denominator: Integer) -> Quotient {
 pub fn Quotient.sqrt(n: Int) -> Quotient {
   require n >= 0
   claim result.value().times(result.value()).equals(Number.whole(n))
+  claim result.value().sign() >= 0 by {
+    sign_laws.of_whole([], 0)
+    if result.numerator.terms is [term] {
+      prove result.value().sum == [term.value()]
+      sign_laws.of_root(term.value())
+    }
+  }
 
   if n == 0 { return Quotient.zero() }
   root = Term.sqrt(n)

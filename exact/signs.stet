@@ -1,5 +1,9 @@
 // Finds the sign of a sum of roots, with integers alone.
 
+import ../theory/order { true_sign }
+import ../theory/products
+import ../theory/sign_laws
+import ../theory/sums { Root, product }
 import ./bounds
 import ./conjugates
 import ./root_sums { RootSum }
@@ -10,10 +14,17 @@ const max_squared_roots = 6
 
 // Returns -1, 0 or 1.
 pub fn sign(sum: RootSum) -> Int {
-  if sum.to_integer() is some(n) { return n.sign() }
+  claim result == true_sign(sum.value())
+
+  if sum.to_integer() is some(n) {
+    proof sign_laws.of_whole(sum.value(), n.value())
+    return n.sign()
+  }
 
   // Most sums are far enough from 0 for rough bounds to tell.
-  if bounds.enclose(sum, 32).sign() is some(found) { return found }
+  rough = bounds.enclose(sum, 32)
+  proof rough.show_sign(sum, 32)
+  if rough.sign() is some(found) { return found }
   if conjugates.has_more_independent_roots(sum, max_squared_roots) {
     sign_by_narrowing(sum)
   } else {
@@ -25,19 +36,43 @@ pub fn sign(sum: RootSum) -> Int {
 // If a and b pull opposite ways, a + b has the sign of the one with the larger square. Each sum
 // whose sign this asks for has fewer independent roots than a + b, so it comes to an end.
 fn sign_by_squaring(sum: RootSum) -> Int {
+  claim result == true_sign(sum.value())
+
   halves = conjugates.halves(sum) else return sign(sum)
   a = sign(halves.without_root)
 
   // Multiplying b by one of its own roots keeps its sign, and removes the prime that its terms
   // share.
   root = RootSum.of(halves.with_root.terms[0].root())
-  b = sign(halves.with_root.mul(root))
-  if a == 0 or a == b { b } else { a * sign(halves.difference_of_squares()) }
+  simpler = halves.with_root.mul(root)
+  b = sign(simpler)
+  spec (left, right) = (halves.without_root.value(), halves.with_root.value())
+  proof {
+    prove root.value() == [root.value()[0]]
+    sign_laws.of_root(root.value()[0])
+    sign_laws.of_product(right, root.value())
+    sign_laws.of_same(simpler.value(), product(right, root.value()))
+    sign_laws.of_same(halves.total(), sum.value())
+    sign_laws.of_sum(left, right)
+  }
+
+  if a == 0 or a == b { return b }
+  squares = halves.difference_of_squares()
+  proof {
+    sign_laws.of_opposed_sum(left, right)
+    sign_laws.of_same(squares.value(), product(halves.total(), halves.difference()))
+  }
+
+  a * sign(squares)
 }
 
 // A sum that has any terms isn't 0, so bounds that are close enough leave 0 out.
 fn sign_by_narrowing(sum: RootSum) -> Int {
   require not sum.is_zero()
+  claim result == true_sign(sum.value())
 
-  bounds.narrow_until(sum, (found, _) => found.sign())
+  bounds.narrow_until(sum, (found, bits) => {
+    proof found.show_sign(sum, bits)
+    found.sign()
+  })
 }

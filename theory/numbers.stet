@@ -1,5 +1,6 @@
 // What the claims mean by a number, and by its arithmetic.
 
+import ./order { true_sign }
 import ./sums { Root, multiple, product, same }
 
 // A sum of roots over a denominator. It needn't be in lowest terms, so compare two by `equals`.
@@ -47,3 +48,8 @@ pub spec fn is_only_quotient(quotient: Number, dividend: Number, divisor: Number
     if divisor.times(other).equals(dividend) { quotient.equals(other) }
   }
 }
+
+pub spec fn Number.sign(self) -> Int { true_sign(@sum) }
+
+// Returns -1, 0 or 1, as this number is less than, equal to or greater than the other.
+pub spec fn Number.compare(self, other: Number) -> Int { @minus(other).sign() }

@@ -238,10 +238,12 @@ pub proof fn of_root(root: Root) {
   }
 }
 
-pub proof fn of_nothing() {
-  claim true_sign([]) == 0
+pub proof fn of_whole(sum: [Root], n: Int) {
+  require same(sum, [Root { coefficient: n, radicand: 1 }])
+  claim true_sign(sum) == n.sign()
 
-  sign_is_its_side([])
+  of_same(sum, [Root { coefficient: n, radicand: 1 }])
+  of_root(Root { coefficient: n, radicand: 1 })
 }
 
 // If a and b pull opposite ways, a + b has the sign of the one with the larger square.

@@ -1,0 +1,85 @@
+// Shows how sums and numbers compare with fractions, and with each other.
+
+import ./numbers { Number }
+import ./order { true_sign }
+import ./sign_laws
+import ./sums { Radicand, Root, coefficient, multiple, same }
+
+// The sign of sum - numerator / denominator.
+pub spec fn versus(sum: [Root], numerator: Int, denominator: Int) -> Int {
+  true_sign(gap(sum, numerator, denominator))
+}
+
+spec fn gap(sum: [Root], numerator: Int, denominator: Int) -> [Root] {
+  claim every r: Radicand {
+    coefficient(result, r.value)
+      == coefficient(sum, r.value) * denominator - if r.value == 1 { numerator } else { 0 }
+  }
+
+  multiple(sum, denominator) + [Root { coefficient: -numerator, radicand: 1 }]
+}
+
+pub proof fn with_zero(sum: [Root]) {
+  claim versus(sum, 0, 1) == true_sign(sum)
+
+  sign_laws.of_same(gap(sum, 0, 1), sum)
+}
+
+pub proof fn of_whole(sum: [Root], whole: Int, numerator: Int, denominator: Int) {
+  require same(sum, [Root { coefficient: whole, radicand: 1 }])
+  claim versus(sum, numerator, denominator) == (whole * denominator - numerator).sign()
+
+  sign_laws.of_whole(gap(sum, numerator, denominator), whole * denominator - numerator)
+}
+
+pub proof fn of_root(root: Root, numerator: Int, denominator: Int) {
+  claim versus([root], numerator, denominator)
+    == (
+      sign_laws.signed_square(root.coefficient * denominator) * root.radicand
+        - sign_laws.signed_square(numerator)
+    ).sign()
+
+  scaled = Root { ..root, coefficient: root.coefficient * denominator }
+  prove multiple([root], denominator) == [scaled]
+  sign_laws.of_root_minus_whole(scaled, numerator)
+}
+
+// Inequalities that go the same way can be added.
+pub proof fn of_sum(a: [Root], m: Int, b: [Root], n: Int, denominator: Int) {
+  spec (first, second) = (versus(a, m, denominator), versus(b, n, denominator))
+
+  claim if first * second >= 0 { versus(a + b, m + n, denominator) == (first + second).sign() }
+
+  sign_laws.of_sum(gap(a, m, denominator), gap(b, n, denominator))
+  sign_laws.of_same(gap(a + b, m + n, denominator), gap(a, m, denominator) + gap(b, n, denominator))
+}
+
+// What's above one fraction is above any smaller one, and what's below one is below any larger one.
+pub proof fn with_other_fraction(sum: [Root], m: Int, c: Int, n: Int, d: Int) {
+  require c >= 1, d >= 1
+
+  spec (known, step) = (versus(sum, m, c), (m * d - n * c).sign())
+
+  claim if known * step >= 0 { versus(sum, n, d) == (known + step).sign() }
+
+  (scaled, between) =
+    (multiple(gap(sum, m, c), d), Root { coefficient: m * d - n * c, radicand: 1 })
+  sign_laws.of_multiple(gap(sum, m, c), scaled, d)
+  sign_laws.of_root(between)
+  sign_laws.of_sum(scaled, [between])
+  prove every r: Radicand {
+    coefficient(scaled + [between], r.value) == coefficient(gap(sum, n, d), r.value) * c
+  } by {
+    cases r.value == 1
+  }
+
+  sign_laws.of_multiple(gap(sum, n, d), scaled + [between], c)
+}
+
+pub proof fn equal_signs(a: Number, b: Number) {
+  require a.equals(b)
+  claim a.sign() == b.sign()
+
+  sign_laws.of_multiple(a.sum, multiple(a.sum, b.denominator), b.denominator)
+  sign_laws.of_multiple(b.sum, multiple(a.sum, b.denominator), a.denominator)
+}
