@@ -50,6 +50,6 @@ fn call_everything<T: Whole>() {
   proof equal_numbers_print_the_same(a, a)
   _ = times_its_reciprocal_is_one(a, 1)
   _ = Surd.sum([a.add(b), a.sub(b), a.div(b), a.neg(), Surd.from_integer(b.denominator())])
-  _ = (a.sign(), a.compare(b))
+  _ = (a.sign(), a.compare(b), a.floor(), a.ceiling(), a.decimal(2), a.max_places())
   _ = a.convert<Integer>().convert<T>()
 }

@@ -18,6 +18,7 @@ import ./exact/signs
 import ./theory/comparisons
 import ./theory/laws
 import ./theory/numbers { Number, total }
+import ./theory/roundings { is_rounded }
 
 // An integer type that a Surd can use.
 pub trait Whole: Owned + Copy {
@@ -308,14 +309,36 @@ pub fn Surd.compare(self, other: Surd<T>) -> Int {
 }
 
 // Returns the largest integer that isn't above the number.
-pub fn Surd.floor(self) -> T fails Problem { @scaled(0, :floor) }
+pub fn Surd.floor(self) -> T fails Problem {
+  claim if succeeds {
+    is_rounded(result.to_big().value(), @number(), 1, :floor)
+  } else {
+    fails :overflow
+  }
+
+  @scaled(0, :floor)
+}
 
 // Returns the smallest integer that isn't below the number.
-pub fn Surd.ceiling(self) -> T fails Problem { @scaled(0, :ceiling) }
+pub fn Surd.ceiling(self) -> T fails Problem {
+  claim if succeeds {
+    is_rounded(result.to_big().value(), @number(), 1, :ceiling)
+  } else {
+    fails :overflow
+  }
+
+  @scaled(0, :ceiling)
+}
 
 // Returns the number times 10^places, as an integer. By default the digits after those are dropped,
 // so √3 to three places is 1732.
 pub fn Surd.scaled(self, places: Size, rounding: Round = :down) -> T fails Problem {
+  claim if succeeds {
+    is_rounded(result.to_big().value(), @number(), big.power(10, places), rounding)
+  } else {
+    fails :overflow
+  }
+
   // This saves working out a huge number of digits only to refuse them.
   if places > 100 and @max_places(rounding) is some(most) and places > most { fail :overflow }
   T.from_big(scaled(@value, places, rounding)) else fail :overflow
@@ -324,6 +347,13 @@ pub fn Surd.scaled(self, places: Size, rounding: Round = :down) -> T fails Probl
 // Writes the number with that many decimal places. Its digits are those of `scaled`, so they have
 // to fit in a T.
 pub fn Surd.decimal(self, places: Size, rounding: Round = :down) -> Text fails Problem {
+  claim if succeeds {
+    any digits: Integer {
+      is_rounded(digits.value(), @number(), big.power(10, places), rounding)
+        and result == notation.decimal(digits, places)
+    }
+  }
+
   notation.decimal(@scaled(places, rounding).to_big(), places)
 }
 

@@ -100,8 +100,18 @@ pub fn RootSum.of(take term: Term) -> RootSum {
 
 pub fn RootSum.is_zero(self) -> Bool { @terms.is_empty() }
 
+pub spec fn RootSum.has_root(self) -> Bool {
+  any term in @terms { term.radicand.value() != 1 }
+}
+
 // Returns the value if it has no roots.
 pub fn RootSum.to_integer(self) -> Integer? {
+  claim (result is none) == @has_root()
+  claim if result is some(n) {
+    same(@value(), [Root { coefficient: n.value(), radicand: 1 }])
+  }
+
+  proof if @terms.last() is some(last) { last.radicand.equals_by_value(one) }
   match @terms {
     [] => Integer.from_int(0)
     [only] if only.radicand == one => only.coefficient
@@ -143,6 +153,7 @@ pub fn RootSum.neg(self) -> RootSum {
 // Multiplies by a positive whole number.
 pub fn RootSum.times(self, factor: Nat) -> RootSum {
   require not factor.is_zero()
+  claim is_multiple(result.terms, @terms, factor.value())
   claim every r: Radicand {
     coefficient_of(result.terms, r.value) == coefficient_of(@terms, r.value) * factor.value()
   } by {

@@ -1,31 +1,72 @@
 // Rounds a number exactly, to an integer or to some decimal places.
 
-import big { Integer, Nat }
-import ./bounds
+part proofs/rounding
+
+import big { Integer, Nat, is_rounded_quotient }
+import ../theory/comparisons { versus }
+import ../theory/numbers { Number }
+import ../theory/roundings { Halves, is_rounded, rounds_like, versus_halves }
+import ../theory/sums { Root, multiple, same }
+import ./bounds { Bounds }
 import ./quotients { Quotient }
 import ./root_sums { RootSum }
 
 // Returns value · 10^places, rounded to an integer.
 pub fn scaled(value: Quotient, places: Size, rounding: Round) -> Integer {
-  if value.numerator.is_zero() { return Integer.from_int(0) }
+  spec scale = big.power(10, places)
+
+  claim is_rounded(result.value(), value.value(), scale, rounding)
+
+  if value.numerator.is_zero() {
+    proof rational_is_rounded(0, value.value(), scale, 0, rounding)
+    return Integer.from_int(0)
+  }
+
   numerator = value.numerator.times(Nat.from_u64(10).pow(places))
-  if numerator.to_integer() is some(n) { return divide(n, value.denominator, rounding) }
+  if numerator.to_integer() is some(n) {
+    rounded = divide(n, value.denominator, rounding)
+    proof rational_is_rounded(rounded.value(), value.value(), scale, n.value(), rounding)
+    return rounded
+  }
 
   // An irrational number is strictly between two multiples of 1/2, and everything between those
   // rounds the same way. So it rounds as their midpoint does.
-  halves = floor_of_irrational(numerator.times(Nat.from_u64(2)), value.denominator)
-  divide(halves.mul_int(2).add_int(1), Nat.from_u64(4), rounding)
+  doubled = numerator.times(Nat.from_u64(2))
+  halves = floor_of_irrational(doubled, value.denominator)
+  rounded = divide(halves.mul_int(2).add_int(1), Nat.from_u64(4), rounding)
+  proof irrational_is_rounded(
+    rounded.value(),
+    value.value(),
+    scale,
+    doubled.value(),
+    halves.value(),
+    rounding,
+  )
+  rounded
 }
 
 // The quotient isn't whole, so bounds that are close enough have the same floor.
 fn floor_of_irrational(numerator: RootSum, denominator: Nat) -> Integer {
+  proved require numerator.has_root() and denominator.value() > 0
+  claim is_just_above(numerator.value(), denominator.value(), result.value())
+
   bounds.narrow_until(numerator, (found, bits) => {
     unit = denominator.shl(bits)
     floor = divide(found.low, unit, :floor)
-    if floor == divide(found.high, unit, :floor) { floor } else { none }
+    if floor != divide(found.high, unit, :floor) { return none }
+    proof bounds_show_floor(found, numerator, bits, denominator.value(), floor.value())
+    floor
   })
 }
 
+// Whether n < sum / denominator < n + 1.
+spec fn is_just_above(sum: [Root], denominator: Int, n: Int) -> Bool {
+  versus(sum, n * denominator, 1) > 0 and versus(sum, (n + 1) * denominator, 1) < 0
+}
+
 fn divide(n: Integer, denominator: Nat, rounding: Round) -> Integer {
+  claim denominator.value() > 0
+    and is_rounded_quotient(result.value(), n.value(), denominator.value(), rounding)
+
   n.div_rounded(denominator.to_integer(), rounding) else panic("a denominator is never 0")
 }

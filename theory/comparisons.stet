@@ -83,3 +83,15 @@ pub proof fn equal_signs(a: Number, b: Number) {
   sign_laws.of_multiple(a.sum, multiple(a.sum, b.denominator), b.denominator)
   sign_laws.of_multiple(b.sum, multiple(a.sum, b.denominator), a.denominator)
 }
+
+// This turns a question about a number into one about a multiple of its numerator.
+pub proof fn of_number(number: Number, scaled: [Root], factor: Int, numerator: Int) {
+  require factor >= 1, same(scaled, multiple(number.sum, factor))
+  claim number.compare(Number.fraction(numerator, factor))
+    == versus(scaled, numerator * number.denominator, 1)
+
+  sign_laws.of_same(
+    number.minus(Number.fraction(numerator, factor)).sum,
+    gap(scaled, numerator * number.denominator, 1),
+  )
+}

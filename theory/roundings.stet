@@ -1,0 +1,75 @@
+// What the claims mean by rounding a number.
+
+import big { is_rounded_quotient }
+import ./numbers { Number }
+
+// Whether n is number · scale, rounded to an integer.
+pub spec fn is_rounded(n: Int, number: Number, scale: Int, rounding: Round) -> Bool {
+  require scale >= 1
+
+  is_floor =
+    versus_halves(number, scale, 2 * n) >= 0 and versus_halves(number, scale, 2 * n + 2) < 0
+  is_ceiling =
+    versus_halves(number, scale, 2 * n) <= 0 and versus_halves(number, scale, 2 * n - 2) > 0
+
+  // These say how it stands to the ties on each side of n.
+  (below, above) =
+    (versus_halves(number, scale, 2 * n - 1), versus_halves(number, scale, 2 * n + 1))
+  (ties_go_up, ties_go_down) = (below >= 0 and above < 0, below > 0 and above <= 0)
+  is_negative = versus_halves(number, scale, 0) < 0
+  match rounding {
+    :floor => is_floor
+    :ceiling => is_ceiling
+    :down => if is_negative { is_ceiling } else { is_floor }
+    :up => if is_negative { is_floor } else { is_ceiling }
+    :half_up => if is_negative { ties_go_down } else { ties_go_up }
+    :half_down => if is_negative { ties_go_up } else { ties_go_down }
+    :half_even => if n % 2 == 0 { below >= 0 and above <= 0 } else { below > 0 and above < 0 }
+  }
+}
+
+// Compares number · scale with halves / 2.
+pub spec fn versus_halves(number: Number, scale: Int, halves: Int) -> Int {
+  require scale >= 1
+
+  number.compare(Number.fraction(halves, 2 * scale))
+}
+
+// An `every` over Int would only cover numbers of 64 bits.
+pub spec data Halves { count: Int }
+
+// Whether no multiple of 1/2 separates number · scale from a fraction.
+pub spec fn rounds_like(number: Number, scale: Int, numerator: Int, denominator: Int) -> Bool {
+  require scale >= 1
+
+  every halves: Halves {
+    versus_halves(number, scale, halves.count)
+      == (2 * numerator - halves.count * denominator).sign()
+  }
+}
+
+pub proof fn by_fraction(
+  n: Int,
+  number: Number,
+  scale: Int,
+  numerator: Int,
+  denominator: Int,
+  rounding: Round,
+) {
+  require scale >= 1, denominator >= 1, rounds_like(number, scale, numerator, denominator)
+  require is_rounded_quotient(n, numerator, denominator, rounding)
+  claim is_rounded(n, number, scale, rounding)
+
+  at(number, scale, numerator, denominator, Halves { count: 0 })
+  at(number, scale, numerator, denominator, Halves { count: 2 * n - 2 })
+  at(number, scale, numerator, denominator, Halves { count: 2 * n - 1 })
+  at(number, scale, numerator, denominator, Halves { count: 2 * n })
+  at(number, scale, numerator, denominator, Halves { count: 2 * n + 1 })
+  at(number, scale, numerator, denominator, Halves { count: 2 * n + 2 })
+}
+
+proof fn at(number: Number, scale: Int, numerator: Int, denominator: Int, halves: Halves) {
+  require scale >= 1, rounds_like(number, scale, numerator, denominator)
+  claim versus_halves(number, scale, halves.count)
+    == (2 * numerator - halves.count * denominator).sign()
+}
