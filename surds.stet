@@ -8,6 +8,8 @@
 
 pub module
 
+part proofs/surds
+
 import big { Integer }
 import ./exact/conjugates
 import ./exact/forms
@@ -80,12 +82,6 @@ pub type Surd<T: Whole = Int> { value: Quotient }
 // The number, as claims see it.
 internal spec fn Surd.number(self) -> Number { @value.value() }
 
-internal proof fn Surd.has_one_form(self, other: Surd<T>) {
-  claim @number().equals(other.number()) == (self == other)
-
-  forms.is_unique(@value, other.value)
-}
-
 Surd is Equal
 
 Surd<T: Whole> is Shown {
@@ -106,6 +102,19 @@ spec fn has_parts_in_range<T: Whole>(form: Quotient) -> Bool {
   }
 }
 
+// Whether some T is number · 10^places, rounded.
+spec fn digits_fit<T: Whole>(number: Number, places: Int, rounding: Round) -> Bool {
+  any digits: T {
+    is_rounded(digits.to_big().value(), number, big.power(10, places), rounding)
+  }
+}
+
+spec fn no_digits_fit_from<T: Whole>(number: Number, first: Int, rounding: Round) -> Bool {
+  every places: Size {
+    places < first or not digits_fit<T>(number, places, rounding)
+  }
+}
+
 // Every answer comes through here.
 fn Surd.checked(take value: Quotient) -> Surd<T> fails Problem {
   claim if succeeds { result.value == value } else { fails :overflow }
@@ -123,17 +132,6 @@ fn Surd.checked(take value: Quotient) -> Surd<T> fails Problem {
 
   if not is_in_range { fail :overflow }
   Surd { value }
-}
-
-proof fn fits_by_its_form<T: Whole>(value: Quotient, number: Number) {
-  claim if value.value().equals(number) { fits<T>(number) == has_parts_in_range<T>(value) }
-
-  prove every form: Quotient {
-    if value.value().equals(number) and form.value().equals(number) { form == value }
-  } by {
-    laws.equals_is_transitive(form.value(), number, value.value())
-    forms.is_unique(form, value)
-  }
 }
 
 pub fn Surd.whole(n: Int) -> Surd<T> fails Problem {
@@ -168,7 +166,7 @@ pub fn Surd.sqrt(n: Int) -> Surd<T> fails Problem {
   claim (fails :negative_root) == (n < 0)
   claim succeeds == (n >= 0 and fits<T>(Quotient.sqrt(n).value()))
   claim if succeeds {
-    result.number().times(result.number()).equals(Number.whole(n))
+    result.number().times(result.number()).equals(Number.whole(n)) and result.number().sign() >= 0
   }
 
   if n < 0 { fail :negative_root }
@@ -310,6 +308,7 @@ pub fn Surd.compare(self, other: Surd<T>) -> Int {
 
 // Returns the largest integer that isn't above the number.
 pub fn Surd.floor(self) -> T fails Problem {
+  claim succeeds == digits_fit<T>(@number(), 0, :floor)
   claim if succeeds {
     is_rounded(result.to_big().value(), @number(), 1, :floor)
   } else {
@@ -321,6 +320,7 @@ pub fn Surd.floor(self) -> T fails Problem {
 
 // Returns the smallest integer that isn't below the number.
 pub fn Surd.ceiling(self) -> T fails Problem {
+  claim succeeds == digits_fit<T>(@number(), 0, :ceiling)
   claim if succeeds {
     is_rounded(result.to_big().value(), @number(), 1, :ceiling)
   } else {
@@ -333,6 +333,7 @@ pub fn Surd.ceiling(self) -> T fails Problem {
 // Returns the number times 10^places, as an integer. By default the digits after those are dropped,
 // so √3 to three places is 1732.
 pub fn Surd.scaled(self, places: Size, rounding: Round = :down) -> T fails Problem {
+  claim succeeds == digits_fit<T>(@number(), places, rounding)
   claim if succeeds {
     is_rounded(result.to_big().value(), @number(), big.power(10, places), rounding)
   } else {
@@ -341,12 +342,13 @@ pub fn Surd.scaled(self, places: Size, rounding: Round = :down) -> T fails Probl
 
   // This saves working out a huge number of digits only to refuse them.
   if places > 100 and @max_places(rounding) is some(most) and places > most { fail :overflow }
-  T.from_big(scaled(@value, places, rounding)) else fail :overflow
+  @digits(places, rounding) else fail :overflow
 }
 
 // Writes the number with that many decimal places. Its digits are those of `scaled`, so they have
 // to fit in a T.
 pub fn Surd.decimal(self, places: Size, rounding: Round = :down) -> Text fails Problem {
+  claim succeeds == digits_fit<T>(@number(), places, rounding)
   claim if succeeds {
     any digits: Integer {
       is_rounded(digits.value(), @number(), big.power(10, places), rounding)
@@ -360,6 +362,19 @@ pub fn Surd.decimal(self, places: Size, rounding: Round = :down) -> Text fails P
 // Returns the most places that `scaled` and `decimal` can give. That's none if there's no limit,
 // because the number is 0 or T has no bounds. It fails if even the whole part doesn't fit.
 pub fn Surd.max_places(self, rounding: Round = :down) -> Size? fails Problem {
+  claim if fails {
+    (fails :overflow) and no_digits_fit_from<T>(@number(), 0, rounding)
+  }
+
+  claim if succeeds {
+    (result is none) == (@number().equals(Number.whole(0)) or not T.is_bounded)
+  }
+
+  claim if succeeds and result is some(most) {
+    digits_fit<T>(@number(), most, rounding)
+      and no_digits_fit_from<T>(@number(), most + 1, rounding)
+  }
+
   if @is_zero() or not T.is_bounded { return none }
   if not @has_room(0, rounding) { fail :overflow }
 
@@ -369,5 +384,19 @@ pub fn Surd.max_places(self, rounding: Round = :down) -> Size? fails Problem {
 }
 
 fn Surd.has_room(self, places: Size, rounding: Round) -> Bool {
-  T.from_big(scaled(@value, places, rounding)) is not none
+  @digits(places, rounding) is not none
+}
+
+// Returns none if they don't fit.
+fn Surd.digits(self, places: Size, rounding: Round) -> T? {
+  claim if result is some(digits) {
+    is_rounded(digits.to_big().value(), @number(), big.power(10, places), rounding)
+      and digits_fit<T>(@number(), places, rounding)
+  } else {
+    no_digits_fit_from<T>(@number(), places, rounding)
+  }
+
+  digits = scaled(@value, places, rounding)
+  proof more_places_need_more_room<T>(@number(), places, rounding, digits)
+  T.from_big(digits)
 }

@@ -95,3 +95,14 @@ pub proof fn of_number(number: Number, scaled: [Root], factor: Int, numerator: I
     gap(scaled, numerator * number.denominator, 1),
   )
 }
+
+pub proof fn of_fraction(number: Number, numerator: Int, denominator: Int) {
+  require denominator >= 1
+  claim number.compare(Number.fraction(numerator, denominator))
+    == versus(number.sum, numerator * number.denominator, denominator)
+
+  sign_laws.of_same(
+    number.minus(Number.fraction(numerator, denominator)).sum,
+    gap(number.sum, numerator * number.denominator, denominator),
+  )
+}

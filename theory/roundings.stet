@@ -1,6 +1,7 @@
 // What the claims mean by rounding a number.
 
 import big { is_rounded_quotient }
+import ./comparisons
 import ./numbers { Number }
 
 // Whether n is number · scale, rounded to an integer.
@@ -72,4 +73,70 @@ proof fn at(number: Number, scale: Int, numerator: Int, denominator: Int, halves
   require scale >= 1, rounds_like(number, scale, numerator, denominator)
   claim versus_halves(number, scale, halves.count)
     == (2 * numerator - halves.count * denominator).sign()
+}
+
+// More places never give a smaller integer, on either side of 0.
+pub proof fn grows_with_scale(
+  number: Number,
+  rounding: Round,
+  n: Int,
+  scale: Int,
+  m: Int,
+  larger: Int,
+) {
+  require 1 <= scale <= larger,
+    is_rounded(n, number, scale, rounding),
+    is_rounded(m, number, larger, rounding)
+  claim (n <= 0 or m >= n) and (n >= 0 or m <= n)
+
+  moves_outward(number, scale, 0, larger, 0)
+  if n > 0 and m < n {
+    moves_outward(number, scale, 2 * n - 2, larger, 2 * m)
+    moves_outward(number, scale, 2 * n - 1, larger, 2 * m + 1)
+    moves_outward(number, scale, 2 * n, larger, 2 * m + 2)
+  }
+
+  if n < 0 and m > n {
+    moves_outward(number, scale, 2 * n + 2, larger, 2 * m)
+    moves_outward(number, scale, 2 * n + 1, larger, 2 * m - 1)
+    moves_outward(number, scale, 2 * n, larger, 2 * m - 2)
+  }
+}
+
+// What's beyond some multiple of 1/2 is still beyond it, and any nearer one, at a larger scale.
+proof fn moves_outward(number: Number, scale: Int, halves: Int, larger: Int, nearer: Int) {
+  require 1 <= scale <= larger
+
+  spec (before, after) =
+    (versus_halves(number, scale, halves), versus_halves(number, larger, nearer))
+
+  claim if 0 <= halves and nearer <= halves and before >= 0 {
+    after >= before and (nearer == halves or after > 0)
+  }
+
+  claim if halves <= 0 and halves <= nearer and before <= 0 {
+    after <= before and (nearer == halves or after < 0)
+  }
+
+  comparisons.of_fraction(number, halves, 2 * scale)
+  comparisons.of_fraction(number, nearer, 2 * larger)
+  comparisons.with_other_fraction(
+    number.sum,
+    halves * number.denominator,
+    2 * scale,
+    nearer * number.denominator,
+    2 * larger,
+  )
+  prove (
+    halves * number.denominator * (2 * larger) - nearer * number.denominator * (2 * scale)
+  ).sign() == (halves * larger - nearer * scale).sign()
+}
+
+// The definition leaves no choice.
+pub proof fn is_unique(number: Number, rounding: Round, scale: Int, n: Int, m: Int) {
+  require scale >= 1, is_rounded(n, number, scale, rounding), is_rounded(m, number, scale, rounding)
+  claim n == m
+
+  grows_with_scale(number, rounding, n, scale, m, scale)
+  grows_with_scale(number, rounding, m, scale, n, scale)
 }
