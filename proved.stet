@@ -2,13 +2,16 @@
 
 import big { Integer }
 import ./surds { Surd, Whole }
+import ./theory/independence
 import ./theory/laws
 import ./theory/numbers { Number }
 
+// Two numbers are equal here if their difference is neither above 0 nor below it.
 pub proof fn equal_numbers_print_the_same<T: Whole>(a: Surd<T>, b: Surd<T>) {
-  require a.number().equals(b.number())
-  claim a == b and a.text() == b.text()
+  claim (a.number().compare(b.number()) == 0) == (a == b)
+  claim if a == b { a.text() == b.text() }
 
+  independence.equal_sizes_are_equal(a.number(), b.number())
   a.has_one_form(b)
 }
 
@@ -47,7 +50,7 @@ pub fn call_with_each_type() {
 
 fn call_everything<T: Whole>() {
   (a, b) = (Surd<T>.sqrt(2), Surd<T>.fraction(1, 3))
-  proof equal_numbers_print_the_same(a, a)
+  proof equal_numbers_print_the_same(a, b)
   _ = times_its_reciprocal_is_one(a, 1)
   _ = Surd.sum([a.add(b), a.sub(b), a.div(b), a.neg(), Surd.from_integer(b.denominator())])
   _ = (a.sign(), a.compare(b), a.floor(), a.ceiling(), a.decimal(2), a.max_places())

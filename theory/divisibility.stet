@@ -33,7 +33,7 @@ pub proof fn divides_is_transitive(a: Int, b: Int, c: Int) {
 }
 
 // This is Euclid's lemma.
-proof fn prime_divides_a_factor(p: Int, a: Int, b: Int) {
+pub proof fn prime_divides_a_factor(p: Int, a: Int, b: Int) {
   require is_prime(p), a >= 0, b >= 0, divides(p, a * b)
   decreases a
   claim divides(p, a) or divides(p, b)
@@ -49,7 +49,7 @@ proof fn prime_divides_a_factor(p: Int, a: Int, b: Int) {
 }
 
 // Returns n's smallest factor that's at least `from`.
-spec fn first_factor(n: Int, from: Int) -> Int {
+pub spec fn first_factor(n: Int, from: Int) -> Int {
   require 2 <= from <= n
   decreases n - from
   claim from <= result <= n and divides(result, n)
@@ -58,7 +58,7 @@ spec fn first_factor(n: Int, from: Int) -> Int {
   if divides(from, n) { from } else { first_factor(n, from + 1) }
 }
 
-proof fn first_factor_is_prime(n: Int, factor: Int) {
+pub proof fn first_factor_is_prime(n: Int, factor: Int) {
   require n >= 1, factor >= 2, divides(factor, n), has_no_factor_below(n, factor)
   claim is_prime(factor)
 }

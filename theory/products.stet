@@ -252,3 +252,12 @@ pub proof fn root_squared(root: Root) {
   prove root.times(root).radicand == 1
   prove product([root], [root]) == [root.times(root)]
 }
+
+pub proof fn square_of_sum(a: [Root], b: [Root]) {
+  claim same(product(a + b, a + b), product(a, a) + multiple(product(a, b), 2) + product(b, b))
+
+  product_distributes(a + b, a + b, a, 1, b)
+  product_of_joined(a, b, a)
+  product_of_joined(a, b, b)
+  product_commutes(a, b)
+}
