@@ -2,6 +2,7 @@
 
 import big { Integer }
 import ./surds { Surd, Whole }
+import ./theory/comparisons
 import ./theory/independence
 import ./theory/laws
 import ./theory/numbers { Number }
@@ -39,6 +40,49 @@ pub fn times_its_reciprocal_is_one<T: Whole>(value: Surd<T>, max_roots: Size) ->
   product == one
 }
 
+// Sorting by `compare` never contradicts itself, so no path is both longer and shorter than
+// another.
+pub fn order_is_consistent<T: Whole>(a: Surd<T>, b: Surd<T>, c: Surd<T>) -> Bool {
+  claim result
+
+  proof {
+    comparisons.is_antisymmetric(a.number(), b.number())
+    comparisons.is_transitive(a.number(), b.number(), c.number())
+    equal_numbers_print_the_same(a, b)
+  }
+
+  order = a.compare(b)
+  b.compare(a) == -order
+    and (order == 0) == (a == b)
+    and (order > 0 or b.compare(c) >= 0 or a.compare(c) < 0)
+}
+
+// This checks the theory's own definitions, against an order that needs only integers.
+pub fn root_is_above_just_the_smaller_fractions<T: Whole>(
+  n: Int,
+  numerator: Int,
+  denominator: Int,
+) -> Bool {
+  require n >= 0, numerator >= 0, denominator >= 1
+  claim if succeeds {
+    result == (n * denominator * denominator > numerator * numerator)
+  }
+
+  root = Surd<T>.sqrt(n)
+  fraction = Surd<T>.fraction(numerator, denominator)
+  proof comparisons.of_square_root(root.number(), n, fraction.number(), numerator, denominator)
+  root.compare(fraction) > 0
+}
+
+// The claims about overflow go by `from_big`, so this says that it has each type's whole range.
+pub proof fn each_type_has_its_own_range(n: Integer) {
+  claim (i32.from_big(n) is not none) == (-(1 << 31) <= n.value() < 1 << 31)
+  claim (Int.from_big(n) is not none) == (-(1 << 63) <= n.value() < 1 << 63)
+  claim (i128.from_big(n) is not none) == (-(1 << 127) <= n.value() < 1 << 127)
+  claim Integer.from_big(n) == n
+  claim i32.is_bounded and Int.is_bounded and i128.is_bounded and not Integer.is_bounded
+}
+
 // A generic function is proved for the types that it's called with, so this calls each one with
 // each of the package's integer types.
 pub fn call_with_each_type() {
@@ -52,7 +96,9 @@ fn call_everything<T: Whole>() {
   (a, b) = (Surd<T>.sqrt(2), Surd<T>.fraction(1, 3))
   proof equal_numbers_print_the_same(a, b)
   _ = times_its_reciprocal_is_one(a, 1)
+  _ = (order_is_consistent(a, b, a), root_is_above_just_the_smaller_fractions<T>(2, 7, 5))
   _ = Surd.sum([a.add(b), a.sub(b), a.div(b), a.neg(), Surd.from_integer(b.denominator())])
   _ = (a.sign(), a.compare(b), a.floor(), a.ceiling(), a.decimal(2), a.max_places())
+  _ = (a.terms(), a.is_rational())
   _ = a.convert<Integer>().convert<T>()
 }

@@ -247,7 +247,10 @@ pub fn Surd.mul(self, other: Surd<T>) -> Surd<T> fails Problem {
 // refused. √2 + √3 + √6 has two, since √6 is √2·√3.
 pub fn Surd.div(self, divisor: Surd<T>, max_roots: Size = default_max_roots) -> Surd<T>
     fails Problem {
-  claim if succeeds { divisor.number().times(result.number()).equals(@number()) }
+  claim if succeeds {
+    divisor.number().times(result.number()).equals(@number()) and fits<T>(result.number())
+  }
+
   claim (fails :division_by_zero) == divisor.number().equals(Number.whole(0))
   claim every exact: Number {
     if divisor.number().times(exact).equals(@number()) and fits<T>(exact) {
@@ -265,7 +268,10 @@ pub fn Surd.div(self, divisor: Surd<T>, max_roots: Size = default_max_roots) -> 
 
 // Returns 1 divided by the number. See `div` for `max_roots`.
 pub fn Surd.reciprocal(self, max_roots: Size = default_max_roots) -> Surd<T> fails Problem {
-  claim if succeeds { @number().times(result.number()).equals(Number.whole(1)) }
+  claim if succeeds {
+    @number().times(result.number()).equals(Number.whole(1)) and fits<T>(result.number())
+  }
+
   claim (fails :division_by_zero) == @number().equals(Number.whole(0))
   claim every exact: Number {
     if @number().times(exact).equals(Number.whole(1)) and fits<T>(exact) { never (fails :overflow) }

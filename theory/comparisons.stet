@@ -2,8 +2,9 @@
 
 import ./numbers { Number }
 import ./order { true_sign }
+import ./products
 import ./sign_laws
-import ./sums { Radicand, Root, coefficient, multiple, same }
+import ./sums { Radicand, Root, coefficient, multiple, product, same }
 
 // The sign of sum - numerator / denominator.
 pub spec fn versus(sum: [Root], numerator: Int, denominator: Int) -> Int {
@@ -105,4 +106,79 @@ pub proof fn of_fraction(number: Number, numerator: Int, denominator: Int) {
     number.minus(Number.fraction(numerator, denominator)).sum,
     gap(number.sum, numerator * number.denominator, denominator),
   )
+}
+
+pub proof fn is_antisymmetric(a: Number, b: Number) {
+  claim b.compare(a) == -a.compare(b)
+
+  sign_laws.of_negation(a.minus(b).sum)
+  sign_laws.of_same(b.minus(a).sum, multiple(a.minus(b).sum, -1))
+}
+
+pub proof fn is_transitive(a: Number, b: Number, c: Number) {
+  claim if a.compare(b) * b.compare(c) >= 0 { a.compare(c) == (a.compare(b) + b.compare(c)).sign() }
+
+  (first, second) =
+    (multiple(a.minus(b).sum, c.denominator), multiple(b.minus(c).sum, a.denominator))
+  sign_laws.of_multiple(a.minus(b).sum, first, c.denominator)
+  sign_laws.of_multiple(b.minus(c).sum, second, a.denominator)
+  sign_laws.of_sum(first, second)
+  prove every r: Radicand {
+    coefficient(first + second, r.value) == coefficient(a.minus(c).sum, r.value) * b.denominator
+  } by {
+    (x, y, z) =
+      (coefficient(a.sum, r.value), coefficient(b.sum, r.value), coefficient(c.sum, r.value))
+    prove coefficient(first, r.value) == (x * b.denominator - y * a.denominator) * c.denominator
+    prove coefficient(second, r.value) == (y * c.denominator - z * b.denominator) * a.denominator
+    prove coefficient(a.minus(c).sum, r.value) == x * c.denominator - z * a.denominator
+  }
+
+  sign_laws.of_multiple(a.minus(c).sum, first + second, b.denominator)
+}
+
+// √n is above a fraction just if n is above the fraction's square.
+pub proof fn of_square_root(
+  root: Number,
+  n: Int,
+  fraction: Number,
+  numerator: Int,
+  denominator: Int,
+) {
+  require root.times(root).equals(Number.whole(n)),
+    root.sign() >= 0,
+    numerator >= 0,
+    denominator >= 1
+  require fraction.equals(Number.fraction(numerator, denominator))
+  claim root.compare(fraction) == (n * denominator * denominator - numerator * numerator).sign()
+
+  exact = Number.fraction(numerator, denominator)
+  sign_laws.of_whole(fraction.minus(exact).sum, 0)
+  is_transitive(root, exact, fraction)
+  is_antisymmetric(fraction, exact)
+  of_fraction(root, numerator, denominator)
+
+  (a, whole) = (
+    multiple(root.sum, denominator),
+    Root { coefficient: -(numerator * root.denominator), radicand: 1 },
+  )
+  sign_laws.of_multiple(root.sum, a, denominator)
+  sign_laws.of_root(whole)
+  sign_laws.of_sum(a, [whole])
+
+  square = n * denominator * denominator * root.denominator * root.denominator
+  products.product_scales(a, a, root.sum, denominator)
+  products.product_commutes(a, root.sum)
+  products.product_scales(root.sum, a, root.sum, denominator)
+  prove same(product(a, a), [Root { coefficient: square, radicand: 1 }])
+  sign_laws.of_whole(product(a, a), square)
+  sign_laws.of_product(a, a)
+  if true_sign(a) != 0 {
+    sign_laws.of_opposed_sum(a, [whole])
+    products.difference_of_squares(a, [whole])
+    products.root_squared(whole)
+    sign_laws.of_whole(
+      product(a + [whole], multiple([whole], -1) + a),
+      square - whole.coefficient * whole.coefficient,
+    )
+  }
 }
