@@ -1,0 +1,33 @@
+// Runs the largest jobs that README.md gives times for. The proofs are about calls that return, so
+// this is what shows that these do.
+
+import big { Integer }
+import surds { Surd }
+
+type Exact = Surd<Integer>
+
+fn check(job: Str, is_right: Bool) {
+  if not is_right { panic("{job} gave a wrong answer") }
+  Console.print("{job}: ok")
+}
+
+fn main() {
+  primes: List<Int> = [2, 3, 5, 7, 11, 13, 17, 19, 23, 29, 31, 37, 41]
+  one = Exact.whole(1)
+
+  large = Surd.sum(primes[..12].map(n => Exact.sqrt(Int.max_value() - 2 * n * n)))
+  check("dividing by 12 large roots", large.reciprocal().mul(large) == one)
+
+  many = Surd.sum(primes.map(n => Exact.sqrt(n)))
+  check("refusing 13 roots", (many.reciprocal().is_zero() catch :too_many_roots(12) { true }))
+  check("allowing 13 roots", many.reciprocal(max_roots: 13).mul(many) == one)
+
+  // These digits are from Python's integer square root.
+  total = Surd.sum(List.filled_by(1_000_001, n => Exact.sqrt(n)))
+  check("adding up a million roots", total.decimal(9) == "666667166.458822108")
+  check(
+    "comparing that total",
+    total.compare(Surd.fraction(666_667_166_458_822_108, 1_000_000_000)) == 1,
+  )
+  check("a million digits", Exact.sqrt(2).decimal(1_000_000).ends_with("20441930169048412043"))
+}
