@@ -1,7 +1,7 @@
 // The spec's rules, in terms of the calls that other programs make.
 
 import big { Integer }
-import ./surds { Surd, Whole }
+import ./surds { Surd, Whole, is_proper }
 import ./theory/comparisons
 import ./theory/independence
 import ./theory/laws
@@ -18,7 +18,7 @@ pub proof fn equal_numbers_print_the_same<T: Whole>(a: Surd<T>, b: Surd<T>) {
 
 // The product can't overflow, however large its working is.
 pub fn times_its_reciprocal_is_one<T: Whole>(value: Surd<T>, max_roots: Size) -> Bool {
-  claim succeeds and result
+  claim if is_proper<T>() { succeeds and result }
 
   reciprocal = value.reciprocal(max_roots) catch _ { return true }
   one = Surd<T>.whole(1)
@@ -83,16 +83,13 @@ pub proof fn each_type_has_its_own_range(n: Integer) {
   claim i32.is_bounded and Int.is_bounded and i128.is_bounded and not Integer.is_bounded
 }
 
-// A generic function is proved for the types that it's called with, so this calls each one with
-// each of the package's integer types.
-pub fn call_with_each_type() {
-  call_everything<i32>()
-  call_everything<Int>()
-  call_everything<i128>()
-  call_everything<Integer>()
+pub proof fn each_type_is_proper() {
+  claim is_proper<i32>() and is_proper<Int>() and is_proper<i128>() and is_proper<Integer>()
 }
 
-fn call_everything<T: Whole>() {
+// A generic function is only proved for the types that it's called with. But one that a public
+// function with no claims calls is proved for every type, so this calls them all.
+pub fn call_everything<T: Whole>() {
   (a, b) = (Surd<T>.sqrt(2), Surd<T>.fraction(1, 3))
   proof equal_numbers_print_the_same(a, b)
   _ = times_its_reciprocal_is_one(a, 1)

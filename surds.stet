@@ -33,6 +33,22 @@ pub trait Whole: Owned + Copy {
   from_big(n: Integer) -> Self? uses nothing
 }
 
+// Whether a type does what `Whole` asks. The claims about digits are only for such a type.
+internal spec fn is_proper<T: Whole>() -> Bool {
+  T.from_big(Integer.from_int(1)) is not none
+    and (every n: Integer {
+      if T.from_big(n) is some(whole) { whole.to_big() == n }
+    })
+    and every whole: T { reaches<T>(whole.to_big().value()) }
+}
+
+// Whether T has each integer from 0 to `end`.
+internal spec fn reaches<T: Whole>(end: Int) -> Bool {
+  every n: Integer {
+    if min(end, 0) <= n.value() <= max(end, 0) { T.from_big(n) is not none }
+  }
+}
+
 pub i32 is Whole {
   is_bounded = true
   fn to_big(self) -> Integer { Integer.from_int(self) }
@@ -314,23 +330,19 @@ pub fn Surd.compare(self, other: Surd<T>) -> Int {
 
 // Returns the largest integer that isn't above the number.
 pub fn Surd.floor(self) -> T fails Problem {
-  claim succeeds == digits_fit<T>(@number(), 0, :floor)
-  claim if succeeds {
-    is_rounded(result.to_big().value(), @number(), 1, :floor)
-  } else {
-    fails :overflow
-  }
+  claim if is_proper<T>() { succeeds == digits_fit<T>(@number(), 0, :floor) }
+  claim if fails { fails :overflow }
+  claim if is_proper<T>() and succeeds { is_rounded(result.to_big().value(), @number(), 1, :floor) }
 
   @scaled(0, :floor)
 }
 
 // Returns the smallest integer that isn't below the number.
 pub fn Surd.ceiling(self) -> T fails Problem {
-  claim succeeds == digits_fit<T>(@number(), 0, :ceiling)
-  claim if succeeds {
+  claim if is_proper<T>() { succeeds == digits_fit<T>(@number(), 0, :ceiling) }
+  claim if fails { fails :overflow }
+  claim if is_proper<T>() and succeeds {
     is_rounded(result.to_big().value(), @number(), 1, :ceiling)
-  } else {
-    fails :overflow
   }
 
   @scaled(0, :ceiling)
@@ -339,11 +351,10 @@ pub fn Surd.ceiling(self) -> T fails Problem {
 // Returns the number times 10^places, as an integer. By default the digits after those are dropped,
 // so √3 to three places is 1732.
 pub fn Surd.scaled(self, places: Size, rounding: Round = :down) -> T fails Problem {
-  claim succeeds == digits_fit<T>(@number(), places, rounding)
-  claim if succeeds {
+  claim if is_proper<T>() { succeeds == digits_fit<T>(@number(), places, rounding) }
+  claim if fails { fails :overflow }
+  claim if is_proper<T>() and succeeds {
     is_rounded(result.to_big().value(), @number(), big.power(10, places), rounding)
-  } else {
-    fails :overflow
   }
 
   // This saves working out a huge number of digits only to refuse them.
@@ -354,8 +365,9 @@ pub fn Surd.scaled(self, places: Size, rounding: Round = :down) -> T fails Probl
 // Writes the number with that many decimal places. Its digits are those of `scaled`, so they have
 // to fit in a T.
 pub fn Surd.decimal(self, places: Size, rounding: Round = :down) -> Text fails Problem {
-  claim succeeds == digits_fit<T>(@number(), places, rounding)
-  claim if succeeds {
+  claim if is_proper<T>() { succeeds == digits_fit<T>(@number(), places, rounding) }
+  claim if fails { fails :overflow }
+  claim if is_proper<T>() and succeeds {
     any digits: Integer {
       is_rounded(digits.value(), @number(), big.power(10, places), rounding)
         and result == notation.decimal(digits, places)
@@ -368,15 +380,13 @@ pub fn Surd.decimal(self, places: Size, rounding: Round = :down) -> Text fails P
 // Returns the most places that `scaled` and `decimal` can give. That's none if there's no limit,
 // because the number is 0 or T has no bounds. It fails if even the whole part doesn't fit.
 pub fn Surd.max_places(self, rounding: Round = :down) -> Size? fails Problem {
-  claim if fails {
-    (fails :overflow) and no_digits_fit_from<T>(@number(), 0, rounding)
-  }
-
+  claim if fails { fails :overflow }
   claim if succeeds {
     (result is none) == (@number().equals(Number.whole(0)) or not T.is_bounded)
   }
 
-  claim if succeeds and result is some(most) {
+  claim if is_proper<T>() and fails { no_digits_fit_from<T>(@number(), 0, rounding) }
+  claim if is_proper<T>() and succeeds and result is some(most) {
     digits_fit<T>(@number(), most, rounding)
       and no_digits_fit_from<T>(@number(), most + 1, rounding)
   }
@@ -384,9 +394,24 @@ pub fn Surd.max_places(self, rounding: Round = :down) -> Size? fails Problem {
   if @is_zero() or not T.is_bounded { return none }
   if not @has_room(0, rounding) { fail :overflow }
 
-  var too_many = 1
-  while @has_room(too_many, rounding) { too_many *= 2 }
-  too_many.partition_point(places => @has_room(places, rounding)) - 1
+  var most = 0, too_many = 1
+  while @has_room(too_many, rounding) {
+    invariant 0 <= most < too_many
+    invariant not is_proper<T>() or digits_fit<T>(@number(), most, rounding)
+
+    (most, too_many) = (too_many, too_many * 2)
+  }
+
+  while too_many - most > 1 {
+    invariant 0 <= most < too_many
+    invariant not is_proper<T>() or digits_fit<T>(@number(), most, rounding)
+    invariant not is_proper<T>() or no_digits_fit_from<T>(@number(), too_many, rounding)
+
+    middle = (most + too_many) / 2
+    if @has_room(middle, rounding) { most = middle } else { too_many = middle }
+  }
+
+  most
 }
 
 fn Surd.has_room(self, places: Size, rounding: Round) -> Bool {
@@ -395,12 +420,12 @@ fn Surd.has_room(self, places: Size, rounding: Round) -> Bool {
 
 // Returns none if they don't fit.
 fn Surd.digits(self, places: Size, rounding: Round) -> T? {
-  claim if result is some(digits) {
+  claim if is_proper<T>() and result is some(digits) {
     is_rounded(digits.to_big().value(), @number(), big.power(10, places), rounding)
       and digits_fit<T>(@number(), places, rounding)
-  } else {
-    no_digits_fit_from<T>(@number(), places, rounding)
   }
+
+  claim if is_proper<T>() and result is none { no_digits_fit_from<T>(@number(), places, rounding) }
 
   digits = scaled(@value, places, rounding)
   proof more_places_need_more_room<T>(@number(), places, rounding, digits)

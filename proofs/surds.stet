@@ -26,9 +26,11 @@ proof fn more_places_need_more_room<T: Whole>(
   digits: Integer,
 ) {
   require is_rounded(digits.value(), number, big.power(10, places), rounding)
-  claim if T.from_big(digits) is none { no_digits_fit_from<T>(number, places, rounding) }
+  claim if is_proper<T>() and T.from_big(digits) is none {
+    no_digits_fit_from<T>(number, places, rounding)
+  }
 
-  if T.from_big(digits) is none {
+  if is_proper<T>() and T.from_big(digits) is none {
     prove every more: Size { more < places or not digits_fit<T>(number, more, rounding) } by {
       big.exponents_add(10, places, more - places)
       prove every other: T {

@@ -22,6 +22,12 @@ fn main() {
   check("refusing 13 roots", (many.reciprocal().is_zero() catch :too_many_roots(12) { true }))
   check("allowing 13 roots", many.reciprocal(max_roots: 13).mul(many) == one)
 
+  check(
+    "overflowing with 12 large roots",
+    (large.convert<Int>().reciprocal().is_zero() catch :overflow { true }),
+  )
+  check("finding the most places", large.convert<i128>().max_places() == 27)
+
   // These digits are from Python's integer square root.
   total = Surd.sum(List.filled_by(1_000_001, n => Exact.sqrt(n)))
   check("adding up a million roots", total.decimal(9) == "666667166.458822108")
