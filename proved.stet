@@ -91,7 +91,6 @@ pub proof fn each_type_is_proper() {
 // function with no claims calls is proved for every type, so this calls them all.
 pub fn call_everything<T: Whole>() {
   (a, b) = (Surd<T>.sqrt(2), Surd<T>.fraction(1, 3))
-  proof equal_numbers_print_the_same(a, b)
   _ = times_its_reciprocal_is_one(a, 1)
   _ = (order_is_consistent(a, b, a), root_is_above_just_the_smaller_fractions<T>(2, 7, 5))
   _ = Surd.sum([a.add(b), a.sub(b), a.div(b), a.neg(), Surd.from_integer(b.denominator())])

@@ -396,15 +396,12 @@ pub fn Surd.max_places(self, rounding: Round = :down) -> Size? fails Problem {
 
   var most = 0, too_many = 1
   while @has_room(too_many, rounding) {
-    invariant 0 <= most < too_many
     invariant not is_proper<T>() or digits_fit<T>(@number(), most, rounding)
 
     (most, too_many) = (too_many, too_many * 2)
   }
 
   while too_many - most > 1 {
-    invariant 0 <= most < too_many
-    invariant not is_proper<T>() or digits_fit<T>(@number(), most, rounding)
     invariant not is_proper<T>() or no_digits_fit_from<T>(@number(), too_many, rounding)
 
     middle = (most + too_many) / 2

@@ -32,8 +32,8 @@ pub fn enclose(sum: RootSum, bits: Size) -> Bounds {
   claim result.high.value() == result.low.value() + sum.terms.size
 
   var low = Integer.from_int(0)
-  proof comparisons.of_whole([], 0, 0, unit)
   for at, term in sum.terms {
+    // The terms so far are bounded, with a gap of 1 for each.
     invariant is_between(sum.value()[..at], low.value(), low.value() + at, unit)
 
     below = lower_bound(term, bits)

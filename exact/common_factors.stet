@@ -16,11 +16,7 @@ fn short_gcd(a: Nat, b: Nat) -> Nat? {
   claim if result is some(common) { common.value() == greatest_common(a.value(), b.value()) }
 
   var x = try a.to_u64(), y = try b.to_u64()
-  while y != 0 {
-    invariant greatest_common(x, y) == greatest_common(a.value(), b.value())
-
-    (x, y) = (y, x % y)
-  }
+  while y != 0 { (x, y) = (y, x % y) }
 
   Nat.from_u64(x)
 }
@@ -42,7 +38,6 @@ fn long_gcd(a: Nat, b: Nat) -> Nat {
       steps.apply(edit x, edit y)
       proof divisibility.steps_keep_common(x_before, y_before, steps.a, steps.b, steps.c, steps.d)
     } else {
-      proof divisibility.order_keeps_common(x.value() % y.value(), y.value())
       x = (x.div_rem(y) else panic("y isn't 0")).remainder
     }
   }
@@ -100,8 +95,10 @@ fn Steps.apply(self, edit x: Nat, edit y: Nat) {
   var x_carry = 0, y_carry = 0
   for i in 0..xs.size {
     invariant xs[i..] == old_xs[i..] and ys[i..] == old_ys[i..]
+
+    // The limbs so far are right, given their carries.
     invariant is_difference(xs, x_carry, i, @a, old_xs, @b, old_ys)
-    invariant is_difference(ys, y_carry, i, @d, old_ys, @c, old_xs)
+      and is_difference(ys, y_carry, i, @d, old_ys, @c, old_xs)
 
     x_total = i128(@a) * xs[i] - i128(@b) * ys[i] + x_carry
     y_total = i128(@d) * ys[i] - i128(@c) * xs[i] + y_carry
@@ -122,8 +119,6 @@ fn trimmed(take limbs: List<u64>) -> Nat {
   claim result.value() == limbs_value(old limbs)
 
   while limbs.last() == 0 {
-    invariant limbs_value(limbs) == limbs_value(old limbs)
-
     proof big.prefix_value_step(limbs, limbs.size - 1)
     _ = limbs.pop()
   }
@@ -164,8 +159,6 @@ proof fn difference_grows(
   claim is_difference(limbs.with_item_at(at, limb), next_carry, at + 1, a, x, b, y)
 
   big.prefix_value_step(x, at)
-  big.prefix_value_step(y, at)
   big.prefix_value_step(limbs.with_item_at(at, limb), at)
-  prove limbs.with_item_at(at, limb)[..at] == limbs[..at]
   big.limb_and_carry_value(at, limb, next_carry, a * x[at] - b * y[at] + carry)
 }

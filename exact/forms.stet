@@ -41,13 +41,13 @@ proof fn denominator_divides(a: Quotient, b: Quotient) {
     coefficient_at(terms, i)
     theirs = coefficient_of(b.numerator.terms, r.value)
     prove terms[i].coefficient.value() * other == theirs * extra
-    divisibility.divides_multiple(extra, theirs.abs())
     divisibility.divides_other_factor(extra, other, terms[i].coefficient.magnitude.value())
   }
 
   divisibility.divides_multiple(extra, common)
+
+  // And a is in lowest terms.
   prove divides_all(extra, terms) and extra == 1
-  divisibility.divides_multiple(common, other)
 }
 
 proof fn terms_are_unique(a: [Term], b: [Term]) {
@@ -61,8 +61,6 @@ proof fn terms_are_unique(a: [Term], b: [Term]) {
   if a.last() is some(x) and b.last() is some(y) {
     x.radicand.equals_by_value(y.radicand)
     x.coefficient.equals_by_value(y.coefficient)
-    coefficient_at(b, b.size - 1)
-    prove x == y
     terms_are_unique(a[..a.size - 1], b[..b.size - 1])
   }
 }

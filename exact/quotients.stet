@@ -32,10 +32,7 @@ pub fn Quotient.new(take numerator: RootSum, take denominator: Nat) -> Quotient 
   claim result.value().equals(Number { sum: numerator.value(), denominator: denominator.value() })
 
   common = numerator.common_factor(denominator)
-  if common == one {
-    proof nothing_else_is_common(numerator, denominator, common, numerator, denominator)
-    return Quotient { numerator, denominator }
-  }
+  if common == one { return Quotient { numerator, denominator } }
 
   (top, bottom) = (numerator.without_factor(common), without_factor(denominator, common))
   proof nothing_else_is_common(numerator, denominator, common, top, bottom)
@@ -65,11 +62,7 @@ pub fn Quotient.sqrt(n: Int) -> Quotient {
   require n >= 0
   claim result.value().times(result.value()).equals(Number.whole(n))
   claim result.value().sign() >= 0 by {
-    sign_laws.of_whole([], 0)
-    if result.numerator.terms is [term] {
-      prove result.value().sum == [term.value()]
-      sign_laws.of_root(term.value())
-    }
+    if result.numerator.terms is [term] { sign_laws.of_root(term.value()) }
   }
 
   if n == 0 { return Quotient.zero() }
@@ -122,6 +115,7 @@ fn add_pairs(items: [Quotient]) -> List<Quotient> {
 
   var sums = List<Quotient>()
   for pair in 0..items.size / 2 {
+    // The sums so far have the same total as the items that they came from.
     invariant total(values_of(sums)).equals(total(values_of(items[..2 * pair])))
 
     (a, b) = (items[2 * pair], items[2 * pair + 1])

@@ -130,7 +130,6 @@ pub fn RootSum.partition(self, test: pure fn(Term) -> Bool) -> (RootSum, RootSum
         == coefficient_of(@terms[..at], r.value)
     }
 
-    invariant are_tidy(passed) and are_tidy(rest)
     invariant at == @terms.size
       or every done in passed { done.radicand.value() < @terms[at].radicand.value() }
     invariant at == @terms.size

@@ -5,7 +5,7 @@ part proofs/rounding
 import big { Integer, Nat, is_rounded_quotient }
 import ../theory/comparisons { versus }
 import ../theory/numbers { Number }
-import ../theory/roundings { Halves, is_rounded, rounds_like, versus_halves }
+import ../theory/roundings { Halves, is_rounded, versus_halves }
 import ../theory/sums { Root, multiple, same }
 import ./bounds { Bounds }
 import ./quotients { Quotient }

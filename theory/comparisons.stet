@@ -41,7 +41,6 @@ pub proof fn of_root(root: Root, numerator: Int, denominator: Int) {
     ).sign()
 
   scaled = Root { ..root, coefficient: root.coefficient * denominator }
-  prove multiple([root], denominator) == [scaled]
   sign_laws.of_root_minus_whole(scaled, numerator)
 }
 
@@ -70,8 +69,6 @@ pub proof fn with_other_fraction(sum: [Root], m: Int, c: Int, n: Int, d: Int) {
   sign_laws.of_sum(scaled, [between])
   prove every r: Radicand {
     coefficient(scaled + [between], r.value) == coefficient(gap(sum, n, d), r.value) * c
-  } by {
-    cases r.value == 1
   }
 
   sign_laws.of_multiple(gap(sum, n, d), scaled + [between], c)
@@ -82,7 +79,6 @@ pub proof fn equal_signs(a: Number, b: Number) {
   claim a.sign() == b.sign()
 
   sign_laws.of_multiple(a.sum, multiple(a.sum, b.denominator), b.denominator)
-  sign_laws.of_multiple(b.sum, multiple(a.sum, b.denominator), a.denominator)
 }
 
 // This turns a question about a number into one about a multiple of its numerator.
@@ -101,11 +97,6 @@ pub proof fn of_fraction(number: Number, numerator: Int, denominator: Int) {
   require denominator >= 1
   claim number.compare(Number.fraction(numerator, denominator))
     == versus(number.sum, numerator * number.denominator, denominator)
-
-  sign_laws.of_same(
-    number.minus(Number.fraction(numerator, denominator)).sum,
-    gap(number.sum, numerator * number.denominator, denominator),
-  )
 }
 
 pub proof fn is_antisymmetric(a: Number, b: Number) {

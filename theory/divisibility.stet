@@ -2,8 +2,6 @@
 //
 // These rules go over ranges, since `every k: Int` would only cover factors of 64 bits.
 
-import big
-
 pub spec fn divides(factor: Int, n: Int) -> Bool { factor >= 1 and n % factor == 0 }
 
 pub spec fn square_divides(k: Int, n: Int) -> Bool { divides(k * k, n) }
@@ -140,10 +138,6 @@ pub proof fn prime_moves_inside(prime: Int, inside: Int, rest: Int) {
   require is_prime(prime), divides(prime, rest), not square_divides(prime, rest)
   claim is_square_free(inside * prime) and are_coprime(inside * prime, rest / prime)
 
-  prove every k in 2..=prime { not square_divides(k, prime) } by {
-    if k >= 2 and square_divides(k, prime) { divides_product(k, k * (prime / (k * k)), prime) }
-  }
-
   product_is_square_free(inside, prime)
 
   factor_inherits(rest / prime, rest, 2, inside)
@@ -175,7 +169,6 @@ pub proof fn common_factor(factor: Int, a: Int, b: Int) {
   if b > 0 {
     common_factor(factor, b, a % b)
     divides_combination(factor, a, b, 1, -(a / b))
-    divides_combination(factor, a % b, b, 1, a / b)
   }
 }
 
@@ -187,17 +180,10 @@ pub proof fn divides_multiple(factor: Int, times: Int) {
 pub proof fn divides_scales(factor: Int, n: Int, times: Int) {
   require times >= 1
   claim if divides(factor, n) { divides(factor * times, n * times) }
-
-  if divides(factor, n) { divides_multiple(factor * times, n / factor) }
 }
 
 pub proof fn divides_combination(factor: Int, x: Int, y: Int, a: Int, b: Int) {
   claim if divides(factor, x) and divides(factor, y) { divides(factor, a * x + b * y) }
-
-  if divides(factor, x) and divides(factor, y) {
-    prove a * x + b * y == factor * (a * (x / factor) + b * (y / factor))
-    divides_multiple(factor, a * (x / factor) + b * (y / factor))
-  }
 }
 
 pub proof fn order_keeps_common(a: Int, b: Int) {
@@ -211,7 +197,6 @@ pub proof fn steps_keep_common(x: Int, y: Int, a: Int, b: Int, c: Int, d: Int) {
   claim greatest_common(a * x - b * y, d * y - c * x) == greatest_common(x, y)
 
   (new_x, new_y) = (a * x - b * y, d * y - c * x)
-  prove x == d * new_x + b * new_y and y == c * new_x + a * new_y
   combinations_share_common(x, y, new_x, new_y, a, -b, -c, d)
   combinations_share_common(new_x, new_y, x, y, d, b, c, a)
 }
@@ -245,20 +230,12 @@ pub proof fn common_scales(a: Int, b: Int, factor: Int) {
   decreases b
   claim greatest_common(factor * a, factor * b) == factor * greatest_common(a, b)
 
-  if b > 0 {
-    big.division_is_unique(factor * a, factor * b, a / b, factor * (a % b))
-    common_scales(b, a % b, factor)
-  }
+  if b > 0 { common_scales(b, a % b, factor) }
 }
 
 pub proof fn factor_is_square_free(factor: Int, other: Int) {
   require factor >= 1, other >= 1, is_square_free(factor * other)
   claim is_square_free(factor)
-
-  prove every k in 2..=factor { not square_divides(k, factor) } by {
-    divides_combination(k * k, factor, 0, other, 0)
-    prove k <= factor * other
-  }
 }
 
 // This is why a product of two roots never has to be factored.
@@ -270,8 +247,14 @@ pub proof fn cofactors_are_square_free(a: Int, b: Int) {
   claim is_square_free((a / common) * (b / common))
 
   cofactors(a, b)
-  factor_is_square_free(a / common, common)
-  factor_is_square_free(b / common, common)
+
+  // Neither part has a square factor of its own.
+  prove is_square_free(a / common) and is_square_free(b / common) by {
+    factor_is_square_free(a / common, common)
+    factor_is_square_free(b / common, common)
+  }
+
+  // And no prime divides both.
   prove every p in 2..=a / common { not (divides(p, a / common) and divides(p, b / common)) } by {
     common_factor(p, a / common, b / common)
   }
@@ -286,7 +269,6 @@ pub proof fn divides_other_factor(a: Int, b: Int, c: Int) {
 
   if c >= 1 {
     common_scales(a, b, c)
-    divides_multiple(a, c)
     common_factor(a, c * a, c * b)
   }
 }
@@ -307,7 +289,6 @@ proof fn outside_divides(x: Int, a: Int, y: Int, b: Int) {
   common = greatest_common(x, y)
   (p, q) = (x / common, y / common)
   cofactors(x, y)
-  prove common * common * (p * p * a) == common * common * (q * q * b)
   prove p * (p * a) == q * (q * b)
 
   // p has nothing in common with q, so it divides b twice over.
@@ -315,10 +296,6 @@ proof fn outside_divides(x: Int, a: Int, y: Int, b: Int) {
   divides_other_factor(p, q, q * b)
   divides_other_factor(p, q, b)
   prove p * a == q * (q * (b / p))
-  divides_multiple(p, a)
   divides_other_factor(p, q, q * (b / p))
-  divides_other_factor(p, q, b / p)
-  divides_multiple(p * p, b / p / p)
   prove square_divides(p, b) and p <= b
-  prove p == 1
 }

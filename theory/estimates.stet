@@ -26,10 +26,6 @@ pub proof fn smaller_square(a: Int, b: Int) {
 pub proof fn root_is_between(radicand: Int, scale: Int) {
   require radicand >= 1, scale >= 1
   claim scale <= floor_root(radicand * scale * scale) <= radicand * scale
-
-  root = floor_root(radicand * scale * scale)
-  smaller_square(scale, root + 1)
-  smaller_square(root, radicand * scale + 1)
 }
 
 proof fn root_scales(n: Int, times: Int) {
@@ -38,9 +34,6 @@ proof fn root_scales(n: Int, times: Int) {
 
   (root, large) = (floor_root(n), floor_root(n * times * times))
   prove (times * root) * (times * root) <= n * times * times
-  prove n * times * times < (times * root + times) * (times * root + times)
-  smaller_square(times * root, large + 1)
-  smaller_square(large, times * root + times)
 }
 
 proof fn error_is_weighted(coefficient: Int, error: Int, limit: Int) {
@@ -57,7 +50,6 @@ pub proof fn at_larger_scale(sum: [Root], scale: Int, times: Int) {
     at_larger_scale(sum[..sum.size - 1], scale, times)
     n = last.radicand * scale * scale
     root_scales(n, times)
-    prove last.radicand * (scale * times) * (scale * times) == n * times * times
     error_is_weighted(
       last.coefficient,
       floor_root(n * times * times) - times * floor_root(n),
@@ -73,7 +65,6 @@ pub proof fn is_limited(sum: [Root], scale: Int) {
 
   if sum.last() is some(last) {
     is_limited(sum[..sum.size - 1], scale)
-    root_is_between(last.radicand, scale)
     error_is_weighted(
       last.coefficient,
       floor_root(last.radicand * scale * scale),
@@ -95,31 +86,18 @@ proof fn roots_multiply(a: Int, b: Int, g: Int, c: Int, scale: Int) {
   unit = g * scale
   prove first * second == unit * unit * (c * scale * scale)
   product_of_bounds(first, second, x, y)
-  prove (unit * z) * (unit * z) <= first * second < (unit * z + unit) * (unit * z + unit) by {
-    multiple_of_bounds(c * scale * scale, z, unit)
-  }
+  prove (unit * z) * (unit * z) <= first * second < (unit * z + unit) * (unit * z + unit)
 
   smaller_square(x * y, unit * z + unit)
   smaller_square(unit * z, (x + 1) * (y + 1))
   root_is_between(a, scale)
   root_is_between(b, scale)
   prove g <= a * b and a <= a * b and b <= a * b
-  prove unit <= a * b * scale and a * scale <= a * b * scale and b * scale <= a * b * scale
 }
 
 proof fn product_of_bounds(m: Int, n: Int, x: Int, y: Int) {
   require x >= 0, y >= 0, x * x <= m < (x + 1) * (x + 1), y * y <= n < (y + 1) * (y + 1)
   claim (x * y) * (x * y) <= m * n < ((x + 1) * (y + 1)) * ((x + 1) * (y + 1))
-
-  prove (x * x) * (y * y) <= m * (y * y) <= m * n
-  prove m * n <= m * ((y + 1) * (y + 1)) < ((x + 1) * (x + 1)) * ((y + 1) * (y + 1))
-}
-
-proof fn multiple_of_bounds(n: Int, root: Int, times: Int) {
-  require times >= 1, root * root <= n < (root + 1) * (root + 1)
-  claim (times * root) * (times * root)
-    <= times * times * n
-    < (times * root + times) * (times * root + times)
 }
 
 proof fn of_root_times_sum(root: Root, sum: [Root], scale: Int) {
@@ -134,9 +112,7 @@ proof fn of_root_times_sum(root: Root, sum: [Root], scale: Int) {
     of_root_times_sum(root, rest, scale)
     of_two_roots(root, last, scale)
     prove estimate(root.times_each(sum), scale)
-        == estimate(root.times_each(rest), scale) + estimate([root.times(last)], scale) by {
-      prove root.times_each(sum) == root.times_each(rest) + [root.times(last)]
-    }
+      == estimate(root.times_each(rest), scale) + estimate([root.times(last)], scale)
 
     prove estimate(sum, scale) == estimate(rest, scale) + estimate([last], scale)
     prove slack(sum) == slack(rest) + slack([last])
@@ -172,6 +148,5 @@ pub proof fn of_product(a: [Root], b: [Root], scale: Int) {
     prove estimate(product(a, b), scale)
       == estimate(product(rest, b), scale) + estimate(last.times_each(b), scale)
     prove estimate(a, scale) == estimate(rest, scale) + estimate([last], scale)
-    prove slack(a) == slack(rest) + slack([last])
   }
 }

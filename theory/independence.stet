@@ -14,10 +14,8 @@ import ./sums { Root, coefficient, multiple, product, same }
 pub proof fn zero_has_no_terms(sum: [Root]) {
   claim (true_sign(sum) == 0) == same(sum, [])
 
-  if same(sum, []) { sign_laws.of_whole(sum, 0) }
   if true_sign(sum) == 0 {
     beyond = sum.sum(root => root.radicand) + 2
-    prove beyond >= 2 and every root in sum { root.radicand < beyond }
     matching_zero_has_no_terms(sum, [], beyond)
   }
 }
@@ -34,6 +32,8 @@ proof fn matching_zero_has_no_terms(sum: [Root], pattern: [Int], from: Int) {
     if is_prime(q) {
       (a, m) = (half(sum, q, false), half_pattern(pattern, q, false))
       (b, n) = (half(sum, q, true), half_pattern(pattern, q, true))
+
+      // Each half has a pattern of its own, down to q.
       patterns.halves_match(sum, pattern, q)
       sign_laws.of_same(sum, a + b)
       cannot_cancel(a, m, b, n, q, Prime { value: q })
@@ -103,13 +103,11 @@ proof fn two_roots_cannot_cancel(a: [Root], m: [Int], b: [Root], n: [Int], p: Pr
     sign_laws.of_same(a + b, [x] + [y])
     squares_are_equal([x], [y])
     products.root_squared(x)
-    products.root_squared(y)
     sign_laws.of_whole(
       square_gap([x], [y]),
       x.coefficient * x.coefficient * x.radicand - y.coefficient * y.coefficient * y.radicand,
     )
     divisibility.split_is_unique(x.coefficient.abs(), x.radicand, y.coefficient.abs(), y.radicand)
-    prove divides(p.value, a[0].radicand) != divides(p.value, b[0].radicand)
   }
 }
 
@@ -214,7 +212,6 @@ proof fn square_gap_matches(a: [Root], m: [Int], b: [Root], n: [Int], from: Int)
 
   patterns.product_matches(a, m, a, m, [], from)
   patterns.product_matches(b, n, b, n, [], from)
-  patterns.multiple_matches(product(b, b), -1, [], from)
 }
 
 // So comparing two numbers root by root is the same as comparing their sizes.

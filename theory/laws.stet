@@ -1,6 +1,5 @@
 // Shows that numbers follow the usual laws of arithmetic.
 
-import big
 import ./numbers { Number, is_only_quotient, total }
 import ./products
 import ./sums { Radicand, Root, coefficient, multiple, product, same }
@@ -15,7 +14,6 @@ pub proof fn equals_is_transitive(a: Number, b: Number, c: Number) {
     (x, y, z) =
       (coefficient(a.sum, r.value), coefficient(b.sum, r.value), coefficient(c.sum, r.value))
     prove x * b.denominator == y * a.denominator and y * c.denominator == z * b.denominator
-    prove (x * c.denominator) * b.denominator == (z * a.denominator) * b.denominator
   }
 }
 
@@ -51,7 +49,6 @@ pub proof fn times_keeps_equal(a: Number, b: Number, factor: Number) {
     multiple(product(factor.sum, a.sum), b.denominator),
     multiple(product(factor.sum, b.sum), a.denominator),
   )
-  prove factor.times(a).equals(factor.times(b))
   products.product_commutes(factor.sum, a.sum)
   products.product_commutes(factor.sum, b.sum)
 }
@@ -65,7 +62,6 @@ pub proof fn one_more_factor(x: Number, a: Number, y: Number, b: Number, ab: Num
   times_associates(x, a, b)
   times_keeps_equal(x.times(a), y, b)
   equals_is_transitive(x.times(ab), x.times(a).times(b), y.times(b))
-  equals_is_transitive(x.times(ab), y.times(b), yb)
 }
 
 // Multiplying by a reciprocal is dividing.
@@ -80,7 +76,6 @@ pub proof fn reciprocal_divides(
   claim is_only_quotient(quotient, dividend, divisor)
 
   times_commutes(dividend, reciprocal)
-  equals_is_transitive(quotient, dividend.times(reciprocal), reciprocal.times(dividend))
   products.product_with_whole(1, dividend.sum)
   one_more_factor(divisor, reciprocal, Number.whole(1), dividend, quotient, dividend)
   prove every other: Number {
@@ -97,7 +92,6 @@ proof fn divisor_cancels(divisor: Number, reciprocal: Number, a: Number, b: Numb
 
   if divisor.times(a).equals(divisor.times(b)) {
     times_commutes(reciprocal, divisor)
-    equals_is_transitive(reciprocal.times(divisor), divisor.times(reciprocal), Number.whole(1))
     products.product_with_whole(1, a.sum)
     products.product_with_whole(1, b.sum)
     one_more_factor(reciprocal, divisor, Number.whole(1), a, divisor.times(b), a)
@@ -114,17 +108,6 @@ pub proof fn plus_keeps_equal(a: Number, b: Number, other_a: Number, other_b: Nu
   prove every r: Radicand {
     coefficient(sum.sum, r.value) * other.denominator
       == coefficient(other.sum, r.value) * sum.denominator
-  } by {
-    big.multiply_both_sides(
-      b.denominator * other_b.denominator,
-      coefficient(a.sum, r.value) * other_a.denominator,
-      coefficient(other_a.sum, r.value) * a.denominator,
-    )
-    big.multiply_both_sides(
-      a.denominator * other_a.denominator,
-      coefficient(b.sum, r.value) * other_b.denominator,
-      coefficient(other_b.sum, r.value) * b.denominator,
-    )
   }
 }
 
@@ -138,9 +121,6 @@ pub proof fn plus_associates(a: Number, b: Number, c: Number) {
 pub proof fn total_with_pair(sums: [Number], sum: Number, items: [Number], a: Number, b: Number) {
   require total(sums).equals(total(items)), sum.equals(a.plus(b))
   claim total(sums + [sum]).equals(total(items + [a] + [b]))
-
-  prove total(sums + [sum]) == total(sums).plus(sum)
-  prove total(items + [a] + [b]) == total(items).plus(a).plus(b)
 
   plus_keeps_equal(total(sums), sum, total(items), a.plus(b))
   plus_associates(total(items), a, b)

@@ -30,7 +30,6 @@ proof fn primes_cancel(a: Root, b: Root, p: Int) {
   common = greatest_common(a.radicand, b.radicand)
   (x, y) = (a.radicand / common, b.radicand / common)
   divisibility.cofactors(a.radicand, b.radicand)
-  divisibility.common_factor(p, a.radicand, b.radicand)
   prime_in_product(p, common, x)
   prime_in_product(p, common, y)
   prime_in_product(p, x, y)
@@ -42,12 +41,8 @@ proof fn prime_in_product(p: Int, a: Int, b: Int) {
   claim if divides(p, a) and divides(p, b) { not divisibility.is_square_free(a * b) }
 
   divisibility.divides_combination(p, a, 0, b, 0)
-  divisibility.divides_combination(p, b, 0, a, 0)
   if divides(p, a * b) { divisibility.prime_divides_a_factor(p, a, b) }
-  if divides(p, a) and divides(p, b) {
-    divisibility.divides_multiple(p * p, (a / p) * (b / p))
-    prove divisibility.square_divides(p, a * b) and p <= a * b
-  }
+  if divides(p, a) and divides(p, b) { prove divisibility.square_divides(p, a * b) and p <= a * b }
 }
 
 // Whether multiplying roots of patterns a and b gives one of pattern c.
@@ -78,8 +73,6 @@ pub proof fn product_matches(a: [Root], m: [Int], b: [Root], n: [Int], mn: [Int]
     prove every i in 0..b.size { root_matches(last.times(b[i]), mn, from) } by {
       times_matches(last, m, b[i], n, mn, from)
     }
-
-    prove matches(last.times_each(b), mn, from)
   }
 }
 

@@ -16,7 +16,6 @@ pub proof fn same_weighted(a: [Root], b: [Root], weight: fn(Int) -> Int) {
 
   if a.size + b.size > 0 {
     radicand = if a.size > 0 { a[0].radicand } else { b[0].radicand }
-    prove coefficient(a, Radicand { value: radicand }.value) == coefficient(b, radicand)
     weighted_without(a, radicand, weight)
     weighted_without(b, radicand, weight)
     same_weighted(without(a, radicand), without(b, radicand), weight)
@@ -122,11 +121,7 @@ pub proof fn product_distributes(a: [Root], b: [Root], c: [Root], factor: Int, r
   }
 }
 
-proof fn roots_commute(a: Root, b: Root) {
-  claim a.times(b) == b.times(a)
-
-  divisibility.order_keeps_common(a.radicand, b.radicand)
-}
+proof fn roots_commute(a: Root, b: Root) { claim a.times(b) == b.times(a) }
 
 proof fn product_with_one_more(a: [Root], b: [Root], root: Root) {
   decreases a.size
@@ -135,7 +130,6 @@ proof fn product_with_one_more(a: [Root], b: [Root], root: Root) {
   if a.last() is some(last) {
     product_with_one_more(a[..a.size - 1], b, root)
     roots_commute(last, root)
-    prove last.times_each(b + [root]) == last.times_each(b) + [last.times(root)]
     prove root.times_each(a) == root.times_each(a[..a.size - 1]) + [root.times(last)]
   }
 }
@@ -147,7 +141,6 @@ pub proof fn product_commutes(a: [Root], b: [Root]) {
   if b.last() is some(last) {
     product_commutes(a, b[..b.size - 1])
     product_with_one_more(a, b[..b.size - 1], last)
-    prove b[..b.size - 1] + [last] == b
   } else {
     product_with_nothing(a)
   }
@@ -161,11 +154,7 @@ proof fn roots_associate(a: Root, b: Root, c: Root) {
   (g1, g2) = (greatest_common(a.radicand, b.radicand), greatest_common(ab.radicand, c.radicand))
   (h1, h2) = (greatest_common(b.radicand, c.radicand), greatest_common(a.radicand, bc.radicand))
   square_comes_out(a, b)
-  square_comes_out(ab, c)
-  square_comes_out(b, c)
   square_comes_out(a, bc)
-  prove (g1 * g2) * (g1 * g2) * ab.times(c).radicand == a.radicand * b.radicand * c.radicand
-  prove (h1 * h2) * (h1 * h2) * a.times(bc).radicand == a.radicand * b.radicand * c.radicand
   divisibility.split_is_unique(g1 * g2, ab.times(c).radicand, h1 * h2, a.times(bc).radicand)
 }
 
@@ -181,10 +170,7 @@ proof fn product_of_joined(a: [Root], b: [Root], c: [Root]) {
   decreases b.size
   claim product(a + b, c) == product(a, c) + product(b, c)
 
-  if b.size > 0 {
-    prove (a + b)[..a.size + b.size - 1] == a + b[..b.size - 1]
-    product_of_joined(a, b[..b.size - 1], c)
-  }
+  if b.size > 0 { product_of_joined(a, b[..b.size - 1], c) }
 }
 
 proof fn root_associates(root: Root, b: [Root], c: [Root]) {
@@ -215,14 +201,6 @@ pub proof fn product_associates(a: [Root], b: [Root], c: [Root]) {
 
 pub proof fn product_with_whole(n: Int, sum: [Root]) {
   claim product([Root { coefficient: n, radicand: 1 }], sum) == multiple(sum, n)
-
-  whole = Root { coefficient: n, radicand: 1 }
-  prove every i in 0..sum.size { whole.times(sum[i]) == multiple(sum, n)[i] } by {
-    divisibility.order_keeps_common(1, sum[i].radicand)
-    prove greatest_common(sum[i].radicand, 1) == 1
-  }
-
-  prove whole.times_each(sum) == multiple(sum, n)
 }
 
 pub proof fn product_keeps_same(a: [Root], b: [Root], other_a: [Root], other_b: [Root]) {
@@ -247,10 +225,6 @@ pub proof fn difference_of_squares(a: [Root], b: [Root]) {
 pub proof fn root_squared(root: Root) {
   claim product([root], [root])
     == [Root { coefficient: root.coefficient * root.coefficient * root.radicand, radicand: 1 }]
-
-  prove greatest_common(root.radicand, root.radicand) == root.radicand
-  prove root.times(root).radicand == 1
-  prove product([root], [root]) == [root.times(root)]
 }
 
 pub proof fn square_of_sum(a: [Root], b: [Root]) {

@@ -1,6 +1,5 @@
 // What the claims mean by rounding a number.
 
-import big { is_rounded_quotient }
 import ./comparisons
 import ./numbers { Number }
 
@@ -38,42 +37,6 @@ pub spec fn versus_halves(number: Number, scale: Int, halves: Int) -> Int {
 
 // An `every` over Int would only cover numbers of 64 bits.
 pub spec data Halves { count: Int }
-
-// Whether no multiple of 1/2 separates number · scale from a fraction.
-pub spec fn rounds_like(number: Number, scale: Int, numerator: Int, denominator: Int) -> Bool {
-  require scale >= 1
-
-  every halves: Halves {
-    versus_halves(number, scale, halves.count)
-      == (2 * numerator - halves.count * denominator).sign()
-  }
-}
-
-pub proof fn by_fraction(
-  n: Int,
-  number: Number,
-  scale: Int,
-  numerator: Int,
-  denominator: Int,
-  rounding: Round,
-) {
-  require scale >= 1, denominator >= 1, rounds_like(number, scale, numerator, denominator)
-  require is_rounded_quotient(n, numerator, denominator, rounding)
-  claim is_rounded(n, number, scale, rounding)
-
-  at(number, scale, numerator, denominator, Halves { count: 0 })
-  at(number, scale, numerator, denominator, Halves { count: 2 * n - 2 })
-  at(number, scale, numerator, denominator, Halves { count: 2 * n - 1 })
-  at(number, scale, numerator, denominator, Halves { count: 2 * n })
-  at(number, scale, numerator, denominator, Halves { count: 2 * n + 1 })
-  at(number, scale, numerator, denominator, Halves { count: 2 * n + 2 })
-}
-
-proof fn at(number: Number, scale: Int, numerator: Int, denominator: Int, halves: Halves) {
-  require scale >= 1, rounds_like(number, scale, numerator, denominator)
-  claim versus_halves(number, scale, halves.count)
-    == (2 * numerator - halves.count * denominator).sign()
-}
 
 // More places never give a smaller integer, on either side of 0.
 pub proof fn grows_with_scale(
@@ -118,7 +81,6 @@ proof fn moves_outward(number: Number, scale: Int, halves: Int, larger: Int, nea
     after <= before and (nearer == halves or after < 0)
   }
 
-  comparisons.of_fraction(number, halves, 2 * scale)
   comparisons.of_fraction(number, nearer, 2 * larger)
   comparisons.with_other_fraction(
     number.sum,
@@ -127,9 +89,6 @@ proof fn moves_outward(number: Number, scale: Int, halves: Int, larger: Int, nea
     nearer * number.denominator,
     2 * larger,
   )
-  prove (
-    halves * number.denominator * (2 * larger) - nearer * number.denominator * (2 * scale)
-  ).sign() == (halves * larger - nearer * scale).sign()
 }
 
 // The definition leaves no choice.

@@ -13,7 +13,6 @@ proof fn keeps_growing(sum: [Root], side: Int, scale: Int, times: Int) {
   claim side * estimate(sum, scale * times) >= times
 
   estimates.at_larger_scale(sum, scale, times)
-  prove times * (side * estimate(sum, scale)) >= times * slack(sum) + times
 }
 
 proof fn shows_side(sum: [Root], side: Int, scale: Scale) {
@@ -37,7 +36,6 @@ proof fn follows(a: [Root], a_side: Int, b: [Root], b_side: Int, ratio: Int, lag
     larger = Scale { value: scale.value * times }
     keeps_growing(a, a_side, scale.value, times)
     prove ratio * (b_side * estimate(b, larger.value)) >= ratio * (slack(b) + 1)
-    shows_side(b, b_side, larger)
   }
 }
 
@@ -45,14 +43,12 @@ proof fn sign_is_its_side(sum: [Root]) {
   claim (true_sign(sum) == 1) == is_on_side(sum, 1)
     and (true_sign(sum) == -1) == is_on_side(sum, -1)
 
-  unfold true_sign(sum)
   prove every up: Scale {
     if estimate(sum, up.value) > slack(sum) { not is_on_side(sum, -1) }
   } by {
     prove every down: Scale { -estimate(sum, down.value) <= slack(sum) } by {
       keeps_growing(sum, 1, up.value, down.value)
       keeps_growing(sum, -1, down.value, up.value)
-      prove up.value * down.value == down.value * up.value
     }
   }
 }
@@ -72,8 +68,6 @@ pub proof fn of_multiple(sum: [Root], scaled: [Root], factor: Int) {
   follows(sum, -1, scaled, -1, 1, 0)
   follows(scaled, 1, sum, 1, factor, 0)
   follows(scaled, -1, sum, -1, factor, 0)
-  sign_is_its_side(sum)
-  sign_is_its_side(scaled)
 }
 
 pub proof fn of_same(a: [Root], b: [Root]) {
@@ -87,18 +81,12 @@ pub proof fn of_negation(sum: [Root]) {
   claim true_sign(multiple(sum, -1)) == -true_sign(sum)
 
   negated = multiple(sum, -1)
-  prove every scale: Scale {
-    estimate(negated, scale.value) == -estimate(sum, scale.value)
-  } by {
-    estimates.of_multiple(sum, -1, scale.value)
-  }
 
   follows(sum, 1, negated, -1, 1, 0)
   follows(sum, -1, negated, 1, 1, 0)
   follows(negated, 1, sum, -1, 1, 0)
   follows(negated, -1, sum, 1, 1, 0)
   sign_is_its_side(sum)
-  sign_is_its_side(negated)
 }
 
 // This only settles a sum whose parts don't pull opposite ways.
@@ -110,8 +98,6 @@ pub proof fn of_sum(a: [Root], b: [Root]) {
   sides_of_sum(a, b, 1)
   sides_of_sum(a, b, -1)
   sign_is_its_side(a)
-  sign_is_its_side(b)
-  sign_is_its_side(a + b)
 }
 
 proof fn sides_of_sum(a: [Root], b: [Root], side: Int) {
@@ -120,29 +106,18 @@ proof fn sides_of_sum(a: [Root], b: [Root], side: Int) {
   claim if is_on_side(b, side) and not is_on_side(a, -side) { is_on_side(a + b, side) }
   claim if is_on_side(a + b, side) { is_on_side(a, side) or is_on_side(b, side) }
 
-  prove every scale: Scale {
-    estimate(a + b, scale.value) == estimate(a, scale.value) + estimate(b, scale.value)
-  }
-
   if not is_on_side(b, -side) { follows(a, side, a + b, side, 1, slack(b)) }
   if not is_on_side(a, -side) { follows(b, side, a + b, side, 1, slack(a)) }
-  if not is_on_side(b, side) { follows(a + b, side, a, side, 1, slack(b)) }
 }
 
 pub proof fn of_product(a: [Root], b: [Root]) {
   claim true_sign(product(a, b)) == true_sign(a) * true_sign(b)
 
-  sign_is_its_side(a)
   sign_is_its_side(b)
   sign_is_its_side(product(a, b))
-  if true_sign(a) == 0 {
-    product_with_zero(a, b, 1)
-    product_with_zero(a, b, -1)
-  } else {
+  if true_sign(a) == 0 {} else {
     if true_sign(b) == 0 {
       product_with_zero(b, a, 1)
-      product_with_zero(b, a, -1)
-      sign_is_its_side(product(b, a))
       products.product_commutes(a, b)
       of_same(product(a, b), product(b, a))
     } else {
@@ -160,8 +135,6 @@ proof fn product_with_zero(a: [Root], b: [Root], side: Int) {
     limit = 4 * slack(a) * slack(b)
     large = scale.value * (limit + 1)
     keeps_growing(ab, side, scale.value, limit + 1)
-    shows_side(a, 1, Scale { value: large })
-    shows_side(a, -1, Scale { value: large })
     estimates.is_limited(b, large)
     estimates.of_product(a, b, large)
     product_stays_small(
@@ -179,9 +152,6 @@ proof fn product_stays_small(ab: Int, a: Int, b: Int, a_slack: Int, b_slack: Int
   require scale >= 1, a.abs() <= a_slack, b.abs() <= scale * b_slack
   require (scale * ab - a * b).abs() <= 3 * a_slack * b_slack * scale
   claim ab.abs() <= 4 * a_slack * b_slack
-
-  prove (a * b).abs() == a.abs() * b.abs() <= a_slack * (scale * b_slack)
-  prove scale * ab.abs() <= scale * (4 * a_slack * b_slack)
 }
 
 proof fn sides_of_product(a: [Root], a_side: Int, b: [Root], b_side: Int) {
@@ -200,7 +170,6 @@ proof fn sides_of_product(a: [Root], a_side: Int, b: [Root], b_side: Int) {
       large = j.value * k.value * times
       keeps_growing(a, a_side, j.value, k.value * times)
       keeps_growing(b, b_side, k.value, j.value * times)
-      prove j.value * (k.value * times) == large and k.value * (j.value * times) == large
       estimates.of_product(a, b, large)
       product_grows(
         side * estimate(ab, large),
@@ -220,9 +189,6 @@ proof fn product_grows(ab: Int, a: Int, b: Int, j: Int, k: Int, times: Int, gap:
   require j >= 1, k >= 1, times >= 1, a >= k * times, b >= j * times
   require j * k * times * ab >= a * b - gap * (j * k * times)
   claim ab >= times - gap
-
-  prove a * b >= (k * times) * b >= (k * times) * (j * times)
-  prove (j * k * times) * ab >= (j * k * times) * (times - gap)
 }
 
 pub proof fn of_root(root: Root) {

@@ -24,7 +24,6 @@ proof fn nothing_else_is_common(
     not (divides(k, bottom.value()) and divides_all(k, top.terms))
   } by {
     larger = Factor { value: k * common.value() }
-    divisibility.divides_scales(k, bottom.value(), common.value())
     prove every i in 0..top.terms.size {
       divides(larger.value, numerator.terms[i].coefficient.magnitude.value())
     } by {

@@ -15,8 +15,6 @@ proof fn rational_is_rounded(n: Int, number: Number, scale: Int, whole: Int, rou
     comparisons.of_number(number, doubled, 2 * scale, halves.count)
     comparisons.of_whole(doubled, 2 * whole, halves.count * number.denominator, 1)
   }
-
-  roundings.by_fraction(n, number, scale, whole, number.denominator, rounding)
 }
 
 proof fn irrational_is_rounded(
@@ -45,8 +43,6 @@ proof fn irrational_is_rounded(
       1,
     )
   }
-
-  roundings.by_fraction(n, number, scale, 2 * floor + 1, 4, rounding)
 }
 
 proof fn bounds_show_floor(found: Bounds, sum: RootSum, bits: Int, denominator: Int, floor: Int) {
