@@ -1,5 +1,7 @@
 // Traps a sum of roots between two integers.
 
+part proofs/bounds
+
 import big { Integer }
 import ../theory/comparisons { versus }
 import ../theory/divisibility
@@ -7,7 +9,7 @@ import ../theory/order { true_sign }
 import ../theory/sign_laws { signed_square }
 import ../theory/sums { Root }
 import ./integers { floor_of_root }
-import ./root_sums { RootSum, Term, values }
+import ./root_sums { RootSum, Term }
 
 // Both ends are included.
 pub data Bounds { low: Integer, high: Integer }
@@ -42,23 +44,6 @@ pub fn enclose(sum: RootSum, bits: Size) -> Bounds {
   }
 
   Bounds { low, high: low.add_int(sum.terms.size) }
-}
-
-proof fn one_more_term(sum: [Root], at: Int, low: Int, below: Int, unit: Int) {
-  require 0 <= at < sum.size, is_between(sum[..at], low, low + at, unit)
-  require is_just_below(below, sum[at], unit), unit >= 1, sum[at].coefficient != 0
-  claim is_between(sum[..at + 1], low + below, low + below + at + 1, unit)
-
-  root = sum[at]
-  comparisons.of_root(root, below, unit)
-  comparisons.of_root(root, below + 1, unit)
-  if versus([root], below, unit) == 0 {
-    divisibility.split_is_unique((root.coefficient * unit).abs(), root.radicand, below.abs(), 1)
-  }
-
-  prove sum[..at + 1] == sum[..at] + [root]
-  comparisons.of_sum(sum[..at], low, [root], below, unit)
-  comparisons.of_sum(sum[..at], low + at, [root], below + 1, unit)
 }
 
 // Whether n <= root · unit <= n + 1.

@@ -1,6 +1,8 @@
 // Finds greatest common divisors. Lowest terms and tidy products both rest on them, and Nat.gcd
 // isn't proved, so this stands in for it.
 
+part proofs/common_factors
+
 import big { Nat, limbs_value, place_value }
 import ../theory/divisibility { greatest_common }
 
@@ -71,7 +73,7 @@ fn leading_steps(large: Nat, small: Nat) -> Steps? {
   if steps.b == 0 { none } else { steps }
 }
 
-// Returns the 64 bits of n that start at `from`, without allocating.
+// Returns the 64 bits of n that start at `from`, without allocating. Limbs beyond its top are 0.
 fn bits_from(n: Nat, from: Size) -> u64 {
   (low, high) = (n.limbs.get(from / 64) else 0, n.limbs.get(from / 64 + 1) else 0)
   if from % 64 == 0 { low } else { (low >> (from % 64)) | (high <<% (64 - from % 64)) }
@@ -124,41 +126,4 @@ fn trimmed(take limbs: List<u64>) -> Nat {
   }
 
   Nat { limbs }
-}
-
-// Whether the first `done` limbs, with the carry above them, are those of a·x - b·y.
-spec fn is_difference(
-  limbs: [u64],
-  carry: Int,
-  done: Int,
-  a: Int,
-  x: [u64],
-  b: Int,
-  y: [u64],
-) -> Bool {
-  0 <= done <= limbs.size
-    and limbs.size == x.size
-    and x.size == y.size
-    and limbs_value(limbs[..done]) + carry * place_value(2 * done)
-      == a * limbs_value(x[..done]) - b * limbs_value(y[..done])
-}
-
-proof fn difference_grows(
-  limbs: [u64],
-  carry: Int,
-  at: Int,
-  a: Int,
-  x: [u64],
-  b: Int,
-  y: [u64],
-  limb: u64,
-  next_carry: Int,
-) {
-  require is_difference(limbs, carry, at, a, x, b, y), at < limbs.size
-  require limb + (next_carry << 64) == a * x[at] - b * y[at] + carry
-  claim is_difference(limbs.with_item_at(at, limb), next_carry, at + 1, a, x, b, y)
-
-  big.prefix_value_step(x, at)
-  big.prefix_value_step(limbs.with_item_at(at, limb), at)
-  big.limb_and_carry_value(at, limb, next_carry, a * x[at] - b * y[at] + carry)
 }

@@ -3,13 +3,13 @@
 part proofs/quotients
 
 import big { Integer, Nat }
-import ./conjugates
 import ../theory/divisibility { divides }
 import ../theory/laws
-import ../theory/products
 import ../theory/numbers { Number, is_only_quotient, total }
+import ../theory/products
 import ../theory/sign_laws
-import ../theory/sums { multiple, same }
+import ../theory/sums { multiple, product, same }
+import ./conjugates
 import ./integers { one, without_factor }
 import ./root_sums { Factor, RootSum, Term, divides_all, is_multiple }
 
@@ -118,38 +118,14 @@ fn add_pairs(items: [Quotient]) -> List<Quotient> {
     // The sums so far have the same total as the items that they came from.
     invariant total(values_of(sums)).equals(total(values_of(items[..2 * pair])))
 
-    (a, b) = (items[2 * pair], items[2 * pair + 1])
-    sum = a.add(b)
-    proof {
-      laws.total_with_pair(
-        values_of(sums),
-        sum.value(),
-        values_of(items[..2 * pair]),
-        a.value(),
-        b.value(),
-      )
-      prove values_of(items[..2 * pair + 2])
-        == values_of(items[..2 * pair]) + [a.value()] + [b.value()]
-      prove values_of(sums + [sum]) == values_of(sums) + [sum.value()]
-    }
-
+    sum = items[2 * pair].add(items[2 * pair + 1])
+    proof pair_keeps_total(sums, sum, items, 2 * pair)
     sums.push(sum)
   }
 
   if items.size % 2 == 1 {
-    last = items[items.size - 1]
-    proof {
-      laws.plus_keeps_equal(
-        total(values_of(sums)),
-        last.value(),
-        total(values_of(items[..items.size - 1])),
-        last.value(),
-      )
-      prove values_of(items) == values_of(items[..items.size - 1]) + [last.value()]
-      prove values_of(sums + [last]) == values_of(sums) + [last.value()]
-    }
-
-    sums.push(last)
+    proof odd_one_keeps_total(sums, items)
+    sums.push(items[items.size - 1])
   }
 
   sums
@@ -202,28 +178,8 @@ pub fn Quotient.reciprocal(self) -> Quotient {
   rest = simpler.reciprocal()
   answer = partial.mul(rest)
   proof {
-    products.product_keeps_same(
-      sum.value(),
-      conjugate.value().sum,
-      halves.total(),
-      halves.difference(),
-    )
-    laws.one_more_factor(
-      @value(),
-      scale.value(),
-      Number.of(sum.value()),
-      conjugate.value(),
-      partial.value(),
-      simpler.value(),
-    )
-    laws.one_more_factor(
-      @value(),
-      partial.value(),
-      simpler.value(),
-      rest.value(),
-      answer.value(),
-      Number.whole(1),
-    )
+    partial_gives_simpler(self, sum, scale, halves, conjugate, partial, simpler)
+    rest_gives_one(self, partial, simpler, rest, answer)
   }
 
   answer

@@ -4,11 +4,11 @@
 // fractions, so two sums are the same number only if they have the same terms.
 
 import big { Integer, Nat }
-import ./common_factors { gcd }
 import ../theory/divisibility { divides, is_square_free }
+import ../theory/sums { Radicand, Root, multiple, product, same }
+import ./common_factors { gcd }
 import ./integers { one, times, without_factor }
 import ./square_factors
-import ../theory/sums { Radicand, Root, multiple, product, same }
 
 // Stands for coefficient·√radicand. A whole number has the radicand 1.
 pub type Term { pub readonly coefficient: Integer, pub readonly radicand: Nat }

@@ -1,11 +1,12 @@
 // Finds the sign of a sum of roots, with integers alone.
 
+part proofs/signs
+
 import ../theory/order { true_sign }
-import ../theory/products
 import ../theory/sign_laws
-import ../theory/sums { Root, product }
+import ../theory/sums { product, same }
 import ./bounds
-import ./conjugates
+import ./conjugates { Halves }
 import ./root_sums { RootSum }
 
 // Each independent root makes squaring about four times as slow, so a sum with more than this many
@@ -46,23 +47,10 @@ fn sign_by_squaring(sum: RootSum) -> Int {
   root = RootSum.of(halves.with_root.terms[0].root())
   simpler = halves.with_root.mul(root)
   b = sign(simpler)
-  spec (left, right) = (halves.without_root.value(), halves.with_root.value())
-  proof {
-    prove root.value() == [root.value()[0]]
-    sign_laws.of_root(root.value()[0])
-    sign_laws.of_product(right, root.value())
-    sign_laws.of_same(simpler.value(), product(right, root.value()))
-    sign_laws.of_same(halves.total(), sum.value())
-    sign_laws.of_sum(left, right)
-  }
-
+  proof signs_of_halves(sum, halves, root, simpler)
   if a == 0 or a == b { return b }
   squares = halves.difference_of_squares()
-  proof {
-    sign_laws.of_opposed_sum(left, right)
-    sign_laws.of_same(squares.value(), product(halves.total(), halves.difference()))
-  }
-
+  proof sign_of_squares(halves, squares)
   a * sign(squares)
 }
 
