@@ -89,12 +89,12 @@ pub proof fn each_type_is_proper() {
 
 // A generic function is only proved for the types that it's called with. But one that a public
 // function with no claims calls is proved for every type, so this calls them all.
-pub fn call_everything<T: Whole>() {
+pub fn call_everything<T: Whole, U: Whole>() {
   (a, b) = (Surd<T>.sqrt(2), Surd<T>.fraction(1, 3))
   _ = times_its_reciprocal_is_one(a, 1)
   _ = (order_is_consistent(a, b, a), root_is_above_just_the_smaller_fractions<T>(2, 7, 5))
   _ = Surd.sum([a.add(b), a.sub(b), a.div(b), a.neg(), Surd.from_integer(b.denominator())])
   _ = (a.sign(), a.compare(b), a.floor(), a.ceiling(), a.decimal(2), a.max_places())
   _ = (a.terms(), a.is_rational())
-  _ = a.convert<Integer>().convert<T>()
+  _ = a.convert<U>()
 }

@@ -171,6 +171,7 @@ pub fn Surd.fraction(numerator: Int, denominator: Int) -> Surd<T> fails Problem 
 
   claim (fails :division_by_zero) == (denominator == 0)
   claim succeeds == (denominator != 0 and fits<T>(exact))
+  claim if fails { denominator == 0 or fails :overflow }
   claim if succeeds { result.number().equals(exact) }
 
   if denominator == 0 { fail :division_by_zero }
@@ -181,6 +182,7 @@ pub fn Surd.fraction(numerator: Int, denominator: Int) -> Surd<T> fails Problem 
 pub fn Surd.sqrt(n: Int) -> Surd<T> fails Problem {
   claim (fails :negative_root) == (n < 0)
   claim succeeds == (n >= 0 and fits<T>(Quotient.sqrt(n).value()))
+  claim if fails { n < 0 or fails :overflow }
   claim if succeeds {
     result.number().times(result.number()).equals(Number.whole(n)) and result.number().sign() >= 0
   }
@@ -268,6 +270,7 @@ pub fn Surd.div(self, divisor: Surd<T>, max_roots: Size = default_max_roots) -> 
   }
 
   claim (fails :division_by_zero) == divisor.number().equals(Number.whole(0))
+  claim never fails :negative_root
   claim every exact: Number {
     if divisor.number().times(exact).equals(@number()) and fits<T>(exact) {
       never (fails :overflow)
@@ -289,6 +292,7 @@ pub fn Surd.reciprocal(self, max_roots: Size = default_max_roots) -> Surd<T> fai
   }
 
   claim (fails :division_by_zero) == @number().equals(Number.whole(0))
+  claim never fails :negative_root
   claim every exact: Number {
     if @number().times(exact).equals(Number.whole(1)) and fits<T>(exact) { never (fails :overflow) }
   }
