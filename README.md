@@ -81,16 +81,47 @@ the limit, as in `a.div(b, max_roots: 14)`.
 
 ## What's proved, and what's tested
 
-These are proved:
-- Pulling the square factors out of an Int keeps its value, and leaves none under the root.
-- A number's terms are in order, with no root twice and no zero coefficient, and its denominator is
-  positive.
-- Whenever `add` or `sub` returns an answer, it's exact.
-- The bounds that signs and digits are read from do enclose the sum of roots. That rests on an integer
-  square root, which is checked on every call.
+These are proved, of every call that returns:
+- **Equal numbers print the same.** Two numbers are `==` just if they're the same size, and then
+  they print the same expression. No radicand has a square factor, no root comes twice, no
+  coefficient is 0, and the denominator is positive and in lowest terms.
+- **Arithmetic is exact.** That's `whole`, `from_integer`, `fraction`, `sqrt`, `convert`, `neg`,
+  `add`, `sub`, `mul`, `div`, `reciprocal` and `sum`.
+- **A value times its reciprocal is exactly one,** and that product never overflows. The reciprocal
+  itself can overflow, or be refused for having too many roots.
+- **`compare`, `sign` and `is_zero` are right,** however close the values are, and whether the answer
+  came from bounds or from squaring. So the order never contradicts itself.
+- **`floor`, `ceiling` and `scaled` are rounded correctly,** with each of the seven roundings, and
+  `decimal` is written from that same integer.
+- **Overflow is reported just if the answer doesn't fit,** unless a division was refused first. When
+  `max_places` gives a number, that many places fit, and no more do.
+- `:division_by_zero` is reported just for a divisor of 0, and `:negative_root` just for the root of
+  a negative number.
 
-The rest is only tested: multiplying, dividing, `sum`, lowest terms, printing, when overflow is
-reported, squaring, and getting from the bounds to an order, a floor or digits. So it's tested, and
-not proved, that equal numbers print the same, that a value times its reciprocal is one, and that a
-comparison gives the true order. The tests compare generated calculations with a model that works
-to 600 places, and try the ends of the integer types, and sums that agree to over 70 digits.
+They hold for the four integer types, and for one of your own if it does what `Whole` asks. The rules
+are in proved.stet, and beside each call in surds.stet.
+
+The proofs stop here:
+- **They don't say that a call ends, or that it doesn't panic.** The two recursions, the loop that
+  narrows bounds and the search for common factors are only tested to finish.
+- **They rest on definitions,** since the prover has no real numbers. theory/sums.stet, numbers.stet,
+  order.stet and roundings.stet say in integers what a sum, a product, a sign and a rounding are. As
+  a check on those, it's proved that √n is above a fraction that isn't negative just if n is above its
+  square.
+- They assume the claims of Stet's `big` and standard library, which are proved separately.
+
+These are checked on every call, and a wrong answer would panic: the integer square root that bounds
+start from, that dividing by a common factor leaves no remainder, and that no step in finding a
+common factor goes below 0.
+
+These are only tested:
+- **The text.** An expression and a decimal are read back, to see that they say the right number. So
+  it's tested, and not proved, that different numbers never print alike, and that the point is in
+  the right place.
+- **Which divisors fail with `:too_many_roots`,** against a plain count. So it's also only tested that
+  `div` and `reciprocal` accept the rest.
+- `terms()`, `denominator()` and `is_rational()`.
+
+The tests also compare generated calculations and every rounding with a model that works to 600
+places. They try the ends of the integer types, and numbers that agree to 3,000 digits.
+test/largest.stet runs the largest jobs.
