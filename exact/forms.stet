@@ -44,8 +44,6 @@ proof fn denominator_divides(a: Quotient, b: Quotient) {
     divisibility.divides_other_factor(extra, other, terms[i].coefficient.magnitude.value())
   }
 
-  divisibility.divides_multiple(extra, common)
-
   // And a is in lowest terms.
   prove divides_all(extra, terms) and extra == 1
 }

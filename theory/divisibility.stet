@@ -233,11 +233,6 @@ pub proof fn common_scales(a: Int, b: Int, factor: Int) {
   if b > 0 { common_scales(b, a % b, factor) }
 }
 
-pub proof fn factor_is_square_free(factor: Int, other: Int) {
-  require factor >= 1, other >= 1, is_square_free(factor * other)
-  claim is_square_free(factor)
-}
-
 // This is why a product of two roots never has to be factored.
 pub proof fn cofactors_are_square_free(a: Int, b: Int) {
   require is_square_free(a), is_square_free(b)
@@ -249,10 +244,7 @@ pub proof fn cofactors_are_square_free(a: Int, b: Int) {
   cofactors(a, b)
 
   // Neither part has a square factor of its own.
-  prove is_square_free(a / common) and is_square_free(b / common) by {
-    factor_is_square_free(a / common, common)
-    factor_is_square_free(b / common, common)
-  }
+  prove is_square_free(a / common) and is_square_free(b / common)
 
   // And no prime divides both.
   prove every p in 2..=a / common { not (divides(p, a / common) and divides(p, b / common)) } by {

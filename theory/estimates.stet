@@ -90,7 +90,6 @@ proof fn roots_multiply(a: Int, b: Int, g: Int, c: Int, scale: Int) {
 
   smaller_square(x * y, unit * z + unit)
   smaller_square(unit * z, (x + 1) * (y + 1))
-  root_is_between(a, scale)
   root_is_between(b, scale)
   prove g <= a * b and a <= a * b and b <= a * b
 }

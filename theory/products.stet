@@ -130,7 +130,6 @@ proof fn product_with_one_more(a: [Root], b: [Root], root: Root) {
   if a.last() is some(last) {
     product_with_one_more(a[..a.size - 1], b, root)
     roots_commute(last, root)
-    prove root.times_each(a) == root.times_each(a[..a.size - 1]) + [root.times(last)]
   }
 }
 
@@ -154,7 +153,9 @@ proof fn roots_associate(a: Root, b: Root, c: Root) {
   (g1, g2) = (greatest_common(a.radicand, b.radicand), greatest_common(ab.radicand, c.radicand))
   (h1, h2) = (greatest_common(b.radicand, c.radicand), greatest_common(a.radicand, bc.radicand))
   square_comes_out(a, b)
-  square_comes_out(a, bc)
+
+  // Each grouping splits the same number into a square and the rest.
+  prove (g1 * g2) * (g1 * g2) * ab.times(c).radicand == (h1 * h2) * (h1 * h2) * a.times(bc).radicand
   divisibility.split_is_unique(g1 * g2, ab.times(c).radicand, h1 * h2, a.times(bc).radicand)
 }
 

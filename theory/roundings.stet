@@ -81,7 +81,6 @@ proof fn moves_outward(number: Number, scale: Int, halves: Int, larger: Int, nea
     after <= before and (nearer == halves or after < 0)
   }
 
-  comparisons.of_fraction(number, nearer, 2 * larger)
   comparisons.with_other_fraction(
     number.sum,
     halves * number.denominator,

@@ -114,8 +114,10 @@ pub proof fn of_product(a: [Root], b: [Root]) {
   claim true_sign(product(a, b)) == true_sign(a) * true_sign(b)
 
   sign_is_its_side(b)
-  sign_is_its_side(product(a, b))
-  if true_sign(a) == 0 {} else {
+  if true_sign(a) == 0 {
+    // A zero factor keeps the product's estimates small, whichever factor it is.
+    product_with_zero(a, b, 1)
+  } else {
     if true_sign(b) == 0 {
       product_with_zero(b, a, 1)
       products.product_commutes(a, b)

@@ -145,6 +145,5 @@ proof fn odd_one_keeps_total(done: [Quotient], items: [Quotient]) {
   claim total(values_of(done + [last])).equals(total(values_of(items)))
 
   laws.plus_keeps_equal(total(values_of(done)), last.value(), total(values_of(rest)), last.value())
-  prove values_of(items) == values_of(rest) + [last.value()]
   prove values_of(done + [last]) == values_of(done) + [last.value()]
 }

@@ -12,11 +12,9 @@ proof fn signs_of_halves(sum: RootSum, halves: Halves, root: RootSum, simpler: R
   claim true_sign(simpler.value()) == b and true_sign(sum.value()) == true_sign(halves.total())
   claim if a == 0 or a == b { true_sign(sum.value()) == b }
 
-  prove root.value() == [root.value()[0]]
   sign_laws.of_root(root.value()[0])
   sign_laws.of_product(right, root.value())
   sign_laws.of_same(simpler.value(), product(right, root.value()))
-  sign_laws.of_same(halves.total(), sum.value())
   sign_laws.of_sum(left, right)
 }
 
