@@ -1,11 +1,12 @@
 // A bounded integer type should bound the working too. These tests limit memory, since that's the
 // same on every machine, and working that's too large is what makes a call slow.
 
-import surds { Problem, Surd }
+import random
+import surds { Problem, Surd, Whole }
 import tasks
 
 // Runs a job, and fails the test if it takes more memory than that.
-fn within(megabytes: Size, job: fn() -> Surd fails Problem) -> Surd {
+fn within<T: Whole>(megabytes: Size, job: fn() -> Surd<T> fails Problem) -> Surd<T> {
   tasks.isolated(limits: tasks.Limits { memory: megabytes << 20 }, job)
 }
 
@@ -23,4 +24,40 @@ test "adding up many cosines, there and back, gives 0 in little memory" {
   there = cosines(3000)
   values = there + there.map(value => value.neg())
   expect within(8, () => Surd.sum(values)) == Surd.whole(0)
+}
+
+// Terms with denominators of up to 9 digits, and radicands up to `largest`.
+fn scattered<T: Whole>(edit rng: random.Rng, count: Size, largest: Size) -> List<Surd<T>> {
+  List.filled_by(count, _ => {
+    fraction = Surd<T>.fraction(rng.between(1, 9), rng.between(1, 999_999_999))
+    fraction.mul(Surd.sqrt(rng.between(1, largest)))
+  })
+}
+
+type Ending = overflows | cancels_in_order | cancels_in_any_order
+
+fn sum_is_cheap<T: Whole>(seed: u32, largest: Size, ending: Ending) {
+  var rng = random.new(seed)
+  rest = Surd<T>.sqrt(rng.between(1, largest)).add(Surd.fraction(1, 3))
+  var values = scattered<T>(edit rng, 1500, largest)
+  if ending is not :overflows { values += values.map(value => value.neg()) }
+  values.push(rest)
+  if ending is :cancels_in_any_order { rng.shuffle(edit values) }
+
+  if ending is :overflows {
+    expect within(4, () => Surd.sum(values)) fails :overflow
+  } else {
+    expect within(4, () => Surd.sum(values)) == rest
+  }
+}
+
+type Digits = Int where 0 <= it <= 5
+
+test "a sum's memory is in proportion to its list, however it ends" (
+  seed: u32,
+  radicand_digits: Digits,
+  ending: Ending,
+) {
+  sum_is_cheap<Int>(seed, 10.pow(radicand_digits), ending)
+  sum_is_cheap<i128>(seed, 10.pow(radicand_digits), ending)
 }
