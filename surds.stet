@@ -11,15 +11,19 @@ pub module
 part proofs/surds
 
 import big { Integer }
+import ./exact/common_factors { lcm }
 import ./exact/conjugates
 import ./exact/forms
+import ./exact/like_terms
 import ./exact/notation
 import ./exact/quotients { Quotient }
 import ./exact/rounding { scaled }
 import ./exact/signs
 import ./theory/comparisons
+import ./theory/divisibility { divides, lowest_multiple }
 import ./theory/laws
 import ./theory/numbers { Number, total }
+import ./theory/parts { is_part }
 import ./theory/roundings { is_rounded }
 
 // An integer type that a Surd can use.
@@ -33,7 +37,7 @@ pub trait Whole: Owned + Copy {
   from_big(n: Integer) -> Self? uses nothing
 }
 
-// Whether a type does what `Whole` asks. The claims about digits are only for such a type.
+// Whether a type does what `Whole` asks. Some claims are only for such a type.
 internal spec fn is_proper<T: Whole>() -> Bool {
   T.from_big(Integer.from_int(1)) is not none
     and (every n: Integer {
@@ -148,6 +152,28 @@ fn Surd.checked(take value: Quotient) -> Surd<T> fails Problem {
 
   if not is_in_range { fail :overflow }
   Surd { value }
+}
+
+// Whether the items' lowest common denominator fits in a T.
+fn share_a_denominator<T: Whole>(items: [Quotient]) -> Bool {
+  claim if is_proper<T>() and not result {
+    every whole: Number { not (are_parts(items, whole) and fits<T>(whole)) }
+  }
+
+  if not T.is_bounded { return true }
+  var common = Integer.from_int(1)
+  for item in items {
+    invariant common.value() > 0 and divides_every_whole(common.value(), items)
+
+    proof lcm_divides_every_whole(common.value(), item, items)
+    common = lcm(common.magnitude, item.denominator).to_integer()
+    if T.from_big(common) is none {
+      proof no_whole_fits<T>(common, items)
+      return false
+    }
+  }
+
+  true
 }
 
 pub fn Surd.whole(n: Int) -> Surd<T> fails Problem {
@@ -307,12 +333,22 @@ pub fn Surd.reciprocal(self, max_roots: Size = default_max_roots) -> Surd<T> fai
 pub fn Surd.sum(values: [Surd<T>]) -> Surd<T> fails Problem {
   spec exact = total(values.map(each => each.number()))
 
-  claim succeeds == fits<T>(exact)
+  claim if succeeds { fits<T>(exact) } else { not (is_proper<T>() and fits<T>(exact)) }
   claim if succeeds { result.number().equals(exact) } else { fails :overflow }
 
-  items = values.map(each => each.value)
+  var items = values.map(each => each.value)
   prove quotients.values_of(items) == values.map(each => each.number())
-  Surd.checked(Quotient.sum(items))
+
+  // Over a long common denominator, every term is long too. So first see whether it cancels.
+  if not share_a_denominator<Int>(items) {
+    items = like_terms.gather(items)
+    if not share_a_denominator<T>(items) { fail :overflow }
+  }
+
+  spec gathered = total(quotients.values_of(items))
+  sum = Quotient.sum(items)
+  proof laws.equals_is_transitive(sum.value(), gathered, exact)
+  Surd.checked(sum)
 }
 
 // Returns -1 if the number is negative, 0 if it's zero, and 1 if it's positive.

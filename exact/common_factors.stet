@@ -4,13 +4,22 @@
 part proofs/common_factors
 
 import big { Nat, limbs_value, place_value }
-import ../theory/divisibility { greatest_common }
+import ../theory/divisibility { greatest_common, lowest_multiple }
+import ./integers { without_factor }
 
 // Returns the greatest common divisor. If one number is 0, that's the other.
 pub fn gcd(a: Nat, b: Nat) -> Nat {
   claim result.value() == greatest_common(a.value(), b.value())
 
   short_gcd(a, b) else long_gcd(a, b)
+}
+
+// Returns the lowest common multiple of two positive numbers.
+pub fn lcm(a: Nat, b: Nat) -> Nat {
+  proved require a.value() > 0 and b.value() > 0
+  claim result.value() == lowest_multiple(a.value(), b.value())
+
+  a.mul(without_factor(b, gcd(a, b)))
 }
 
 // Returns none unless both numbers fit in a u64.

@@ -2,6 +2,7 @@
 
 import ../theory/divisibility { divides, greatest_common }
 import ../theory/numbers { Number }
+import ../theory/parts { is_part }
 import ../theory/sums { Radicand }
 import ./quotients { Quotient }
 import ./root_sums { Term, are_tidy, coefficient_of, divides_all }
@@ -28,8 +29,8 @@ pub proof fn is_zero_only_without_terms(a: Quotient) {
 }
 
 // Any factor that's only in a's denominator would have to divide all of a's coefficients.
-proof fn denominator_divides(a: Quotient, b: Quotient) {
-  require a.value().equals(b.value())
+pub proof fn denominator_divides(a: Quotient, b: Quotient) {
+  require is_part(a.value(), b.value())
   claim divides(a.denominator.value(), b.denominator.value())
 
   (terms, common) =

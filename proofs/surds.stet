@@ -48,3 +48,56 @@ proof fn more_places_need_more_room<T: Whole>(
     }
   }
 }
+
+spec fn are_parts(items: [Quotient], whole: Number) -> Bool {
+  every item in items { is_part(item.value(), whole) }
+}
+
+// Whether n divides the denominator of each number that the items are parts of.
+spec fn divides_every_whole(n: Int, items: [Quotient]) -> Bool {
+  every form: Quotient {
+    if are_parts(items, form.value()) { divides(n, form.denominator.value()) }
+  }
+}
+
+proof fn lcm_divides_every_whole(n: Int, item: Quotient, items: [Quotient]) {
+  require n >= 1, divides_every_whole(n, items), items.has(item)
+  claim lowest_multiple(n, item.denominator.value()) >= 1
+  claim divides_every_whole(lowest_multiple(n, item.denominator.value()), items)
+
+  divisibility.common_multiple(n, item.denominator.value(), 0)
+  prove every form: Quotient {
+    if are_parts(items, form.value()) {
+      divides(lowest_multiple(n, item.denominator.value()), form.denominator.value())
+    }
+  } by {
+    forms.denominator_divides(item, form)
+    divisibility.common_multiple(n, item.denominator.value(), form.denominator.value())
+  }
+}
+
+// A type's range has no gaps, so a denominator that fits has no factor that doesn't.
+proof fn no_whole_fits<T: Whole>(factor: Integer, items: [Quotient]) {
+  require divides_every_whole(factor.value(), items), T.from_big(factor) is none
+  claim if is_proper<T>() {
+    every whole: Number { not (are_parts(items, whole) and fits<T>(whole)) }
+  }
+
+  if is_proper<T>() {
+    prove every whole: Number {
+      if are_parts(items, whole) { not fits<T>(whole) }
+    } by {
+      prove every form: Quotient {
+        if form.value().equals(whole) { not has_parts_in_range<T>(form) }
+      } by {
+        prove every item in items { is_part(item.value(), form.value()) } by {
+          parts.equals_keeps_part(item.value(), whole, form.value())
+        }
+
+        prove divides(factor.value(), form.denominator.value())
+        prove factor.value() <= form.denominator.value()
+        prove T.from_big(form.denominator.to_integer()) is none
+      }
+    }
+  }
+}

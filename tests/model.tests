@@ -219,3 +219,29 @@ test "a small type gives the true answer exactly when it fits" (start: Operand, 
     }
   }
 }
+
+// Three of these denominators can be beyond an Int, but their terms often cancel.
+const denominators = [1, 2, 6, 46_337, 46_349, 2_147_483_587, 2_147_483_629, 2_147_483_647]
+
+data Scattered { numerator: Small, denominator_pick: u8, root_pick: u8, is_canceled: Bool }
+
+fn sums_as_add_does<T: Whole>(parts: [Scattered]) {
+  var values = List<Surd<T>>(), canceling = List<Surd<T>>(), truth = Surd<Integer>.whole(0)
+  for part in parts {
+    denominator = denominators[Int(part.denominator_pick) % denominators.size]
+    sum = Surd<T>.sqrt(Int(part.root_pick) % 7).add(Surd.whole(part.numerator))
+    value = sum.mul(Surd.fraction(1, denominator))
+    values.push(value)
+    if part.is_canceled { canceling.push(value.neg()) } else { truth = truth.add(value.convert()) }
+  }
+
+  expect ("{Surd.sum(values + canceling)}" catch e { "{e}" })
+    == ("{truth.convert<T>()}" catch e { "{e}" })
+}
+
+test "a sum over large denominators is the true total just when that fits" (parts: [Scattered]) {
+  sums_as_add_does<i32>(parts)
+  sums_as_add_does<Int>(parts)
+  sums_as_add_does<i128>(parts)
+  sums_as_add_does<Integer>(parts)
+}

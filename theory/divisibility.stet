@@ -291,3 +291,26 @@ proof fn outside_divides(x: Int, a: Int, y: Int, b: Int) {
   divides_other_factor(p, q, q * (b / p))
   prove square_divides(p, b) and p <= b
 }
+
+pub spec fn lowest_multiple(a: Int, b: Int) -> Int {
+  require a >= 1, b >= 1
+
+  a * (b / greatest_common(a, b))
+}
+
+// This is what makes it the lowest: it divides every common multiple.
+pub proof fn common_multiple(a: Int, b: Int, n: Int) {
+  require a >= 1, b >= 1, n >= 0
+  claim lowest_multiple(a, b) >= 1
+  claim if divides(a, n) and divides(b, n) { divides(lowest_multiple(a, b), n) }
+
+  common = greatest_common(a, b)
+  cofactors(a, b)
+  if divides(a, n) and divides(b, n) {
+    order_keeps_common(a / common, b / common)
+    prove (a / common) * (n / a) == (b / common) * (n / b)
+    divides_multiple(b / common, n / b)
+    divides_other_factor(b / common, a / common, n / a)
+    divides_scales(b / common, n / a, a)
+  }
+}

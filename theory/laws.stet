@@ -130,3 +130,12 @@ pub proof fn total_with_pair(sums: [Number], sum: Number, items: [Number], a: Nu
     total(items).plus(a).plus(b),
   )
 }
+
+pub proof fn plus_over_one_denominator(a: Number, b: Number) {
+  require a.denominator == b.denominator
+  claim a.plus(b).equals(Number { ..a, sum: a.sum + b.sum })
+
+  prove every r: Radicand {
+    coefficient(a.plus(b).sum, r.value) == coefficient(a.sum + b.sum, r.value) * a.denominator
+  }
+}
