@@ -61,3 +61,13 @@ test "a sum's memory is in proportion to its list, however it ends" (
   sum_is_cheap<Int>(seed, 10.pow(radicand_digits), ending)
   sum_is_cheap<i128>(seed, 10.pow(radicand_digits), ending)
 }
+
+// The length of a path with the steps (1, first), (1, first + 1) and so on.
+fn path(first: Int, steps: Size) -> Surd {
+  Surd.sum(List.filled_by(steps, i => Surd.sqrt(1 + (first + i) * (first + i))))
+}
+
+test "the ratio of a long path to a short one overflows in little memory" {
+  (long, short) = (path(1, 300), path(1000, 9))
+  expect within(8, () => long.div(short)) fails :overflow
+}
