@@ -71,3 +71,34 @@ test "the ratio of a long path to a short one overflows in little memory" {
   (long, short) = (path(1, 300), path(1000, 9))
   expect within(8, () => long.div(short)) fails :overflow
 }
+
+fn roots<T: Whole>(edit rng: random.Rng, count: Size) -> Surd<T> {
+  Surd.sum(List.filled_by(count, _ => {
+    Surd<T>.sqrt(rng.between(100_000, 999_999)).mul(Surd.whole(rng.between(1, 9)))
+  }))
+}
+
+// Some of a dividend can divide exactly, so that the first or last terms of the quotient do fit.
+type Extra = nothing | the_divisor | a_larger_multiple
+
+fn overflow_is_cheap<T: Whole>(seed: u32, extra: Extra) {
+  var rng = random.new(seed)
+  divisor = roots<T>(edit rng, 8)
+  exact = match extra {
+    :nothing => Surd<T>.whole(0)
+    :the_divisor => divisor
+    :a_larger_multiple => divisor.mul(roots(edit rng, 3))
+  }
+
+  dividend = roots<T>(edit rng, 500).add(exact)
+  expect within(4, () => dividend.div(divisor)) fails :overflow
+  expect within(4, () => exact.div(divisor)).mul(divisor) == exact
+}
+
+test "a long dividend doesn't multiply the memory that an overflow takes" (
+  seed: u32,
+  extra: Extra,
+) {
+  overflow_is_cheap<Int>(seed, extra)
+  overflow_is_cheap<i128>(seed, extra)
+}
