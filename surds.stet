@@ -18,6 +18,7 @@ import ./exact/like_terms
 import ./exact/notation
 import ./exact/quotients { Quotient }
 import ./exact/rounding { scaled }
+import ./exact/samples
 import ./exact/signs
 import ./theory/comparisons
 import ./theory/divisibility { divides, lowest_multiple }
@@ -287,8 +288,8 @@ pub fn Surd.mul(self, other: Surd<T>) -> Surd<T> fails Problem {
 // Divides, and clears the roots from the denominator.
 //
 // A divisor with k independent roots can give an answer with 2^k terms of 2^k digits each, and
-// there's no telling whether it fits until it's worked out. So one with more than `max_roots` is
-// refused. √2 + √3 + √6 has two, since √6 is √2·√3.
+// there's no telling whether it fits until its reciprocal is worked out. So one with more than
+// `max_roots` is refused. √2 + √3 + √6 has two, since √6 is √2·√3.
 pub fn Surd.div(self, divisor: Surd<T>, max_roots: Size = default_max_roots) -> Surd<T>
     fails Problem {
   claim if succeeds {
@@ -298,7 +299,7 @@ pub fn Surd.div(self, divisor: Surd<T>, max_roots: Size = default_max_roots) -> 
   claim (fails :division_by_zero) == divisor.number().equals(Number.whole(0))
   claim never fails :negative_root
   claim every exact: Number {
-    if divisor.number().times(exact).equals(@number()) and fits<T>(exact) {
+    if is_proper<T>() and divisor.number().times(exact).equals(@number()) and fits<T>(exact) {
       never (fails :overflow)
     }
   }
@@ -308,7 +309,20 @@ pub fn Surd.div(self, divisor: Surd<T>, max_roots: Size = default_max_roots) -> 
     fail :too_many_roots(max_roots)
   }
 
-  Surd.checked(@value.div(divisor.value))
+  reciprocal = divisor.value.reciprocal()
+  spec product = @number().times(reciprocal.value())
+  proof laws.reciprocal_divides(@number(), divisor.number(), reciprocal.value(), product)
+
+  // A long reciprocal can make each of the product's many terms as long, so a few are tried first.
+  is_long = T.from_big(reciprocal.denominator.to_integer()) is none
+  if is_long and not share_a_denominator<T>(samples.of_product(@value, reciprocal)) {
+    proof equals_keeps_overflow<T>(product)
+    fail :overflow
+  }
+
+  quotient = @value.mul(reciprocal)
+  proof laws.reciprocal_divides(@number(), divisor.number(), reciprocal.value(), quotient.value())
+  Surd.checked(quotient)
 }
 
 // Returns 1 divided by the number. See `div` for `max_roots`.
@@ -320,7 +334,9 @@ pub fn Surd.reciprocal(self, max_roots: Size = default_max_roots) -> Surd<T> fai
   claim (fails :division_by_zero) == @number().equals(Number.whole(0))
   claim never fails :negative_root
   claim every exact: Number {
-    if @number().times(exact).equals(Number.whole(1)) and fits<T>(exact) { never (fails :overflow) }
+    if is_proper<T>() and @number().times(exact).equals(Number.whole(1)) and fits<T>(exact) {
+      never (fails :overflow)
+    }
   }
 
   one = Surd<T> { value: Quotient.whole(Integer.from_int(1)) }

@@ -5,7 +5,7 @@ part proofs/quotients
 import big { Integer, Nat }
 import ../theory/divisibility { divides }
 import ../theory/laws
-import ../theory/numbers { Number, is_only_quotient, total }
+import ../theory/numbers { Number, total }
 import ../theory/products
 import ../theory/sign_laws
 import ../theory/sums { multiple, product, same }
@@ -135,16 +135,6 @@ pub fn Quotient.mul(self, other: Quotient) -> Quotient {
   claim result.value().equals(@value().times(other.value()))
 
   Quotient(@numerator.mul(other.numerator), @denominator.mul(other.denominator))
-}
-
-pub fn Quotient.div(self, divisor: Quotient) -> Quotient {
-  require not divisor.numerator.is_zero()
-  claim is_only_quotient(result.value(), @value(), divisor.value())
-
-  reciprocal = divisor.reciprocal()
-  quotient = @mul(reciprocal)
-  proof laws.reciprocal_divides(@value(), divisor.value(), reciprocal.value(), quotient.value())
-  quotient
 }
 
 // Clears the roots from the denominator of 1/self. Each independent root can double both the number

@@ -101,3 +101,19 @@ proof fn no_whole_fits<T: Whole>(factor: Integer, items: [Quotient]) {
     }
   }
 }
+
+proof fn equals_keeps_overflow<T: Whole>(number: Number) {
+  claim every other: Number {
+    if number.equals(other) and fits<T>(other) { fits<T>(number) }
+  }
+
+  prove every other: Number {
+    if number.equals(other) and fits<T>(other) { fits<T>(number) }
+  } by {
+    prove every form: Quotient {
+      if form.value().equals(other) { form.value().equals(number) }
+    } by {
+      laws.equals_is_transitive(form.value(), other, number)
+    }
+  }
+}

@@ -159,6 +159,14 @@ proof fn roots_associate(a: Root, b: Root, c: Root) {
   divisibility.split_is_unique(g1 * g2, ab.times(c).radicand, h1 * h2, a.times(bc).radicand)
 }
 
+// √a·√b is a multiple of √c just if √a·√c is a multiple of √b.
+pub proof fn roots_trade_places(a: Root, b: Root, c: Root) {
+  claim (a.times(b).radicand == c.radicand) == (a.times(c).radicand == b.radicand)
+
+  roots_associate(a, a, b)
+  roots_associate(a, a, c)
+}
+
 pub proof fn square_comes_out(a: Root, b: Root) {
   spec common = greatest_common(a.radicand, b.radicand)
 
