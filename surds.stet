@@ -228,6 +228,14 @@ pub fn Surd.convert<T: Whole, U: Whole>(self) -> Surd<U> fails Problem {
 
 // Returns the terms of the numerator, in rising order of radicand. Zero has none.
 pub fn Surd.terms(self) -> List<Term<T>> {
+  claim result.size == @number().sum.size
+  claim if is_proper<T>() {
+    every i in 0..result.size {
+      result[i].coefficient.to_big().value() == @number().sum[i].coefficient
+        and result[i].radicand.to_big().value() == @number().sum[i].radicand
+    }
+  }
+
   @value.numerator.terms.map(term => Term {
     coefficient: stored<T>(term.coefficient),
     radicand: stored<T>(term.radicand.to_integer()),
@@ -235,7 +243,11 @@ pub fn Surd.terms(self) -> List<Term<T>> {
 }
 
 // Returns the denominator that the terms share, which is positive and as small as it can be.
-pub fn Surd.denominator(self) -> T { stored<T>(@value.denominator.to_integer()) }
+pub fn Surd.denominator(self) -> T {
+  claim if is_proper<T>() { result.to_big().value() == @number().denominator }
+
+  stored<T>(@value.denominator.to_integer())
+}
 
 fn stored<T: Whole>(n: Integer) -> T { T.from_big(n) else panic("a Surd's numbers fit its type") }
 
@@ -247,7 +259,11 @@ pub fn Surd.is_zero(self) -> Bool {
 }
 
 // Returns true if the number is whole or a fraction.
-pub fn Surd.is_rational(self) -> Bool { @value.numerator.to_integer() is not none }
+pub fn Surd.is_rational(self) -> Bool {
+  claim result == every root in @number().sum { root.radicand == 1 }
+
+  @value.numerator.to_integer() is not none
+}
 
 pub fn Surd.neg(self) -> Surd<T> fails Problem {
   spec exact = @number().negated()
