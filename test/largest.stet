@@ -28,6 +28,14 @@ fn main() {
   )
   check("finding the most places", large.convert<i128>().max_places() == 27)
 
+  diagonals = List.filled_by(100_000, n => Surd<Int>.sqrt(1 + n * n))
+  cosines = diagonals.map(length => length.reciprocal())
+  check("overflowing with many denominators", Surd.sum(cosines).is_zero() catch :overflow { true })
+  check("canceling many denominators", Surd.sum(cosines + cosines.map(x => x.neg())).is_zero())
+
+  (long, short) = (Surd.sum(diagonals[..10_000]), Surd.sum(diagonals[1000..1012]))
+  check("overflowing with a long dividend", long.div(short).is_zero() catch :overflow { true })
+
   // These digits are from Python's integer square root.
   total = Surd.sum(List.filled_by(1_000_001, n => Exact.sqrt(n)))
   check("adding up a million roots", total.decimal(9) == "666667166.458822108")
