@@ -68,7 +68,11 @@ Both ways are exact. (√2 + √3 + √6 has two independent roots, since √6 i
 
 Dividing is the costly operation, since each independent root in the divisor can double the answer's
 terms and their length. A divisor with more than 12 fails with `:too_many_roots`, unless you raise
-the limit, as in `a.div(b, max_roots: 14)`.
+the limit, as in `a.div(b, max_roots: 14)`. Within the limit, a division can still take minutes if
+the divisor has thousands of terms, or take gigabytes if the dividend has.
+
+Zero has any number of places in every type, so limit a count of places that comes from outside.
+Otherwise `decimal` can run out of memory.
 
 | Job | Rough time |
 |-|-|
@@ -77,7 +81,11 @@ the limit, as in `a.div(b, max_roots: 14)`.
 | Adding up √1 to √1000000 | 2 s |
 | Comparing that total with a fraction that's within 10⁻⁹ of it | 0.4 s |
 | A million digits of √2 | 0.5 s |
-| Dividing by a sum of 12 small roots, or of 12 roots of 19-digit numbers | 0.3 s, or 17 s |
+| Adding up 100,000 roots with different denominators, to an overflow | 0.2 s |
+| Dividing by a sum of 12 small roots, or of 12 roots of 19-digit numbers | 0.3 s, or 1 s |
+| Dividing 10,000 terms by a sum of 12 roots, to an overflow | 0.5 s |
+| Dividing 3,500 terms by a sum of 12 roots, where the answer fits | 9 s and 550 MB |
+| Dividing by 4,096 terms that have 12 independent roots | 90 s or more |
 
 ## What's proved, and what's tested
 
@@ -87,6 +95,7 @@ These are proved, of every call that returns:
   coefficient is 0, and the denominator is positive and in lowest terms.
 - **Arithmetic is exact.** That's `whole`, `from_integer`, `fraction`, `sqrt`, `convert`, `neg`,
   `add`, `sub`, `mul`, `div`, `reciprocal` and `sum`.
+- **`terms`, `denominator` and `is_rational` describe the number correctly.**
 - **A value times its reciprocal is exactly one,** and that product never overflows. The reciprocal
   itself can overflow, or be refused for having too many roots.
 - **`compare`, `sign` and `is_zero` are right,** however close the values are, and whether the answer
@@ -120,8 +129,9 @@ These are only tested:
   the right place.
 - **Which divisors fail with `:too_many_roots`,** against a plain count. So it's also only tested that
   `div` and `reciprocal` accept the rest.
-- `terms()`, `denominator()` and `is_rational()`.
+- **Cost.** A sum of thousands of terms, and a division of hundreds that overflows, stay within a few
+  megabytes.
 
 The tests also compare generated calculations and every rounding with a model that works to 600
 places. They try the ends of the integer types, and numbers that agree to 3,000 digits.
-test/largest.stet runs the largest jobs.
+test/largest.stet runs large sums, divisions and decimals.

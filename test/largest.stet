@@ -1,5 +1,5 @@
-// Runs the largest jobs that README.md gives times for. The proofs are about calls that return, so
-// this is what shows that these do.
+// Runs most of the large jobs that README.md gives times for. The proofs are about calls that
+// return, so this is what shows that these do.
 
 import big { Integer }
 import surds { Surd }
