@@ -155,7 +155,8 @@ fn Surd.checked(take value: Quotient) -> Surd<T> fails Problem {
   Surd { value }
 }
 
-// Whether the items' lowest common denominator fits in a T.
+// Whether the items' lowest common denominator fits in a T. If it doesn't, nor does any number
+// that they're parts of.
 fn share_a_denominator<T: Whole>(items: [Quotient]) -> Bool {
   claim if is_proper<T>() and not result {
     every whole: Number { not (are_parts(items, whole) and fits<T>(whole)) }
@@ -164,6 +165,7 @@ fn share_a_denominator<T: Whole>(items: [Quotient]) -> Bool {
   if not T.is_bounded { return true }
   var common = Integer.from_int(1)
   for item in items {
+    // Any number that has these parts has a denominator of at least `common`.
     invariant common.value() > 0 and divides_every_whole(common.value(), items)
 
     proof lcm_divides_every_whole(common.value(), item, items)

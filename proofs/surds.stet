@@ -65,7 +65,6 @@ proof fn lcm_divides_every_whole(n: Int, item: Quotient, items: [Quotient]) {
   claim lowest_multiple(n, item.denominator.value()) >= 1
   claim divides_every_whole(lowest_multiple(n, item.denominator.value()), items)
 
-  divisibility.common_multiple(n, item.denominator.value(), 0)
   prove every form: Quotient {
     if are_parts(items, form.value()) {
       divides(lowest_multiple(n, item.denominator.value()), form.denominator.value())
@@ -93,10 +92,6 @@ proof fn no_whole_fits<T: Whole>(factor: Integer, items: [Quotient]) {
         prove every item in items { is_part(item.value(), form.value()) } by {
           parts.equals_keeps_part(item.value(), whole, form.value())
         }
-
-        prove divides(factor.value(), form.denominator.value())
-        prove factor.value() <= form.denominator.value()
-        prove T.from_big(form.denominator.to_integer()) is none
       }
     }
   }

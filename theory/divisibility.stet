@@ -307,10 +307,7 @@ pub proof fn common_multiple(a: Int, b: Int, n: Int) {
   common = greatest_common(a, b)
   cofactors(a, b)
   if divides(a, n) and divides(b, n) {
-    order_keeps_common(a / common, b / common)
     prove (a / common) * (n / a) == (b / common) * (n / b)
-    divides_multiple(b / common, n / b)
     divides_other_factor(b / common, a / common, n / a)
-    divides_scales(b / common, n / a, a)
   }
 }

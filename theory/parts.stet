@@ -25,11 +25,6 @@ pub proof fn agreement_is_transitive(a: Number, b: Number, c: Number, radicand: 
   claim if agree_on(a, b, radicand) and agree_on(b, c, radicand) { agree_on(a, c, radicand) }
 }
 
-proof fn plus_keeps_agreement(a: Number, b: Number, other_a: Number, other_b: Number, r: Radicand) {
-  require agree_on(a, other_a, r.value), agree_on(b, other_b, r.value)
-  claim agree_on(a.plus(b), other_a.plus(other_b), r.value)
-}
-
 // Only the values of a share and of its whole matter, and not how they're written.
 pub proof fn equals_keeps_share(
   part: Number,
@@ -43,37 +38,23 @@ pub proof fn equals_keeps_share(
 
   r = Radicand { value: radicand }
   prove agree_on(other_part, part, r.value) and agree_on(whole, other_whole, r.value)
-  agreement_is_transitive(other_part, part, whole, radicand)
-  agreement_is_transitive(other_part, whole, other_whole, radicand)
 }
 
 pub proof fn equals_keeps_part(part: Number, whole: Number, other: Number) {
   require is_part(part, whole), whole.equals(other)
   claim is_part(part, other)
-
-  prove every r: Radicand {
-    coefficient(part.sum, r.value) == 0 or agree_on(part, other, r.value)
-  } by {
-    agreement_is_transitive(part, whole, other, r.value)
-  }
 }
 
 // A new term goes to its own root's share.
 pub proof fn share_gains_term(part: Number, whole: Number, term: Number, radicand: Int) {
   require is_share(part, whole, radicand), is_share(term, term, radicand)
   claim is_share(part.plus(term), whole.plus(term), radicand)
-
-  plus_keeps_agreement(part, term, whole, term, Radicand { value: radicand })
 }
 
 // And it leaves each other share alone.
 pub proof fn share_ignores_term(part: Number, whole: Number, term: Number, radicand: Int) {
   require is_share(part, whole, radicand), coefficient(term.sum, radicand) == 0
   claim is_share(part, whole.plus(term), radicand)
-
-  r = Radicand { value: radicand }
-  prove agree_on(whole, whole.plus(term), r.value)
-  agreement_is_transitive(part, whole, whole.plus(term), radicand)
 }
 
 // Shares of different roots add up to all that the whole has of those roots.

@@ -22,10 +22,8 @@ proof fn is_next_term(before: Number, item: Quotient, at: Int, piece: Number) {
   prove next.sum == done.sum + term.sum
   laws.plus_over_one_denominator(done, term)
   radicand = item.numerator.terms[at].radicand.value()
-  prove is_share(term, term, radicand)
   parts.equals_keeps_share(term, term, piece, piece, radicand)
   laws.plus_keeps_equal(done, piece, done, term)
-  laws.equals_is_transitive(done.plus(piece), done.plus(term), next)
   laws.plus_keeps_equal(before, done.plus(piece), before, next)
   laws.plus_associates(before, done, piece)
   laws.equals_is_transitive(

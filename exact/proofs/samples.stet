@@ -19,7 +19,5 @@ proof fn only_partner_counts(left: Term, terms: [Term], root: Term) {
     rest = terms[..terms.size - 1]
     only_partner_counts(left, rest, root)
     products.roots_trade_places(left.value(), last.value(), root.value())
-    prove left.value().times_each(root_sums.values(terms))
-      == left.value().times_each(root_sums.values(rest)) + [left.value().times(last.value())]
   }
 }
