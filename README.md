@@ -129,8 +129,8 @@ These are only tested:
   the right place.
 - **Which divisors fail with `:too_many_roots`,** against a plain count. So it's also only tested that
   `div` and `reciprocal` accept the rest.
-- **Cost.** A sum of thousands of terms, and a division of hundreds that overflows, stay within a few
-  megabytes.
+- **Cost.** With an Int or an i128, a sum of thousands of terms stays within a few megabytes, and so
+  does a division of hundreds that overflows.
 
 The tests also compare generated calculations and every rounding with a model that works to 600
 places. They try the ends of the integer types, and numbers that agree to 3,000 digits.
