@@ -17,7 +17,7 @@ import ./exact/forms
 import ./exact/like_terms
 import ./exact/notation
 import ./exact/quotients { Quotient }
-import ./exact/rounding { scaled }
+import ./exact/rounding { scaled, scaled_root }
 import ./exact/samples
 import ./exact/signs
 import ./theory/comparisons
@@ -25,7 +25,7 @@ import ./theory/divisibility { divides, lowest_multiple }
 import ./theory/laws
 import ./theory/numbers { Number, total }
 import ./theory/parts { is_part }
-import ./theory/roundings { is_rounded }
+import ./theory/roundings { Subject, is_rounded }
 
 // An integer type that a Surd can use.
 pub trait Whole: Owned + Copy {
@@ -123,16 +123,21 @@ spec fn has_parts_in_range<T: Whole>(form: Quotient) -> Bool {
   }
 }
 
-// Whether some T is number · 10^places, rounded.
-spec fn digits_fit<T: Whole>(number: Number, places: Int, rounding: Round) -> Bool {
+// Whether some T is number · 10^places, or √number · 10^places, rounded.
+spec fn digits_fit<T: Whole>(number: Number, places: Int, rounding: Round, of: Subject) -> Bool {
   any digits: T {
-    is_rounded(digits.to_big().value(), number, big.power(10, places), rounding)
+    is_rounded(digits.to_big().value(), number, big.power(10, places), rounding, of)
   }
 }
 
-spec fn no_digits_fit_from<T: Whole>(number: Number, first: Int, rounding: Round) -> Bool {
+spec fn no_digits_fit_from<T: Whole>(
+  number: Number,
+  first: Int,
+  rounding: Round,
+  of: Subject,
+) -> Bool {
   every places: Size {
-    places < first or not digits_fit<T>(number, places, rounding)
+    places < first or not digits_fit<T>(number, places, rounding, of)
   }
 }
 
@@ -404,19 +409,21 @@ pub fn Surd.compare(self, other: Surd<T>) -> Int {
 
 // Returns the largest integer that isn't above the number.
 pub fn Surd.floor(self) -> T fails Problem {
-  claim if is_proper<T>() { succeeds == digits_fit<T>(@number(), 0, :floor) }
+  claim if is_proper<T>() { succeeds == digits_fit<T>(@number(), 0, :floor, :itself) }
   claim if fails { fails :overflow }
-  claim if is_proper<T>() and succeeds { is_rounded(result.to_big().value(), @number(), 1, :floor) }
+  claim if is_proper<T>() and succeeds {
+    is_rounded(result.to_big().value(), @number(), 1, :floor, :itself)
+  }
 
   @scaled(0, :floor)
 }
 
 // Returns the smallest integer that isn't below the number.
 pub fn Surd.ceiling(self) -> T fails Problem {
-  claim if is_proper<T>() { succeeds == digits_fit<T>(@number(), 0, :ceiling) }
+  claim if is_proper<T>() { succeeds == digits_fit<T>(@number(), 0, :ceiling, :itself) }
   claim if fails { fails :overflow }
   claim if is_proper<T>() and succeeds {
-    is_rounded(result.to_big().value(), @number(), 1, :ceiling)
+    is_rounded(result.to_big().value(), @number(), 1, :ceiling, :itself)
   }
 
   @scaled(0, :ceiling)
@@ -425,25 +432,29 @@ pub fn Surd.ceiling(self) -> T fails Problem {
 // Returns the number times 10^places, as an integer. By default the digits after those are dropped,
 // so √3 to three places is 1732.
 pub fn Surd.scaled(self, places: Size, rounding: Round = :down) -> T fails Problem {
-  claim if is_proper<T>() { succeeds == digits_fit<T>(@number(), places, rounding) }
-  claim if fails { fails :overflow }
-  claim if is_proper<T>() and succeeds {
-    is_rounded(result.to_big().value(), @number(), big.power(10, places), rounding)
+  claim if is_proper<T>() {
+    succeeds == digits_fit<T>(@number(), places, rounding, :itself)
   }
 
-  // This saves working out a huge number of digits only to refuse them.
-  if places > 100 and @max_places(rounding) is some(most) and places > most { fail :overflow }
-  @digits(places, rounding) else fail :overflow
+  claim if fails { fails :overflow }
+  claim if is_proper<T>() and succeeds {
+    is_rounded(result.to_big().value(), @number(), big.power(10, places), rounding, :itself)
+  }
+
+  @checked_digits(places, rounding, :itself)
 }
 
 // Writes the number with that many decimal places. Its digits are those of `scaled`, so they have
 // to fit in a T.
 pub fn Surd.decimal(self, places: Size, rounding: Round = :down) -> Text fails Problem {
-  claim if is_proper<T>() { succeeds == digits_fit<T>(@number(), places, rounding) }
+  claim if is_proper<T>() {
+    succeeds == digits_fit<T>(@number(), places, rounding, :itself)
+  }
+
   claim if fails { fails :overflow }
   claim if is_proper<T>() and succeeds {
     any digits: Integer {
-      is_rounded(digits.value(), @number(), big.power(10, places), rounding)
+      is_rounded(digits.value(), @number(), big.power(10, places), rounding, :itself)
         and result == notation.decimal(digits, places)
     }
   }
@@ -459,46 +470,86 @@ pub fn Surd.max_places(self, rounding: Round = :down) -> Size? fails Problem {
     (result is none) == (@number().equals(Number.whole(0)) or not T.is_bounded)
   }
 
-  claim if is_proper<T>() and fails { no_digits_fit_from<T>(@number(), 0, rounding) }
+  claim if is_proper<T>() and fails { no_digits_fit_from<T>(@number(), 0, rounding, :itself) }
   claim if is_proper<T>() and succeeds and result is some(most) {
-    digits_fit<T>(@number(), most, rounding)
-      and no_digits_fit_from<T>(@number(), most + 1, rounding)
+    digits_fit<T>(@number(), most, rounding, :itself)
+      and no_digits_fit_from<T>(@number(), most + 1, rounding, :itself)
   }
 
+  @most_places(rounding, :itself)
+}
+
+// Returns the floor of the number's square root. This and the next four calls don't need the root
+// to be exact, and fail with :negative_root if the number is negative.
+pub fn Surd.root_floor(self) -> T fails Problem { @root_scaled(0, :floor) }
+
+// Returns the ceiling of the number's square root.
+pub fn Surd.root_ceiling(self) -> T fails Problem { @root_scaled(0, :ceiling) }
+
+// Like `scaled`, for the number's square root.
+pub fn Surd.root_scaled(self, places: Size, rounding: Round = :down) -> T fails Problem {
+  if @sign() < 0 { fail :negative_root }
+  @checked_digits(places, rounding, :root)
+}
+
+// Like `decimal`, for the number's square root.
+pub fn Surd.root_decimal(self, places: Size, rounding: Round = :down) -> Text fails Problem {
+  notation.decimal(@root_scaled(places, rounding).to_big(), places)
+}
+
+// Like `max_places`, for the number's square root.
+pub fn Surd.root_max_places(self, rounding: Round = :down) -> Size? fails Problem {
+  if @sign() < 0 { fail :negative_root }
+  @most_places(rounding, :root)
+}
+
+fn Surd.checked_digits(self, places: Size, rounding: Round, of: Subject) -> T fails Problem {
+  // This saves working out a huge number of digits only to refuse them.
+  if places > 100 and @most_places(rounding, of) is some(most) and places > most { fail :overflow }
+  @digits(places, rounding, of) else fail :overflow
+}
+
+fn Surd.most_places(self, rounding: Round, of: Subject) -> Size? fails Problem {
   if @is_zero() or not T.is_bounded { return none }
-  if not @has_room(0, rounding) { fail :overflow }
+  if not @has_room(0, rounding, of) { fail :overflow }
 
   var most = 0, too_many = 1
-  while @has_room(too_many, rounding) {
-    invariant not is_proper<T>() or digits_fit<T>(@number(), most, rounding)
+  while @has_room(too_many, rounding, of) {
+    invariant not is_proper<T>() or digits_fit<T>(@number(), most, rounding, of)
 
     (most, too_many) = (too_many, too_many * 2)
   }
 
   while too_many - most > 1 {
-    invariant not is_proper<T>() or no_digits_fit_from<T>(@number(), too_many, rounding)
+    invariant not is_proper<T>() or no_digits_fit_from<T>(@number(), too_many, rounding, of)
 
     middle = (most + too_many) / 2
-    if @has_room(middle, rounding) { most = middle } else { too_many = middle }
+    if @has_room(middle, rounding, of) { most = middle } else { too_many = middle }
   }
 
   most
 }
 
-fn Surd.has_room(self, places: Size, rounding: Round) -> Bool {
-  @digits(places, rounding) is not none
+fn Surd.has_room(self, places: Size, rounding: Round, of: Subject) -> Bool {
+  @digits(places, rounding, of) is not none
 }
 
 // Returns none if they don't fit.
-fn Surd.digits(self, places: Size, rounding: Round) -> T? {
+fn Surd.digits(self, places: Size, rounding: Round, of: Subject) -> T? {
   claim if is_proper<T>() and result is some(digits) {
-    is_rounded(digits.to_big().value(), @number(), big.power(10, places), rounding)
-      and digits_fit<T>(@number(), places, rounding)
+    is_rounded(digits.to_big().value(), @number(), big.power(10, places), rounding, of)
+      and digits_fit<T>(@number(), places, rounding, of)
   }
 
-  claim if is_proper<T>() and result is none { no_digits_fit_from<T>(@number(), places, rounding) }
+  claim if is_proper<T>() and result is none {
+    no_digits_fit_from<T>(@number(), places, rounding, of)
+  }
 
-  digits = scaled(@value, places, rounding)
-  proof more_places_need_more_room<T>(@number(), places, rounding, digits)
+  digits = match of {
+    :itself => scaled(@value, places, rounding)
+    :root => scaled_root(@value, places, rounding)
+  }
+
+  proof more_places_need_more_room<T>(@number(), places, rounding, digits, of)
   T.from_big(digits)
 }

@@ -1,4 +1,4 @@
-// Rounds a number exactly, to an integer or to some decimal places.
+// Rounds a number or its square root exactly, to an integer or to some decimal places.
 
 part proofs/rounding
 
@@ -8,6 +8,7 @@ import ../theory/numbers { Number }
 import ../theory/roundings { Halves, is_rounded, versus_halves }
 import ../theory/sums { Root, multiple, same }
 import ./bounds { Bounds }
+import ./integers { floor_of_root, times }
 import ./quotients { Quotient }
 import ./root_sums { RootSum }
 
@@ -15,7 +16,7 @@ import ./root_sums { RootSum }
 pub fn scaled(value: Quotient, places: Size, rounding: Round) -> Integer {
   spec scale = big.power(10, places)
 
-  claim is_rounded(result.value(), value.value(), scale, rounding)
+  claim is_rounded(result.value(), value.value(), scale, rounding, :itself)
 
   if value.numerator.is_zero() {
     proof rational_is_rounded(0, value.value(), scale, 0, rounding)
@@ -43,6 +44,30 @@ pub fn scaled(value: Quotient, places: Size, rounding: Round) -> Integer {
     rounding,
   )
   rounded
+}
+
+// Returns √value · 10^places, rounded to an integer. The value can't be negative.
+pub fn scaled_root(value: Quotient, places: Size, rounding: Round) -> Integer {
+  if value.numerator.is_zero() { return Integer.from_int(0) }
+
+  // Twice the answer is the root of `square`, and a root's floor only depends on its square's
+  // floor.
+  unit = Nat.from_u64(10).pow(places).mul(Nat.from_u64(2))
+  square = value.numerator.times(unit.mul(unit))
+  (floor, is_whole) = floor_of(square, value.denominator)
+  halves = floor_of_root(floor.magnitude)
+
+  // Unless it's exactly that many halves, it rounds as the midpoint to the next one does.
+  is_exact = is_whole and halves.mul(halves) == floor.magnitude
+  quarters = halves.to_integer().mul_int(2).add_int(if is_exact { 0 } else { 1 })
+  divide(quarters, Nat.from_u64(4), rounding)
+}
+
+// Returns the floor of a quotient, and whether that's all of it.
+fn floor_of(numerator: RootSum, denominator: Nat) -> (Integer, Bool) {
+  n = numerator.to_integer() else return (floor_of_irrational(numerator, denominator), false)
+  floor = divide(n, denominator, :floor)
+  (floor, times(floor, denominator) == n)
 }
 
 // The quotient isn't whole, so bounds that are close enough have the same floor.

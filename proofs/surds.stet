@@ -24,17 +24,20 @@ proof fn more_places_need_more_room<T: Whole>(
   places: Size,
   rounding: Round,
   digits: Integer,
+  of: Subject,
 ) {
-  require is_rounded(digits.value(), number, big.power(10, places), rounding)
+  require is_rounded(digits.value(), number, big.power(10, places), rounding, of)
   claim if is_proper<T>() and T.from_big(digits) is none {
-    no_digits_fit_from<T>(number, places, rounding)
+    no_digits_fit_from<T>(number, places, rounding, of)
   }
 
   if is_proper<T>() and T.from_big(digits) is none {
-    prove every more: Size { more < places or not digits_fit<T>(number, more, rounding) } by {
+    prove every more: Size {
+      more < places or not digits_fit<T>(number, more, rounding, of)
+    } by {
       big.exponents_add(10, places, more - places)
       prove every other: T {
-        not is_rounded(other.to_big().value(), number, big.power(10, more), rounding)
+        not is_rounded(other.to_big().value(), number, big.power(10, more), rounding, of)
       } by {
         roundings.grows_with_scale(
           number,
@@ -43,6 +46,7 @@ proof fn more_places_need_more_room<T: Whole>(
           big.power(10, places),
           other.to_big().value(),
           big.power(10, more),
+          of,
         )
       }
     }

@@ -1,22 +1,25 @@
-// What the claims mean by rounding a number.
+// What the claims mean by rounding a number, or its square root.
 
 import ./comparisons
 import ./numbers { Number }
 
-// Whether n is number · scale, rounded to an integer.
-pub spec fn is_rounded(n: Int, number: Number, scale: Int, rounding: Round) -> Bool {
+// What's rounded: a number itself, or its square root.
+pub type Subject = itself | root
+
+// Whether n is number · scale, or √number · scale, rounded to an integer.
+pub spec fn is_rounded(n: Int, number: Number, scale: Int, rounding: Round, of: Subject) -> Bool {
   require scale >= 1
 
   is_floor =
-    versus_halves(number, scale, 2 * n) >= 0 and versus_halves(number, scale, 2 * n + 2) < 0
+    versus_halves(number, scale, 2 * n, of) >= 0 and versus_halves(number, scale, 2 * n + 2, of) < 0
   is_ceiling =
-    versus_halves(number, scale, 2 * n) <= 0 and versus_halves(number, scale, 2 * n - 2) > 0
+    versus_halves(number, scale, 2 * n, of) <= 0 and versus_halves(number, scale, 2 * n - 2, of) > 0
 
   // These say how it stands to the ties on each side of n.
   (below, above) =
-    (versus_halves(number, scale, 2 * n - 1), versus_halves(number, scale, 2 * n + 1))
+    (versus_halves(number, scale, 2 * n - 1, of), versus_halves(number, scale, 2 * n + 1, of))
   (ties_go_up, ties_go_down) = (below >= 0 and above < 0, below > 0 and above <= 0)
-  is_negative = versus_halves(number, scale, 0) < 0
+  is_negative = versus_halves(number, scale, 0, of) < 0
   match rounding {
     :floor => is_floor
     :ceiling => is_ceiling
@@ -28,11 +31,16 @@ pub spec fn is_rounded(n: Int, number: Number, scale: Int, rounding: Round) -> B
   }
 }
 
-// Compares number · scale with halves / 2.
-pub spec fn versus_halves(number: Number, scale: Int, halves: Int) -> Int {
+// Compares number · scale, or √number · scale, with halves / 2. A root is above every negative
+// fraction, and stands to any other as their squares do.
+pub spec fn versus_halves(number: Number, scale: Int, halves: Int, of: Subject) -> Int {
   require scale >= 1
 
-  number.compare(Number.fraction(halves, 2 * scale))
+  match of {
+    :itself => number.compare(Number.fraction(halves, 2 * scale))
+    :root if halves < 0 => 1
+    :root => number.compare(Number.fraction(halves * halves, 4 * scale * scale))
+  }
 }
 
 // An `every` over Int would only cover numbers of 64 bits.
@@ -46,32 +54,40 @@ pub proof fn grows_with_scale(
   scale: Int,
   m: Int,
   larger: Int,
+  of: Subject,
 ) {
   require 1 <= scale <= larger,
-    is_rounded(n, number, scale, rounding),
-    is_rounded(m, number, larger, rounding)
+    is_rounded(n, number, scale, rounding, of),
+    is_rounded(m, number, larger, rounding, of)
   claim (n <= 0 or m >= n) and (n >= 0 or m <= n)
 
-  moves_outward(number, scale, 0, larger, 0)
+  moves_outward(number, scale, 0, larger, 0, of)
   if n > 0 and m < n {
-    moves_outward(number, scale, 2 * n - 2, larger, 2 * m)
-    moves_outward(number, scale, 2 * n - 1, larger, 2 * m + 1)
-    moves_outward(number, scale, 2 * n, larger, 2 * m + 2)
+    moves_outward(number, scale, 2 * n - 2, larger, 2 * m, of)
+    moves_outward(number, scale, 2 * n - 1, larger, 2 * m + 1, of)
+    moves_outward(number, scale, 2 * n, larger, 2 * m + 2, of)
   }
 
   if n < 0 and m > n {
-    moves_outward(number, scale, 2 * n + 2, larger, 2 * m)
-    moves_outward(number, scale, 2 * n + 1, larger, 2 * m - 1)
-    moves_outward(number, scale, 2 * n, larger, 2 * m - 2)
+    moves_outward(number, scale, 2 * n + 2, larger, 2 * m, of)
+    moves_outward(number, scale, 2 * n + 1, larger, 2 * m - 1, of)
+    moves_outward(number, scale, 2 * n, larger, 2 * m - 2, of)
   }
 }
 
 // What's beyond some multiple of 1/2 is still beyond it, and any nearer one, at a larger scale.
-proof fn moves_outward(number: Number, scale: Int, halves: Int, larger: Int, nearer: Int) {
+proof fn moves_outward(
+  number: Number,
+  scale: Int,
+  halves: Int,
+  larger: Int,
+  nearer: Int,
+  of: Subject,
+) {
   require 1 <= scale <= larger
 
   spec (before, after) =
-    (versus_halves(number, scale, halves), versus_halves(number, larger, nearer))
+    (versus_halves(number, scale, halves, of), versus_halves(number, larger, nearer, of))
 
   claim if 0 <= halves and nearer <= halves and before >= 0 {
     after >= before and (nearer == halves or after > 0)
@@ -91,10 +107,12 @@ proof fn moves_outward(number: Number, scale: Int, halves: Int, larger: Int, nea
 }
 
 // The definition leaves no choice.
-pub proof fn is_unique(number: Number, rounding: Round, scale: Int, n: Int, m: Int) {
-  require scale >= 1, is_rounded(n, number, scale, rounding), is_rounded(m, number, scale, rounding)
+pub proof fn is_unique(number: Number, rounding: Round, scale: Int, n: Int, m: Int, of: Subject) {
+  require scale >= 1,
+    is_rounded(n, number, scale, rounding, of),
+    is_rounded(m, number, scale, rounding, of)
   claim n == m
 
-  grows_with_scale(number, rounding, n, scale, m, scale)
-  grows_with_scale(number, rounding, m, scale, n, scale)
+  grows_with_scale(number, rounding, n, scale, m, scale, of)
+  grows_with_scale(number, rounding, m, scale, n, scale, of)
 }

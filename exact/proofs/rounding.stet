@@ -5,11 +5,11 @@ part of rounding
 proof fn rational_is_rounded(n: Int, number: Number, scale: Int, whole: Int, rounding: Round) {
   require scale >= 1, same(multiple(number.sum, scale), Number.whole(whole).sum)
   require is_rounded_quotient(n, whole, number.denominator, rounding)
-  claim is_rounded(n, number, scale, rounding)
+  claim is_rounded(n, number, scale, rounding, :itself)
 
   doubled = Number.whole(2 * whole).sum
   prove every halves: Halves {
-    versus_halves(number, scale, halves.count)
+    versus_halves(number, scale, halves.count, :itself)
       == (2 * whole - halves.count * number.denominator).sign()
   } by {
     comparisons.of_number(number, doubled, 2 * scale, halves.count)
@@ -28,10 +28,11 @@ proof fn irrational_is_rounded(
   require scale >= 1, same(doubled, multiple(number.sum, 2 * scale))
   require is_just_above(doubled, number.denominator, floor)
   require is_rounded_quotient(n, 2 * floor + 1, 4, rounding)
-  claim is_rounded(n, number, scale, rounding)
+  claim is_rounded(n, number, scale, rounding, :itself)
 
   prove every halves: Halves {
-    versus_halves(number, scale, halves.count) == (2 * (2 * floor + 1) - halves.count * 4).sign()
+    versus_halves(number, scale, halves.count, :itself)
+      == (2 * (2 * floor + 1) - halves.count * 4).sign()
   } by {
     nearest = if halves.count <= floor { floor } else { floor + 1 }
     comparisons.of_number(number, doubled, 2 * scale, halves.count)
