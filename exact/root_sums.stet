@@ -35,6 +35,11 @@ fn Term.with_coefficient(self, take coefficient: Integer) -> Term {
 // Returns the root without its coefficient.
 pub fn Term.root(self) -> Term { @with_coefficient(Integer.from_int(1)) }
 
+// Returns the root of those primes under this root that divide n.
+pub fn Term.common_root(self, n: Nat) -> Term {
+  Term { coefficient: Integer.from_int(1), radicand: gcd(@radicand, n) }
+}
+
 // √a·√b is g·√(a/g · b/g), where g is their greatest common divisor. That has no square factor
 // either, so a product never has to be factored.
 pub fn Term.mul(self, other: Term) -> Term {
