@@ -20,6 +20,7 @@ import ./exact/quotients { Quotient }
 import ./exact/rounding { scaled, scaled_root }
 import ./exact/samples
 import ./exact/signs
+import ./exact/square_roots
 import ./theory/comparisons
 import ./theory/divisibility { divides, lowest_multiple }
 import ./theory/laws
@@ -78,11 +79,20 @@ pub Integer is Whole {
   fn from_big(n: Integer) -> Integer? { n }
 }
 
-// How many independent roots a divisor may have, unless the caller says otherwise.
+// How many independent roots a divisor, or a number whose exact root is taken, may have, unless the
+// caller says otherwise.
 pub const default_max_roots = 12
 
-// :too_many_roots holds the limit that a divisor was over.
-pub type Problem = overflow | division_by_zero | negative_root | too_many_roots(Size)
+// :too_many_roots holds the limit that a divisor was over, and :too_many_nested_roots the one that
+// a number under a root was.
+pub type Problem =
+  | overflow
+  | division_by_zero
+  | negative_root
+  | too_many_roots(Size)
+  | too_many_nested_roots(Size)
+  | no_exact_root
+  | root_too_hard
 
 Problem is Shown {
   fn text(self) -> Text {
@@ -92,6 +102,10 @@ Problem is Shown {
       :negative_root => "can't take the square root of a negative number"
       :too_many_roots(limit) =>
         "the divisor has more independent roots than max_roots, which is {limit}"
+      :too_many_nested_roots(limit) =>
+        "the number under the root has more independent roots than max_roots, which is {limit}"
+      :no_exact_root => "the square root isn't a sum of fractions times roots of whole numbers"
+      :root_too_hard => "the number is too large to find its square factors"
     }
   }
 }
@@ -365,6 +379,24 @@ pub fn Surd.reciprocal(self, max_roots: Size = default_max_roots) -> Surd<T> fai
   one = Surd<T> { value: Quotient.whole(Integer.from_int(1)) }
   prove one.number() == Number.whole(1)
   one.div(self, max_roots)
+}
+
+// Returns the square root, if that's a sum of fractions times roots of whole numbers. Otherwise it
+// fails with :no_exact_root, and `root_decimal` can still give the root's digits.
+//
+// Each independent root can triple the work, so `max_roots` limits them as it does for `div`. A
+// number that's beyond an Int may fail with :root_too_hard, and README.md says when.
+pub fn Surd.square_root(self, max_roots: Size = default_max_roots) -> Surd<T> fails Problem {
+  if @sign() < 0 { fail :negative_root }
+  if conjugates.has_more_independent_roots(@value.numerator, max_roots) {
+    fail :too_many_nested_roots(max_roots)
+  }
+
+  match square_roots.square_root(@value) {
+    :exact(root) => Surd.checked(root)
+    :inexact => fail :no_exact_root
+    :too_hard => fail :root_too_hard
+  }
 }
 
 // Adds up a list. On a long one that's much faster than calling `add` for each item, and only the

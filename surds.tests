@@ -312,6 +312,11 @@ test "each problem says what went wrong" {
   expect "{Problem.negative_root}" == "can't take the square root of a negative number"
   expect "{Problem.too_many_roots(3)}"
     == "the divisor has more independent roots than max_roots, which is 3"
+  expect "{Problem.too_many_nested_roots(3)}"
+    == "the number under the root has more independent roots than max_roots, which is 3"
+  expect "{Problem.no_exact_root}"
+    == "the square root isn't a sum of fractions times roots of whole numbers"
+  expect "{Problem.root_too_hard}" == "the number is too large to find its square factors"
 }
 
 type Digit { value: Int }
