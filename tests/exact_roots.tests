@@ -89,6 +89,22 @@ test "a number that would fit an Int is never too hard" {
   expect root.mul(root).square_root() == root
 }
 
+test "any square times any fraction has a root, if it would fit an Int" (
+  terms: [(i8, u8)],
+  numerator: u32,
+  denominator: Int,
+) {
+  if denominator == 0 { return }
+  base = number<Integer>(terms.first_items(4).map(term => (Int(term.0), Int(term.1))))
+  fraction = Exact.fraction(Int(numerator) * denominator.sign(), denominator)
+  square = base.mul(base).mul(fraction)
+  small = square.convert<Int>() catch :overflow { return }
+
+  root = square.square_root()
+  expect root.mul(root) == square and root.sign() >= 0
+  expect ("{small.square_root()}" catch e { "{e}" }) == ("{root.convert<Int>()}" catch e { "{e}" })
+}
+
 test "the square of a fraction of any size is never too hard" {
   root = Surd.from_integer(Integer.from_int(10).pow(25).add_int(7)).div(Surd.whole(3))
   expect "{root.mul(root).square_root()}" == "10000000000000000000000007/3"

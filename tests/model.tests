@@ -45,6 +45,17 @@ fn Approximation.compare(self, other: Approximation) -> Int {
   if gap.abs().compare(tolerance) < 0 { 0 } else { gap.sign() }
 }
 
+// This is Newton's method too, from above until it stops falling. The number can't be negative.
+fn Approximation.root(self) -> Approximation {
+  if @compare(approximate("0")) == 0 { return approximate("0") }
+  var root = @units.add(unit)
+  loop {
+    next = root.add(floor_div(@units.mul(unit), root)).shr(1)
+    if next.compare(root) >= 0 { return Approximation { units: root } }
+    root = next
+  }
+}
+
 // Returns the floor of the number times 10^places.
 fn Approximation.floor(self, places: Size) -> Integer {
   floor_div(@units.add(tolerance).mul(Integer.from_int(10).pow(places)), unit)
@@ -185,6 +196,51 @@ test "an i32 has every place that fits, and no more" (parts: Operand, rounding: 
       expect most is some(limit) and places > limit
       expect value.scaled(places, rounding) fails :overflow
     }
+  }
+}
+
+test "each rounding gives the model's digits of a root" (parts: Operand, places: Places) {
+  value = exactly<Integer>(parts)
+  if roughly(parts).compare(approximate("0")) < 0 {
+    expect value.root_scaled(places) fails :negative_root
+    expect value.square_root() fails :negative_root
+  } else {
+    root = roughly(parts).root()
+    for rounding in Round.all {
+      expect value.root_scaled(places, rounding) == root.scaled(places, rounding)
+    }
+  }
+}
+
+test "an i32 has every place of a root that fits, and no more" (parts: Operand, rounding: Round) {
+  sign = exactly<i32>(parts).sign()
+  value = exactly<i32>(parts).mul(Surd.whole(sign))
+  root = roughly(parts).mul(approximate("{sign}")).root()
+  most = value.root_max_places(rounding)
+  expect (most is none) == value.is_zero()
+  for places in 0..20 {
+    digits = root.scaled(places, rounding)
+    if fits_i32("{digits}") {
+      expect places <= (most else places) and "{value.root_scaled(places, rounding)}" == "{digits}"
+    } else {
+      expect most is some(limit) and places > limit
+      expect value.root_scaled(places, rounding) fails :overflow
+    }
+  }
+}
+
+test "an exact root is the model's, and has the same digits" (
+  parts: Operand,
+  factor: Part,
+  places: Places,
+) {
+  scale = Part { ..factor, numerator: factor.numerator.abs(), pick: 1 }
+  square = exactly<Integer>(parts).mul(exactly(parts)).mul(exactly([scale]))
+  root = square.square_root()
+  model = roughly(parts).mul(roughly(parts)).mul(roughly([scale])).root()
+  expect evaluate("{root}").compare(model) == 0
+  for rounding in Round.all {
+    expect square.root_decimal(places, rounding) == root.decimal(places, rounding)
   }
 }
 
