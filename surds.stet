@@ -513,35 +513,111 @@ pub fn Surd.max_places(self, rounding: Round = :down) -> Size? fails Problem {
 
 // Returns the floor of the number's square root. This and the next four calls don't need the root
 // to be exact, and fail with :negative_root if the number is negative.
-pub fn Surd.root_floor(self) -> T fails Problem { @root_scaled(0, :floor) }
+pub fn Surd.root_floor(self) -> T fails Problem {
+  claim (fails :negative_root) == (@number().sign() < 0)
+  claim if fails { fails :negative_root or fails :overflow }
+  claim if is_proper<T>() and @number().sign() >= 0 {
+    succeeds == digits_fit<T>(@number(), 0, :floor, :root)
+  }
+
+  claim if is_proper<T>() and succeeds {
+    is_rounded(result.to_big().value(), @number(), 1, :floor, :root)
+  }
+
+  @root_scaled(0, :floor)
+}
 
 // Returns the ceiling of the number's square root.
-pub fn Surd.root_ceiling(self) -> T fails Problem { @root_scaled(0, :ceiling) }
+pub fn Surd.root_ceiling(self) -> T fails Problem {
+  claim (fails :negative_root) == (@number().sign() < 0)
+  claim if fails { fails :negative_root or fails :overflow }
+  claim if is_proper<T>() and @number().sign() >= 0 {
+    succeeds == digits_fit<T>(@number(), 0, :ceiling, :root)
+  }
+
+  claim if is_proper<T>() and succeeds {
+    is_rounded(result.to_big().value(), @number(), 1, :ceiling, :root)
+  }
+
+  @root_scaled(0, :ceiling)
+}
 
 // Like `scaled`, for the number's square root.
 pub fn Surd.root_scaled(self, places: Size, rounding: Round = :down) -> T fails Problem {
+  claim (fails :negative_root) == (@number().sign() < 0)
+  claim if fails { fails :negative_root or fails :overflow }
+  claim if is_proper<T>() and @number().sign() >= 0 {
+    succeeds == digits_fit<T>(@number(), places, rounding, :root)
+  }
+
+  claim if is_proper<T>() and succeeds {
+    is_rounded(result.to_big().value(), @number(), big.power(10, places), rounding, :root)
+  }
+
   if @sign() < 0 { fail :negative_root }
   @checked_digits(places, rounding, :root)
 }
 
 // Like `decimal`, for the number's square root.
 pub fn Surd.root_decimal(self, places: Size, rounding: Round = :down) -> Text fails Problem {
+  claim (fails :negative_root) == (@number().sign() < 0)
+  claim if fails { fails :negative_root or fails :overflow }
+  claim if is_proper<T>() and @number().sign() >= 0 {
+    succeeds == digits_fit<T>(@number(), places, rounding, :root)
+  }
+
+  claim if is_proper<T>() and succeeds {
+    any digits: Integer {
+      is_rounded(digits.value(), @number(), big.power(10, places), rounding, :root)
+        and result == notation.decimal(digits, places)
+    }
+  }
+
   notation.decimal(@root_scaled(places, rounding).to_big(), places)
 }
 
 // Like `max_places`, for the number's square root.
 pub fn Surd.root_max_places(self, rounding: Round = :down) -> Size? fails Problem {
+  claim (fails :negative_root) == (@number().sign() < 0)
+  claim if fails { fails :negative_root or fails :overflow }
+  claim if succeeds {
+    (result is none) == (@number().equals(Number.whole(0)) or not T.is_bounded)
+  }
+
+  claim if is_proper<T>() and fails :overflow {
+    no_digits_fit_from<T>(@number(), 0, rounding, :root)
+  }
+
+  claim if is_proper<T>() and succeeds and result is some(most) {
+    digits_fit<T>(@number(), most, rounding, :root)
+      and no_digits_fit_from<T>(@number(), most + 1, rounding, :root)
+  }
+
   if @sign() < 0 { fail :negative_root }
   @most_places(rounding, :root)
 }
 
 fn Surd.checked_digits(self, places: Size, rounding: Round, of: Subject) -> T fails Problem {
+  proved require of is :itself or @number().sign() >= 0
+
   // This saves working out a huge number of digits only to refuse them.
   if places > 100 and @most_places(rounding, of) is some(most) and places > most { fail :overflow }
   @digits(places, rounding, of) else fail :overflow
 }
 
 fn Surd.most_places(self, rounding: Round, of: Subject) -> Size? fails Problem {
+  proved require of is :itself or @number().sign() >= 0
+  claim if fails { fails :overflow }
+  claim if succeeds {
+    (result is none) == (@number().equals(Number.whole(0)) or not T.is_bounded)
+  }
+
+  claim if is_proper<T>() and fails { no_digits_fit_from<T>(@number(), 0, rounding, of) }
+  claim if is_proper<T>() and succeeds and result is some(most) {
+    digits_fit<T>(@number(), most, rounding, of)
+      and no_digits_fit_from<T>(@number(), most + 1, rounding, of)
+  }
+
   if @is_zero() or not T.is_bounded { return none }
   if not @has_room(0, rounding, of) { fail :overflow }
 
@@ -563,11 +639,14 @@ fn Surd.most_places(self, rounding: Round, of: Subject) -> Size? fails Problem {
 }
 
 fn Surd.has_room(self, places: Size, rounding: Round, of: Subject) -> Bool {
+  proved require of is :itself or @number().sign() >= 0
+
   @digits(places, rounding, of) is not none
 }
 
 // Returns none if they don't fit.
 fn Surd.digits(self, places: Size, rounding: Round, of: Subject) -> T? {
+  proved require of is :itself or @number().sign() >= 0
   claim if is_proper<T>() and result is some(digits) {
     is_rounded(digits.to_big().value(), @number(), big.power(10, places), rounding, of)
       and digits_fit<T>(@number(), places, rounding, of)

@@ -4,7 +4,7 @@
 // fractions, so two sums are the same number only if they have the same terms.
 
 import big { Integer, Nat }
-import ../theory/divisibility { divides, is_square_free }
+import ../theory/divisibility { divides, greatest_common, is_square_free }
 import ../theory/sums { Radicand, Root, multiple, product, same }
 import ./common_factors { gcd }
 import ./integers { one, times, without_factor }
@@ -37,6 +37,10 @@ pub fn Term.root(self) -> Term { @with_coefficient(Integer.from_int(1)) }
 
 // Returns the root of those primes under this root that divide n.
 pub fn Term.common_root(self, n: Nat) -> Term {
+  claim result.coefficient.value() == 1
+  claim result.radicand.value() == greatest_common(@radicand.value(), n.value())
+
+  proof divisibility.common_is_square_free(@radicand.value(), n.value())
   Term { coefficient: Integer.from_int(1), radicand: gcd(@radicand, n) }
 }
 

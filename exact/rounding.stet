@@ -6,6 +6,7 @@ import big { Integer, Nat, is_rounded_quotient }
 import ../theory/comparisons { versus }
 import ../theory/numbers { Number }
 import ../theory/roundings { Halves, is_rounded, versus_halves }
+import ../theory/sign_laws
 import ../theory/sums { Root, multiple, same }
 import ./bounds { Bounds }
 import ./integers { floor_of_root, times }
@@ -46,9 +47,17 @@ pub fn scaled(value: Quotient, places: Size, rounding: Round) -> Integer {
   rounded
 }
 
-// Returns √value · 10^places, rounded to an integer. The value can't be negative.
+// Returns √value · 10^places, rounded to an integer.
 pub fn scaled_root(value: Quotient, places: Size, rounding: Round) -> Integer {
-  if value.numerator.is_zero() { return Integer.from_int(0) }
+  spec scale = big.power(10, places)
+
+  proved require value.value().sign() >= 0
+  claim is_rounded(result.value(), value.value(), scale, rounding, :root)
+
+  if value.numerator.is_zero() {
+    proof root_of_zero_is_rounded(value.value(), scale, rounding)
+    return Integer.from_int(0)
+  }
 
   // Twice the answer is the root of `square`, and a root's floor only depends on its square's
   // floor.
@@ -56,18 +65,42 @@ pub fn scaled_root(value: Quotient, places: Size, rounding: Round) -> Integer {
   square = value.numerator.times(unit.mul(unit))
   (floor, is_whole) = floor_of(square, value.denominator)
   halves = floor_of_root(floor.magnitude)
+  proof root_is_located(
+    value.value(),
+    scale,
+    square.value(),
+    floor.value(),
+    is_whole,
+    halves.value(),
+  )
 
   // Unless it's exactly that many halves, it rounds as the midpoint to the next one does.
-  is_exact = is_whole and halves.mul(halves) == floor.magnitude
+  is_exact = is_whole and halves.mul(halves).compare(floor.magnitude) == 0
   quarters = halves.to_integer().mul_int(2).add_int(if is_exact { 0 } else { 1 })
-  divide(quarters, Nat.from_u64(4), rounding)
+  rounded = divide(quarters, Nat.from_u64(4), rounding)
+  proof root_is_rounded(rounded.value(), value.value(), scale, quarters.value(), rounding)
+  rounded
 }
 
 // Returns the floor of a quotient, and whether that's all of it.
 fn floor_of(numerator: RootSum, denominator: Nat) -> (Integer, Bool) {
+  proved require denominator.value() > 0
+  claim is_floor(numerator.value(), denominator.value(), result.0.value(), result.1)
+
   n = numerator.to_integer() else return (floor_of_irrational(numerator, denominator), false)
   floor = divide(n, denominator, :floor)
-  (floor, times(floor, denominator) == n)
+  proof {
+    comparisons.of_whole(numerator.value(), n.value(), floor.value() * denominator.value(), 1)
+    comparisons.of_whole(numerator.value(), n.value(), (floor.value() + 1) * denominator.value(), 1)
+  }
+
+  (floor, times(floor, denominator).compare(n) == 0)
+}
+
+// Whether n <= sum / denominator < n + 1, and `is_whole` says if it's n.
+spec fn is_floor(sum: [Root], denominator: Int, n: Int, is_whole: Bool) -> Bool {
+  versus(sum, n * denominator, 1) == (if is_whole { 0 } else { 1 })
+    and versus(sum, (n + 1) * denominator, 1) < 0
 }
 
 // The quotient isn't whole, so bounds that are close enough have the same floor.

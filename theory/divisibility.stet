@@ -254,6 +254,18 @@ pub proof fn cofactors_are_square_free(a: Int, b: Int) {
   product_is_square_free(a / common, b / common)
 }
 
+pub proof fn common_is_square_free(a: Int, b: Int) {
+  require is_square_free(a), b >= 0
+  claim is_square_free(greatest_common(a, b))
+
+  common = greatest_common(a, b)
+  common_factor(common, a, b)
+  prove every k in 2..=common { not square_divides(k, common) } by {
+    divides_is_transitive(k * k, common, a)
+    prove k <= a and not square_divides(k, a)
+  }
+}
+
 // This is Gauss's lemma.
 pub proof fn divides_other_factor(a: Int, b: Int, c: Int) {
   require a >= 1, b >= 0, c >= 0, greatest_common(a, b) == 1, divides(a, b * c)

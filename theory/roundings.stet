@@ -97,13 +97,28 @@ proof fn moves_outward(
     after <= before and (nearer == halves or after < 0)
   }
 
-  comparisons.with_other_fraction(
-    number.sum,
-    halves * number.denominator,
-    2 * scale,
-    nearer * number.denominator,
-    2 * larger,
-  )
+  (sum, d) = (number.sum, number.denominator)
+  if of is :itself {
+    comparisons.with_other_fraction(sum, halves * d, 2 * scale, nearer * d, 2 * larger)
+  } else {
+    (from, to) = (4 * scale * scale, 4 * larger * larger)
+    comparisons.of_fraction(number, halves * halves, from)
+    comparisons.of_fraction(number, nearer * nearer, to)
+    squares_keep_order(nearer, halves)
+    squares_keep_order(scale, larger)
+    products_keep_order(nearer * nearer, halves * halves, d, from, to)
+    comparisons.with_other_fraction(sum, halves * halves * d, from, nearer * nearer * d, to)
+  }
+}
+
+proof fn squares_keep_order(a: Int, b: Int) {
+  claim if a >= 0 and b >= 0 { (b * b - a * a).sign() == (b - a).sign() }
+}
+
+proof fn products_keep_order(a: Int, b: Int, factor: Int, small: Int, large: Int) {
+  require a >= 0, factor >= 1, 1 <= small <= large
+  claim if a <= b { a * factor * small <= b * factor * large }
+  claim if a < b { a * factor * small < b * factor * large }
 }
 
 // The definition leaves no choice.

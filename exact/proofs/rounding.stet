@@ -64,3 +64,66 @@ proof fn bounds_show_floor(found: Bounds, sum: RootSum, bits: Int, denominator: 
     1,
   )
 }
+
+// Whether √number · scale stands to each multiple of 1/2 as quarters / 4 does.
+spec fn root_is_like(number: Number, scale: Int, quarters: Int) -> Bool {
+  require scale >= 1
+
+  every halves: Halves {
+    versus_halves(number, scale, halves.count, :root) == (2 * quarters - halves.count * 4).sign()
+  }
+}
+
+proof fn root_is_rounded(n: Int, number: Number, scale: Int, quarters: Int, rounding: Round) {
+  require scale >= 1, root_is_like(number, scale, quarters)
+  require is_rounded_quotient(n, quarters, 4, rounding)
+  claim is_rounded(n, number, scale, rounding, :root)
+}
+
+proof fn root_is_located(
+  number: Number,
+  scale: Int,
+  square: [Root],
+  floor: Int,
+  is_whole: Bool,
+  root: Int,
+) {
+  require scale >= 1, number.sign() >= 0, same(square, multiple(number.sum, 4 * scale * scale))
+  require is_floor(square, number.denominator, floor, is_whole)
+  require root >= 0, root * root <= floor.abs() < (root + 1) * (root + 1)
+
+  spec quarters = 2 * root + if is_whole and root * root == floor { 0 } else { 1 }
+
+  claim floor >= 0 and root_is_like(number, scale, quarters)
+
+  d = number.denominator
+  sign_laws.of_multiple(number.sum, square, 4 * scale * scale)
+  comparisons.with_zero(square)
+  comparisons.with_other_fraction(square, (floor + 1) * d, 1, 0, 1)
+  prove floor >= 0
+  prove every halves: Halves {
+    versus_halves(number, scale, halves.count, :root) == (2 * quarters - halves.count * 4).sign()
+  } by {
+    k = halves.count
+    comparisons.of_number(number, square, 4 * scale * scale, k * k)
+    if 0 <= k <= root {
+      prove k * k <= floor and (k * k == floor) == (k == root and root * root == floor)
+      comparisons.with_other_fraction(square, floor * d, 1, k * k * d, 1)
+    }
+
+    if k > root {
+      prove k * k >= floor + 1
+      comparisons.with_other_fraction(square, (floor + 1) * d, 1, k * k * d, 1)
+    }
+  }
+}
+
+proof fn root_of_zero_is_rounded(number: Number, scale: Int, rounding: Round) {
+  require scale >= 1, number.sum.is_empty(), number.sign() >= 0
+  claim is_rounded(0, number, scale, rounding, :root)
+
+  comparisons.of_whole([], 0, 0, 1)
+  comparisons.of_whole([], 0, number.denominator, 1)
+  root_is_located(number, scale, [], 0, true, 0)
+  root_is_rounded(0, number, scale, 0, rounding)
+}
