@@ -6,6 +6,8 @@ import ./theory/comparisons
 import ./theory/independence
 import ./theory/laws
 import ./theory/numbers { Number }
+import ./theory/roundings { is_rounded }
+import ./theory/squares { is_square_root }
 
 // Two numbers are equal here if their difference is neither above 0 nor below it.
 pub proof fn equal_numbers_print_the_same<T: Whole>(a: Surd<T>, b: Surd<T>) {
@@ -72,6 +74,26 @@ pub fn root_is_above_just_the_smaller_fractions<T: Whole>(
   fraction = Surd<T>.fraction(numerator, denominator)
   proof comparisons.of_square_root(root.number(), n, fraction.number(), numerator, denominator)
   root.compare(fraction) > 0
+}
+
+// A root's digits are defined by comparing squares. This checks that against an exact root's own.
+pub proof fn a_root_has_its_own_digits<T: Whole>(
+  value: Surd<T>,
+  root: Surd<T>,
+  digits: Integer,
+  places: Size,
+  rounding: Round,
+) {
+  spec scale = big.power(10, places)
+
+  claim if is_square_root(root.number(), value.number()) {
+    is_rounded(digits.value(), value.number(), scale, rounding, :root)
+      == is_rounded(digits.value(), root.number(), scale, rounding, :itself)
+  }
+
+  if is_square_root(root.number(), value.number()) {
+    roundings.of_exact_root(digits.value(), value.number(), root.number(), scale, rounding)
+  }
 }
 
 // The claims about overflow go by `from_big`, so this says that it has each type's whole range.

@@ -222,6 +222,16 @@ pub proof fn product_keeps_same(a: [Root], b: [Root], other_a: [Root], other_b: 
   product_commutes(other_a, other_b)
 }
 
+pub proof fn product_of_multiples(a: [Root], x: [Root], m: Int, b: [Root], y: [Root], n: Int) {
+  require same(a, multiple(x, m)), same(b, multiple(y, n))
+  claim same(product(a, b), multiple(product(x, y), m * n))
+
+  product_scales(a, b, y, n)
+  product_commutes(a, y)
+  product_scales(y, a, x, m)
+  product_commutes(x, y)
+}
+
 pub proof fn difference_of_squares(a: [Root], b: [Root]) {
   claim same(product(a + b, multiple(b, -1) + a), product(a, a) + multiple(product(b, b), -1))
 

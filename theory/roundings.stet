@@ -2,6 +2,7 @@
 
 import ./comparisons
 import ./numbers { Number }
+import ./squares { is_square_root }
 
 // What's rounded: a number itself, or its square root.
 pub type Subject = itself | root
@@ -130,4 +131,17 @@ pub proof fn is_unique(number: Number, rounding: Round, scale: Int, n: Int, m: I
 
   grows_with_scale(number, rounding, n, scale, m, scale, of)
   grows_with_scale(number, rounding, m, scale, n, scale, of)
+}
+
+pub proof fn of_exact_root(n: Int, number: Number, root: Number, scale: Int, rounding: Round) {
+  require scale >= 1, is_square_root(root, number)
+  claim is_rounded(n, number, scale, rounding, :root)
+    == is_rounded(n, root, scale, rounding, :itself)
+
+  prove every halves: Halves {
+    versus_halves(number, scale, halves.count, :root)
+      == versus_halves(root, scale, halves.count, :itself)
+  } by {
+    squares.root_keeps_order(root, number, halves.count, 2 * scale)
+  }
 }
