@@ -117,7 +117,7 @@ pub fn call_everything<T: Whole, U: Whole>() {
   _ = (order_is_consistent(a, b, a), root_is_above_just_the_smaller_fractions<T>(2, 7, 5))
   _ = Surd.sum([a.add(b), a.sub(b), a.div(b), a.neg(), Surd.from_integer(b.denominator())])
   _ = (a.sign(), a.compare(b), a.floor(), a.ceiling(), a.decimal(2), a.max_places())
-  _ = (a.root_floor(), a.root_ceiling(), a.root_decimal(2), a.root_max_places())
+  _ = (a.square_root(), a.root_floor(), a.root_ceiling(), a.root_decimal(2), a.root_max_places())
   _ = (a.terms(), a.is_rational())
   _ = a.convert<U>()
 }

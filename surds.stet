@@ -27,6 +27,7 @@ import ./theory/laws
 import ./theory/numbers { Number, total }
 import ./theory/parts { is_part }
 import ./theory/roundings { Subject, is_rounded }
+import ./theory/squares { is_square_root }
 
 // An integer type that a Surd can use.
 pub trait Whole: Owned + Copy {
@@ -387,13 +388,29 @@ pub fn Surd.reciprocal(self, max_roots: Size = default_max_roots) -> Surd<T> fai
 // Each independent root can triple the work, so `max_roots` limits them as it does for `div`. A
 // number that's beyond an Int may fail with :root_too_hard, and README.md says when.
 pub fn Surd.square_root(self, max_roots: Size = default_max_roots) -> Surd<T> fails Problem {
+  claim (fails :negative_root) == (@number().sign() < 0)
+  claim if succeeds {
+    is_square_root(result.number(), @number()) and fits<T>(result.number())
+  }
+
+  claim if fails :overflow {
+    any root: Number { is_square_root(root, @number()) }
+  }
+
+  claim every root: Number {
+    if is_square_root(root, @number()) and fits<T>(root) { never (fails :overflow) }
+  }
+
   if @sign() < 0 { fail :negative_root }
   if conjugates.has_more_independent_roots(@value.numerator, max_roots) {
     fail :too_many_nested_roots(max_roots)
   }
 
   match square_roots.square_root(@value) {
-    :exact(root) => Surd.checked(root)
+    :exact(root) => {
+      proof squares.root_is_unique(root.value(), @number())
+      Surd.checked(root)
+    }
     :inexact => fail :no_exact_root
     :too_hard => fail :root_too_hard
   }

@@ -3,6 +3,8 @@
 // A set of primes is kept as the root of their product, so nobody has to know what they are.
 
 import big { Nat }
+import ../theory/products
+import ../theory/squares
 import ./integers { floor_of_root, one }
 import ./root_sums { Term }
 
@@ -12,6 +14,7 @@ const search_bits = 21
 // Returns √n, or none if that would need a prime under it that isn't among `primes`.
 pub fn with_primes(n: Nat, primes: Term) -> Term? {
   require not n.is_zero()
+  claim if result is some(root) { root.value().is_root_of(n.value()) }
 
   var partial = Partial.of(n)
   partial.pull_out(primes)
@@ -22,13 +25,18 @@ pub fn with_primes(n: Nat, primes: Term) -> Term? {
 // is a square or fits in an Int.
 pub fn by_search(n: Nat, primes: Term) -> Term? {
   require not n.is_zero()
+  claim if result is some(root) { root.value().is_root_of(n.value()) }
 
   var partial = Partial.of(n)
   partial.pull_out(primes)
   partial.pull_out(Term.sqrt(2))
   for bits in 1..search_bits {
+    invariant partial.is_root_of(n.value())
+
     if partial.finish() is some(root) { return root }
     for divisor in (1 << bits) + 1..2 << bits by 2 {
+      invariant partial.is_root_of(n.value())
+
       if partial.rest_over(Nat.from_u64(u64(divisor))) is not none {
         partial.pull_out(Term.sqrt(divisor))
       }
@@ -41,17 +49,41 @@ pub fn by_search(n: Nat, primes: Term) -> Term? {
 // Stands for root·√rest.
 type Partial { root: Term, rest: Nat }
 
+spec fn Partial.known(self) -> Int {
+  @root.coefficient.value() * @root.coefficient.value() * @root.radicand.value()
+}
+
+spec fn Partial.square(self) -> Int { @known() * @rest.value() }
+
+spec fn Partial.is_root_of(self, n: Int) -> Bool {
+  @root.coefficient.value() >= 1 and @rest.value() >= 1 and @square() == n
+}
+
 fn Partial.of(n: Nat) -> Partial { Partial { root: Term.whole(one.to_integer()), rest: n } }
 
 // Moves all that `rest` has of these primes into `root`.
 fn Partial.pull_out(edit self, primes: Term) {
+  spec n = (old self).square()
+
+  proved require @is_root_of(@square())
+  claim @is_root_of(n)
+
   loop {
+    invariant @is_root_of(n)
+
     var power = primes.common_root(@rest)
     if power.radicand == one { return }
 
     // Squaring the power takes out 2^1000000 in a few hundred divisions.
     loop {
+      invariant @is_root_of(n) and power.coefficient.value() >= 1
+
       square = power.mul(power)
+      proof {
+        products.root_squared(power.value())
+        squares.roots_multiply(@root.value(), @known(), power.value(), square.coefficient.value())
+      }
+
       @rest = @rest_over(square.coefficient.magnitude) else break
       @root = @root.mul(power)
       power = square
@@ -61,18 +93,31 @@ fn Partial.pull_out(edit self, primes: Term) {
 
 // Returns none if that leaves a remainder.
 fn Partial.rest_over(self, divisor: Nat) -> Nat? {
+  claim if result is some(left) { left.value() * divisor.value() == @rest.value() }
+
   division = @rest.div_rem(divisor) else panic("a divisor is never 0")
   if division.remainder.is_zero() { division.quotient } else { none }
 }
 
 // Returns the whole root, if `rest` fits in an Int or is a square.
 fn Partial.finish(self) -> Term? {
+  proved require @is_root_of(@square())
+  claim if result is some(root) { root.value().is_root_of(@square()) }
+
   n = @rest.to_integer().to_int() else return @finish_square()
-  @root.mul(Term.sqrt(n))
+  last = Term.sqrt(n)
+  proof squares.roots_multiply(@root.value(), @known(), last.value(), n)
+  @root.mul(last)
 }
 
 // Returns the whole root, if `rest` is a square.
 fn Partial.finish_square(self) -> Term? {
+  proved require @is_root_of(@square())
+  claim if result is some(root) { root.value().is_root_of(@square()) }
+
   last = floor_of_root(@rest)
-  if last.mul(last) == @rest { @root.mul(Term.whole(last.to_integer())) } else { none }
+  if last.mul(last).compare(@rest) != 0 { return none }
+  whole = Term.whole(last.to_integer())
+  proof squares.roots_multiply(@root.value(), @known(), whole.value(), @rest.value())
+  @root.mul(whole)
 }

@@ -1,6 +1,7 @@
 // What the claims mean by a square root, and some laws about squares.
 
 import ./comparisons
+import ./divisibility { greatest_common }
 import ./independence
 import ./laws
 import ./numbers { Number }
@@ -20,6 +21,20 @@ pub spec fn squares_to(root: Number, sum: [Root]) -> Bool {
   same(square(root.sum), multiple(sum, root.denominator * root.denominator))
 }
 
+pub proof fn roots_multiply(a: Root, m: Int, b: Root, n: Int) {
+  require a.is_root_of(m), b.is_root_of(n)
+  claim a.times(b).is_root_of(m * n)
+
+  (common, ab) = (greatest_common(a.radicand, b.radicand), a.times(b))
+  products.square_comes_out(a, b)
+  worths_multiply(a.coefficient, a.radicand, b.coefficient, b.radicand, common, ab.radicand)
+}
+
+proof fn worths_multiply(x: Int, a: Int, y: Int, b: Int, common: Int, rest: Int) {
+  require common * common * rest == a * b
+  claim (x * y * common) * (x * y * common) * rest == (x * x * a) * (y * y * b)
+}
+
 pub proof fn of_multiple(sum: [Root], scaled: [Root], factor: Int) {
   require same(scaled, multiple(sum, factor))
   claim same(square(scaled), multiple(square(sum), factor * factor))
@@ -37,6 +52,32 @@ pub proof fn of_product(a: [Root], b: [Root]) {
   products.product_associates(a, b, b)
   products.product_keeps_same(a, product(b, product(a, b)), a, product(a, square(b)))
   products.product_associates(a, a, square(b))
+}
+
+pub proof fn over_larger_denominator(root: Number, sum: [Root], scaled: [Root], factor: Int) {
+  require factor >= 1, squares_to(root, sum), same(scaled, multiple(root.sum, factor))
+  claim squares_to(Number { sum: scaled, denominator: root.denominator * factor }, sum)
+  claim true_sign(scaled) == root.sign()
+
+  of_multiple(root.sum, scaled, factor)
+  sign_laws.of_multiple(root.sum, scaled, factor)
+}
+
+// Multiplying by √n multiplies the square by n.
+pub proof fn times_root(root: Number, sum: [Root], factor: Root) {
+  spec n = factor.coefficient * factor.coefficient * factor.radicand
+  spec scaled = Number { ..root, sum: product(root.sum, [factor]) }
+
+  require squares_to(root, sum), factor.coefficient >= 1
+
+  claim squares_to(scaled, multiple(sum, n)) and scaled.sign() == root.sign()
+
+  of_product(root.sum, [factor])
+  products.root_squared(factor)
+  products.product_commutes(square(root.sum), square([factor]))
+  products.product_with_whole(n, square(root.sum))
+  sign_laws.of_root(factor)
+  sign_laws.of_product(root.sum, [factor])
 }
 
 // This is (a + b)² if `side` is 1, and (a - b)² if it's -1.
@@ -98,10 +139,11 @@ pub proof fn equals_keeps_root(root: Number, other: Number, number: Number) {
   laws.equals_is_transitive(other.times(other), root.times(root), number)
 }
 
-pub proof fn root_is_unique(a: Number, b: Number, number: Number) {
-  claim if is_square_root(a, number) and is_square_root(b, number) { a.equals(b) }
-
-  if is_square_root(a, number) and is_square_root(b, number) {
+pub proof fn root_is_unique(a: Number, number: Number) {
+  require is_square_root(a, number)
+  claim every b: Number {
+    if is_square_root(b, number) { a.equals(b) }
+  } by {
     (x, y) = (multiple(a.sum, b.denominator), multiple(b.sum, a.denominator))
     laws.equals_is_transitive(a.times(a), number, b.times(b))
     of_multiple(a.sum, x, b.denominator)

@@ -8,6 +8,11 @@ import ./divisibility { greatest_common, is_square_free }
 // Stands for coefficient·√radicand.
 pub spec data Root { coefficient: Int, radicand: Int } where is_square_free(radicand)
 
+// Whether this is √n, for a positive n.
+pub spec fn Root.is_root_of(self, n: Int) -> Bool {
+  @coefficient >= 1 and @coefficient * @coefficient * @radicand == n
+}
+
 // An `every` over Int would only cover radicands of 64 bits.
 pub spec data Radicand { value: Int }
 
