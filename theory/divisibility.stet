@@ -61,6 +61,16 @@ pub proof fn first_factor_is_prime(n: Int, factor: Int) {
   claim is_prime(factor)
 }
 
+pub proof fn prime_is_square_free(p: Int) {
+  require is_prime(p)
+  claim is_square_free(p)
+
+  prove every k in 2..=p { not square_divides(k, p) } by {
+    divides_multiple(k, k)
+    divides_is_transitive(k, k * k, p)
+  }
+}
+
 proof fn prime_square_skips_coprime(p: Int, a: Int, b: Int) {
   require is_prime(p), a >= 1, b >= 1, square_divides(p, a * b), not divides(p, b)
   claim square_divides(p, a)

@@ -23,7 +23,7 @@ pub spec fn matches(sum: [Root], pattern: [Int], from: Int) -> Bool {
 }
 
 // A prime is under a product just if it's under one factor and not the other.
-proof fn primes_cancel(a: Root, b: Root, p: Int) {
+pub proof fn primes_cancel(a: Root, b: Root, p: Int) {
   require is_prime(p)
   claim divides(p, a.times(b).radicand) == (divides(p, a.radicand) != divides(p, b.radicand))
 

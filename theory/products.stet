@@ -22,7 +22,7 @@ pub proof fn same_weighted(a: [Root], b: [Root], weight: fn(Int) -> Int) {
   }
 }
 
-spec fn without(sum: [Root], radicand: Int) -> [Root] {
+pub spec fn without(sum: [Root], radicand: Int) -> [Root] {
   claim result.size <= sum.size
     and (sum.size == 0 or sum[0].radicand != radicand or result.size < sum.size)
   claim every r: Radicand {
