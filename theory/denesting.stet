@@ -1,7 +1,10 @@
 // Shows how the square root of a + b comes from simpler ones.
 
+import ./divisibility { divides, is_prime }
+import ./flips { flip, has_only, is_under_all, lacks }
 import ./numbers { Number }
 import ./order { true_sign }
+import ./patterns { Prime }
 import ./products
 import ./sign_laws
 import ./squares { square, squares_to }
@@ -17,6 +20,16 @@ pub spec fn is_half(half: [Root], a: [Root], gap: Number, side: Int) -> Bool {
       == (coefficient(a, r.value) * gap.denominator + coefficient(gap.sum, r.value) * side)
         * (2 * gap.denominator)
   }
+}
+
+// Whether some prime is under all of b's roots, and none of a's.
+pub spec fn are_split(a: [Root], b: [Root]) -> Bool {
+  any p: Prime { lacks(a, p.value) and is_under_all(b, p.value) }
+}
+
+// Whether a sum has a square root with only these primes under it.
+pub spec fn has_root_with(sum: [Root], primes: Int) -> Bool {
+  any root: Number { squares_to(root, sum) and has_only(root.sum, primes) }
 }
 
 // If u² and v² are (a ± gap)/2, where gap² is a² - b², then the root of a + b is u + v or u - v.
@@ -154,4 +167,179 @@ proof fn cross_term(
   if side == 1 { sign_laws.of_same(crossed, product(u, v)) }
   sign_laws.of_multiple(b, scaled, m * n)
   squares.have_two_roots(crossed, scaled)
+}
+
+// If a + b has a root, then so has a² - b², and that one needs no new primes.
+pub proof fn root_gives_gap(
+  sum: [Root],
+  a: [Root],
+  b: [Root],
+  simpler: [Root],
+  primes: Int,
+  fewer: Int,
+) {
+  require same(a + b, sum), are_split(a, b), same(simpler, norm(a, b))
+  require has_only(a, fewer), has_only(simpler, fewer)
+  claim if has_root_with(sum, primes) { has_root_with(simpler, fewer) }
+
+  prove every p: Prime {
+    if lacks(a, p.value) and is_under_all(b, p.value) and has_root_with(sum, primes) {
+      has_root_with(simpler, fewer)
+    }
+  } by {
+    prove every root: Number {
+      if squares_to(root, sum) { has_root_with(simpler, fewer) }
+    } by {
+      gap = gap_of(root, p.value)
+      gap_is_root(root, a, b, p.value)
+      prove every q: Prime { divides(q.value, fewer) or lacks(gap.sum, q.value) } by {
+        if not divides(q.value, fewer) { gap_lacks(root, a, b, p.value, q.value) }
+      }
+
+      prove squares_to(gap, simpler) and has_only(gap.sum, fewer)
+    }
+  }
+}
+
+// If a + b has a root, then so has each half, and those need only the primes that it does.
+pub proof fn root_gives_half(
+  sum: [Root],
+  a: [Root],
+  b: [Root],
+  gap: Number,
+  half: [Root],
+  side: Int,
+  primes: Int,
+) {
+  require same(a + b, sum), are_split(a, b), squares_to(gap, norm(a, b))
+  require side == 1 or side == -1, is_half(half, a, gap, side)
+  claim if has_root_with(sum, primes) { has_root_with(half, primes) }
+
+  prove every p: Prime {
+    if lacks(a, p.value) and is_under_all(b, p.value) and has_root_with(sum, primes) {
+      has_root_with(half, primes)
+    }
+  } by {
+    prove every root: Number {
+      if squares_to(root, sum) and has_only(root.sum, primes) { has_root_with(half, primes) }
+    } by {
+      // The gap is the root's own, or else its negative.
+      (own, g) = (gap_of(root, p.value), gap.denominator)
+      gap_is_root(root, a, b, p.value)
+      squares.are_equal_or_opposite(own, gap, norm(a, b))
+      sign = if own.equals(gap) { 1 } else { -1 }
+
+      part = part_of(root.sum, p.value, side * sign)
+      found = Number { ..root, sum: multiple(part, g) }
+      square_of_part(root, a, b, p.value, side * sign)
+      part_gives_half(part, own, a, gap, half, side, sign, root.denominator)
+      prove squares_to(found, half) and has_only(found.sum, primes)
+    }
+  }
+}
+
+// u² - v², where the root is u + v, and p is under just v.
+spec fn gap_of(root: Number, p: Int) -> Number {
+  Number {
+    sum: product(root.sum, flip(root.sum, p)),
+    denominator: root.denominator * root.denominator,
+  }
+}
+
+// This is 2u if `side` is 1, and 2v if it's -1.
+spec fn part_of(root: [Root], p: Int, side: Int) -> [Root] { root + multiple(flip(root, p), side) }
+
+proof fn flip_is_root(root: Number, a: [Root], b: [Root], p: Int) {
+  require is_prime(p), lacks(a, p), is_under_all(b, p), squares_to(root, a + b)
+  claim same(
+    square(flip(root.sum, p)),
+    multiple(multiple(b, -1) + a, root.denominator * root.denominator),
+  )
+
+  flips.of_product(root.sum, root.sum, p)
+}
+
+proof fn gap_is_root(root: Number, a: [Root], b: [Root], p: Int) {
+  require is_prime(p), lacks(a, p), is_under_all(b, p), squares_to(root, a + b)
+  claim squares_to(gap_of(root, p), norm(a, b))
+
+  (flipped, scale) = (flip(root.sum, p), root.denominator * root.denominator)
+  flip_is_root(root, a, b, p)
+  squares.of_product(root.sum, flipped)
+  products.product_of_multiples(
+    square(root.sum),
+    a + b,
+    scale,
+    square(flipped),
+    multiple(b, -1) + a,
+    scale,
+  )
+}
+
+proof fn square_of_part(root: Number, a: [Root], b: [Root], p: Int, side: Int) {
+  require is_prime(p),
+    lacks(a, p),
+    is_under_all(b, p),
+    squares_to(root, a + b),
+    side == 1 or side == -1
+
+  spec gap = gap_of(root, p)
+
+  claim same(
+    square(part_of(root.sum, p, side)),
+    multiple(multiple(a, gap.denominator) + multiple(gap.sum, side), 2),
+  )
+
+  flip_is_root(root, a, b, p)
+  squares.of_sum(part_of(root.sum, p, side), root.sum, flip(root.sum, p), side)
+}
+
+proof fn part_gives_half(
+  part: [Root],
+  own: Number,
+  a: [Root],
+  gap: Number,
+  half: [Root],
+  side: Int,
+  sign: Int,
+  d: Int,
+) {
+  require side == 1 or side == -1, sign == 1 or sign == -1, own.denominator == d * d
+  require own.equals(if sign == 1 { gap } else { gap.negated() }), is_half(half, a, gap, side)
+  require same(
+    square(part),
+    multiple(multiple(a, own.denominator) + multiple(own.sum, side * sign), 2),
+  )
+  claim same(square(multiple(part, gap.denominator)), multiple(half, d * d))
+
+  g = gap.denominator
+  squares.of_multiple(part, multiple(part, g), g)
+  prove every r: Radicand {
+    coefficient(square(part), r.value) * (g * g) == coefficient(half, r.value) * own.denominator
+  } by {
+    (x, s, t) =
+      (coefficient(a, r.value), coefficient(own.sum, r.value), coefficient(gap.sum, r.value))
+    prove s * sign * g == t * own.denominator
+    prove coefficient(square(part), r.value) == 2 * (x * own.denominator + s * sign * side)
+    prove coefficient(half, r.value) == (x * g + t * side) * (2 * g)
+  }
+}
+
+// If q were under the gap, flipping it would swap u² and v². But p is under v, and not under u.
+proof fn gap_lacks(root: Number, a: [Root], b: [Root], p: Int, q: Int) {
+  require is_prime(p), lacks(a, p), is_under_all(b, p), squares_to(root, a + b)
+  require is_prime(q), lacks(a, q), lacks(norm(a, b), q)
+  claim lacks(gap_of(root, p).sum, q)
+
+  (gap, u, v) = (gap_of(root, p), part_of(root.sum, p, 1), part_of(root.sum, p, -1))
+  gap_is_root(root, a, b, p)
+  flips.root_is_pure(gap.sum, q)
+  if is_under_all(gap.sum, q) {
+    square_of_part(root, a, b, p, 1)
+    square_of_part(root, a, b, p, -1)
+    flips.of_product(u, u, q)
+    squares.have_two_roots(flip(u, q), v)
+    prove lacks(u, p) and is_under_all(v, p)
+    products.product_keeps_same(u, u, v, v)
+  }
 }

@@ -287,6 +287,31 @@ pub proof fn divides_other_factor(a: Int, b: Int, c: Int) {
   }
 }
 
+// Returns the largest number, up to `limit`, whose square divides n.
+pub spec fn largest_square(n: Int, limit: Int) -> Int {
+  require limit >= 1
+  decreases limit
+  claim 1 <= result <= limit and square_divides(result, n)
+  claim every k in result + 1..=limit { not square_divides(k, n) }
+
+  if square_divides(limit, n) { limit } else { largest_square(n, limit - 1) }
+}
+
+pub proof fn rest_is_square_free(n: Int, outside: Int) {
+  require n >= 1, outside >= 1, square_divides(outside, n)
+  require every k in outside + 1..=n { not square_divides(k, n) }
+  claim is_square_free(n / (outside * outside))
+
+  rest = n / (outside * outside)
+  prove every k in 2..=rest { not square_divides(k, rest) } by {
+    if square_divides(k, rest) {
+      larger = k * outside
+      divides_product(larger * larger, rest / (k * k), n)
+      prove outside < larger <= n and square_divides(larger, n)
+    }
+  }
+}
+
 // There's only one way to write a number as a square times a number with no square factor.
 pub proof fn split_is_unique(x: Int, a: Int, y: Int, b: Int) {
   require x >= 1, y >= 1, is_square_free(a), is_square_free(b), x * x * a == y * y * b

@@ -21,6 +21,18 @@ pub spec fn squares_to(root: Number, sum: [Root]) -> Bool {
   same(square(root.sum), multiple(sum, root.denominator * root.denominator))
 }
 
+// √n, with its square factors pulled out.
+pub spec fn whole_root(n: Int) -> Root {
+  opaque
+
+  require n >= 1
+  claim result.is_root_of(n)
+
+  outside = divisibility.largest_square(n, n)
+  divisibility.rest_is_square_free(n, outside)
+  Root { coefficient: outside, radicand: n / (outside * outside) }
+}
+
 pub proof fn roots_multiply(a: Root, m: Int, b: Root, n: Int) {
   require a.is_root_of(m), b.is_root_of(n)
   claim a.times(b).is_root_of(m * n)
@@ -106,6 +118,16 @@ pub proof fn have_two_roots(a: [Root], b: [Root]) {
   sign_laws.of_sum(a, b)
   independence.zero_has_no_terms(a)
   independence.zero_has_no_terms(b)
+}
+
+pub proof fn are_equal_or_opposite(a: Number, b: Number, sum: [Root]) {
+  require squares_to(a, sum), squares_to(b, sum)
+  claim a.equals(b) or a.equals(b.negated())
+
+  (x, y) = (multiple(a.sum, b.denominator), multiple(b.sum, a.denominator))
+  over_larger_denominator(a, sum, x, b.denominator)
+  over_larger_denominator(b, sum, y, a.denominator)
+  have_two_roots(x, y)
 }
 
 // Sums that aren't negative are in the same order as their squares.
