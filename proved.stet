@@ -76,6 +76,26 @@ pub fn root_is_above_just_the_smaller_fractions<T: Whole>(
   root.compare(fraction) > 0
 }
 
+// Each failure that's allowed here says that the root exists, or was never looked for.
+pub fn root_of_a_square_has_no_sign<T: Whole>(value: Surd<T>, max_roots: Size) -> Bool {
+  claim if succeeds { result }
+  claim if fails {
+    fails :overflow or fails :too_many_nested_roots(_) or fails :root_too_hard
+  }
+
+  square = value.mul(value)
+  size = if value.sign() < 0 { value.neg() } else { value }
+  proof {
+    squares.size_is_root(value.number(), size.number(), square.number())
+    squares.are_never_negative(size.number(), square.number())
+    squares.root_is_unique(size.number(), square.number())
+  }
+
+  root = square.square_root(max_roots)
+  proof size.has_one_form(root)
+  root == size
+}
+
 // A root's digits are defined by comparing squares. This checks that against an exact root's own.
 pub proof fn a_root_has_its_own_digits<T: Whole>(
   value: Surd<T>,
@@ -113,7 +133,7 @@ pub proof fn each_type_is_proper() {
 // function with no claims calls is proved for every type, so this calls them all.
 pub fn call_everything<T: Whole, U: Whole>() {
   (a, b) = (Surd<T>.sqrt(2), Surd<T>.fraction(1, 3))
-  _ = times_its_reciprocal_is_one(a, 1)
+  _ = (times_its_reciprocal_is_one(a, 1), root_of_a_square_has_no_sign(a, 1))
   _ = (order_is_consistent(a, b, a), root_is_above_just_the_smaller_fractions<T>(2, 7, 5))
   _ = Surd.sum([a.add(b), a.sub(b), a.div(b), a.neg(), Surd.from_integer(b.denominator())])
   _ = (a.sign(), a.compare(b), a.floor(), a.ceiling(), a.decimal(2), a.max_places())

@@ -27,7 +27,7 @@ import ./theory/laws
 import ./theory/numbers { Number, total }
 import ./theory/parts { is_part }
 import ./theory/roundings { Subject, is_rounded }
-import ./theory/squares { is_square_root }
+import ./theory/squares { has_square_root, is_square_root }
 
 // An integer type that a Surd can use.
 pub trait Whole: Owned + Copy {
@@ -335,7 +335,10 @@ pub fn Surd.div(self, divisor: Surd<T>, max_roots: Size = default_max_roots) -> 
   }
 
   claim (fails :division_by_zero) == divisor.number().equals(Number.whole(0))
-  claim never fails :negative_root
+  claim if fails {
+    fails :division_by_zero or fails :too_many_roots(_) or fails :overflow
+  }
+
   claim every exact: Number {
     if is_proper<T>() and divisor.number().times(exact).equals(@number()) and fits<T>(exact) {
       never (fails :overflow)
@@ -370,7 +373,10 @@ pub fn Surd.reciprocal(self, max_roots: Size = default_max_roots) -> Surd<T> fai
   }
 
   claim (fails :division_by_zero) == @number().equals(Number.whole(0))
-  claim never fails :negative_root
+  claim if fails {
+    fails :division_by_zero or fails :too_many_roots(_) or fails :overflow
+  }
+
   claim every exact: Number {
     if is_proper<T>() and @number().times(exact).equals(Number.whole(1)) and fits<T>(exact) {
       never (fails :overflow)
@@ -393,10 +399,10 @@ pub fn Surd.square_root(self, max_roots: Size = default_max_roots) -> Surd<T> fa
     is_square_root(result.number(), @number()) and fits<T>(result.number())
   }
 
-  claim if fails :overflow {
-    any root: Number { is_square_root(root, @number()) }
-  }
-
+  claim if fails :no_exact_root { not has_square_root(@number()) }
+  claim if fails :overflow or fails :root_too_hard { has_square_root(@number()) }
+  claim never fails :division_by_zero
+  claim never fails :too_many_roots(_)
   claim every root: Number {
     if is_square_root(root, @number()) and fits<T>(root) { never (fails :overflow) }
   }

@@ -3,7 +3,13 @@
 // For a prime p, a sum is a + b, where b has the terms whose radicand is a multiple of p. Its
 // conjugate is a - b, and their product a² - b² has no p under any root.
 
+part proofs/conjugates
+
 import big { Nat }
+import ../theory/denesting { are_split }
+import ../theory/divisibility { divides, greatest_common }
+import ../theory/flips { is_under_all, lacks }
+import ../theory/patterns { Prime }
 import ../theory/products
 import ../theory/sums { Root, multiple, product, same }
 import ./common_factors { gcd }
@@ -23,10 +29,15 @@ pub spec fn Halves.difference(self) -> [Root] {
 // Splits a sum by one of the primes under its roots. Returns none if it has no roots.
 pub fn halves(sum: RootSum) -> Halves? {
   claim if result is some(found) { same(found.total(), sum.value()) }
+  claim if result is some(found) {
+    are_split(found.without_root.value(), found.with_root.value())
+  }
+
   claim (result is none) == every term in sum.terms { term.radicand == one }
 
   factor = try splitting_factor(sum.terms)
   (with_root, without_root) = sum.partition(term => has_factor(term, factor))
+  proof any_of_its_primes_splits(without_root, with_root, factor.value())
   Halves { without_root, with_root }
 }
 
@@ -64,9 +75,19 @@ pub fn has_more_independent_roots(sum: RootSum, limit: Size) -> Bool {
 // Returns a factor of some radicand, such that every radicand has either all of its primes or none
 // of them. That serves as well as a prime would, and can be found without factoring.
 fn splitting_factor(terms: [Term]) -> Nat? {
+  claim if result is some(factor) { splits(factor.value(), terms) }
+
   var factor = (try terms.last_where(term => term.radicand != one)).radicand
-  for term in terms {
+  proof factor.equals_by_value(one)
+  for at, term in terms {
+    invariant splits(factor.value(), terms[..at])
+
     common = gcd(factor, term.radicand)
+    proof {
+      common.equals_by_value(one)
+      common_splits(factor.value(), terms, at)
+    }
+
     if common != one { factor = common }
   }
 
@@ -74,4 +95,10 @@ fn splitting_factor(terms: [Term]) -> Nat? {
 }
 
 // This is only for a factor that `splitting_factor` chose.
-fn has_factor(term: Term, factor: Nat) -> Bool { gcd(term.radicand, factor) != one }
+fn has_factor(term: Term, factor: Nat) -> Bool {
+  claim result == (greatest_common(term.radicand.value(), factor.value()) != 1)
+
+  common = gcd(term.radicand, factor)
+  proof common.equals_by_value(one)
+  common != one
+}

@@ -131,6 +131,8 @@ pub fn RootSum.to_integer(self) -> Integer? {
 // Returns the terms that pass a test, and then the rest.
 pub fn RootSum.partition(self, test: pure fn(Term) -> Bool) -> (RootSum, RootSum) {
   claim same(result.0.value() + result.1.value(), @value())
+  claim every term in result.0.terms { @terms.has(term) and test(term) }
+  claim every term in result.1.terms { @terms.has(term) and not test(term) }
 
   var passed = List<Term>(), rest = List<Term>()
   for at, term in @terms {

@@ -7,18 +7,23 @@
 part proofs/square_roots
 
 import big { Nat }
-import ../theory/denesting
+import ../theory/denesting { has_root_with }
+import ../theory/divisibility { divides, greatest_common }
+import ../theory/flips { has_only, lacks }
 import ../theory/laws
 import ../theory/numbers { Number }
 import ../theory/order { true_sign }
+import ../theory/patterns { Prime, is_within }
+import ../theory/primitives { has_factor }
 import ../theory/products
 import ../theory/sign_laws
-import ../theory/squares { is_square_root, squares_to }
-import ../theory/sums { Root, multiple, same }
+import ../theory/squares { has_square_root, is_square_root, squares_to, whole_root }
+import ../theory/sums { Radicand, Root, coefficient, multiple, same }
 import ./conjugates
+import ./forms
 import ./integers { one }
 import ./quotients { Quotient }
-import ./root_sums { RootSum, Term }
+import ./root_sums { Factor, RootSum, Term, divides_all, is_multiple }
 import ./signs
 import ./whole_roots
 
@@ -27,9 +32,14 @@ pub type Outcome = exact(Quotient) | inexact | too_hard
 // The value can't be negative.
 pub fn square_root(value: Quotient) -> Outcome {
   claim if result is :exact(root) { is_square_root(root.value(), value.value()) }
+  claim (result is :inexact) == not has_square_root(value.value())
 
   if value.numerator.is_zero() {
-    proof sign_laws.of_whole([], 0)
+    proof {
+      sign_laws.of_whole([], 0)
+      prove is_square_root(value.value(), value.value())
+    }
+
     return :exact(Quotient.zero())
   }
 
@@ -38,7 +48,13 @@ pub fn square_root(value: Quotient) -> Outcome {
   common = value.numerator.common_factor(Nat.zero())
   sum = value.numerator.without_factor(common)
   primes = primes_under(sum, Term.sqrt(2))
+  proof {
+    is_primitive(value.numerator, common.value(), sum)
+    root_needs_no_other_primes(value.value(), sum.value(), common.value(), primes.radicand.value())
+  }
+
   root = with_primes(sum, primes) else return :inexact
+  proof root_exists(value.value(), sum.value(), common.value(), root.value())
 
   // These are factored apart, since each may fit in an Int where their product doesn't.
   top = whole_roots.by_search(common, primes) else return :too_hard
@@ -68,31 +84,61 @@ fn with_primes(sum: RootSum, primes: Term) -> Quotient? {
     squares_to(root.value(), sum.value()) and root.value().sign() >= 0
   }
 
+  claim if result is none { not has_root_with(sum.value(), primes.radicand.value()) }
+
+  proof negative_has_no_root(sum.value(), primes.radicand.value())
   if signs.sign(sum) < 0 { return none }
   halves = conjugates.halves(sum) else {
+    proof is_whole(sum)
     whole = try whole_roots.with_primes(sum.terms[0].coefficient.magnitude, primes)
     spec exact = whole.value()
     answer = Quotient(RootSum.of(whole), one)
-    proof {
-      prove sum.terms[0].radicand == sum.terms[sum.terms.size - 1].radicand
-      whole_gives_root(sum.value(), exact, answer.value())
-    }
-
+    proof whole_gives_root(sum.value(), exact, answer.value())
     return answer
   }
 
   // If the gap could have other primes, √(2 + √2) would ask for its own root again, forever.
   (a, b) = (halves.without_root, halves.with_root)
   norm = halves.difference_of_squares()
+  fewer = primes_under(norm, primes_under(a, Term.sqrt(1)))
+  proof denesting.root_gives_gap(
+    sum.value(),
+    a.value(),
+    b.value(),
+    norm.value(),
+    primes.radicand.value(),
+    fewer.radicand.value(),
+  )
 
   // allow(may-not-terminate): each of these three sums has fewer primes under it than `sum`.
-  gap = try with_primes(norm, primes_under(norm, primes_under(a, Term.sqrt(1))))
+  gap = try with_primes(norm, fewer)
 
   // u² and v² are (a ± gap)/2. Multiplying by scale² leaves them no denominator.
   scale = gap.denominator.mul(Nat.from_u64(2))
   middle = a.times(gap.denominator)
   upper = middle.add(gap.numerator).times(scale)
   lower = middle.add(gap.numerator.neg()).times(scale)
+  proof {
+    denesting.root_gives_half(
+      sum.value(),
+      a.value(),
+      b.value(),
+      gap.value(),
+      upper.value(),
+      1,
+      primes.radicand.value(),
+    )
+    denesting.root_gives_half(
+      sum.value(),
+      a.value(),
+      b.value(),
+      gap.value(),
+      lower.value(),
+      -1,
+      primes.radicand.value(),
+    )
+  }
+
   larger = try with_primes(upper, primes)
   smaller = try with_primes(lower, primes)
   is_sum = signs.sign(b) > 0
@@ -121,10 +167,20 @@ fn with_primes(sum: RootSum, primes: Term) -> Quotient? {
 
 // Returns the primes under any of a sum's roots, along with some others.
 fn primes_under(sum: RootSum, others: Term) -> Term {
+  claim has_only(sum.value(), result.radicand.value())
+  claim is_within(others.radicand.value(), result.radicand.value())
+
   var primes = others
-  for term in sum.terms {
+  for at, term in sum.terms {
+    invariant is_within(others.radicand.value(), primes.radicand.value())
+    invariant every done in sum.terms[..at] {
+      is_within(done.radicand.value(), primes.radicand.value())
+    }
+
     // A product loses the primes that both of its factors have, so those are put back.
-    primes = primes.mul(term.root()).mul(primes.common_root(term.radicand)).root()
+    (root, shared) = (term.root(), primes.common_root(term.radicand))
+    proof keeps_both(primes.value(), root.value(), shared.value())
+    primes = primes.mul(root).mul(shared).root()
   }
 
   primes

@@ -3,8 +3,12 @@
 // A set of primes is kept as the root of their product, so nobody has to know what they are.
 
 import big { Nat }
+import ../theory/denesting { has_root_with }
+import ../theory/divisibility { greatest_common }
+import ../theory/numbers { Number }
+import ../theory/patterns { is_within }
 import ../theory/products
-import ../theory/squares
+import ../theory/squares { whole_root }
 import ./integers { floor_of_root, one }
 import ./root_sums { Term }
 
@@ -15,9 +19,21 @@ const search_bits = 21
 pub fn with_primes(n: Nat, primes: Term) -> Term? {
   require not n.is_zero()
   claim if result is some(root) { root.value().is_root_of(n.value()) }
+  claim if result is none {
+    not has_root_with(Number.whole(n.value()).sum, primes.radicand.value())
+  }
 
   var partial = Partial.of(n)
   partial.pull_out(primes)
+  proof if whole_root(partial.rest.value()).radicand != 1 {
+    denesting.needs_another_prime(
+      partial.root.value(),
+      partial.known(),
+      partial.rest.value(),
+      primes.radicand.value(),
+    )
+  }
+
   partial.finish_square()
 }
 
@@ -59,6 +75,10 @@ spec fn Partial.is_root_of(self, n: Int) -> Bool {
   @root.coefficient.value() >= 1 and @rest.value() >= 1 and @square() == n
 }
 
+spec fn Partial.has_only(self, primes: Term) -> Bool {
+  is_within(@root.radicand.value(), primes.radicand.value())
+}
+
 fn Partial.of(n: Nat) -> Partial { Partial { root: Term.whole(one.to_integer()), rest: n } }
 
 // Moves all that `rest` has of these primes into `root`.
@@ -66,21 +86,29 @@ fn Partial.pull_out(edit self, primes: Term) {
   spec n = (old self).square()
 
   proved require @is_root_of(@square())
-  claim @is_root_of(n)
+  claim @is_root_of(n) and greatest_common(primes.radicand.value(), @rest.value()) == 1
+  claim if (old self).has_only(primes) { @has_only(primes) }
 
   loop {
-    invariant @is_root_of(n)
+    invariant @is_root_of(n) and (@has_only(primes) or not (old self).has_only(primes))
 
+    proof patterns.common_is_within(primes.radicand.value(), @rest.value())
     var power = primes.common_root(@rest)
     if power.radicand == one { return }
 
     // Squaring the power takes out 2^1000000 in a few hundred divisions.
     loop {
-      invariant @is_root_of(n) and power.coefficient.value() >= 1
+      invariant @is_root_of(n) and (@has_only(primes) or not (old self).has_only(primes))
+      invariant power.coefficient.value() >= 1
+      invariant is_within(power.radicand.value(), primes.radicand.value())
 
       square = power.mul(power)
       proof {
         products.root_squared(power.value())
+        if @has_only(primes) {
+          patterns.product_is_within(@root.value(), power.value(), primes.radicand.value())
+        }
+
         squares.roots_multiply(@root.value(), @known(), power.value(), square.coefficient.value())
       }
 
@@ -114,6 +142,7 @@ fn Partial.finish(self) -> Term? {
 fn Partial.finish_square(self) -> Term? {
   proved require @is_root_of(@square())
   claim if result is some(root) { root.value().is_root_of(@square()) }
+  claim if result is none { whole_root(@rest.value()).radicand != 1 }
 
   last = floor_of_root(@rest)
   if last.mul(last).compare(@rest) != 0 { return none }

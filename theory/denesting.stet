@@ -1,13 +1,13 @@
 // Shows how the square root of a + b comes from simpler ones.
 
-import ./divisibility { divides, is_prime }
+import ./divisibility { divides, greatest_common, is_prime }
 import ./flips { flip, has_only, is_under_all, lacks }
 import ./numbers { Number }
 import ./order { true_sign }
 import ./patterns { Prime }
 import ./products
 import ./sign_laws
-import ./squares { square, squares_to }
+import ./squares { square, squares_to, whole_root }
 import ./sums { Radicand, Root, coefficient, multiple, product, same }
 
 // (a + b)(a - b)
@@ -341,5 +341,37 @@ proof fn gap_lacks(root: Number, a: [Root], b: [Root], p: Int, q: Int) {
     squares.have_two_roots(flip(u, q), v)
     prove lacks(u, p) and is_under_all(v, p)
     products.product_keeps_same(u, u, v, v)
+  }
+}
+
+// A factor that isn't a square, and has none of the primes, puts some other prime under the root.
+pub proof fn needs_another_prime(root: Root, known: Int, rest: Int, primes: Int) {
+  require root.is_root_of(known), patterns.is_within(root.radicand, primes)
+  require primes >= 1, rest >= 1, greatest_common(primes, rest) == 1, whole_root(rest).radicand != 1
+  claim not has_root_with(Number.whole(known * rest).sum, primes)
+
+  last = whole_root(rest)
+  divisibility.first_factor_is_prime(last.radicand, divisibility.first_factor(last.radicand, 2))
+  q = Prime { value: divisibility.first_factor(last.radicand, 2) }
+  divisibility.divides_combination(
+    q.value,
+    last.radicand,
+    0,
+    last.coefficient * last.coefficient,
+    0,
+  )
+  divisibility.common_factor(q.value, primes, rest)
+  prove not divides(q.value, primes)
+
+  exact = root.times(last)
+  patterns.primes_cancel(root, last, q.value)
+  squares.roots_multiply(root, known, last, rest)
+  products.root_squared(exact)
+  r = Radicand { value: exact.radicand }
+  prove every other: Number {
+    if squares_to(other, Number.whole(known * rest).sum) { not lacks(other.sum, q.value) }
+  } by {
+    squares.are_equal_or_opposite(other, Number.of([exact]), Number.whole(known * rest).sum)
+    prove coefficient(other.sum, r.value) != 0
   }
 }

@@ -35,6 +35,29 @@ pub proof fn primes_cancel(a: Root, b: Root, p: Int) {
   prime_in_product(p, x, y)
 }
 
+// Whether each prime that divides n is a factor of `primes`.
+pub spec fn is_within(n: Int, primes: Int) -> Bool {
+  every p: Prime { not divides(p.value, n) or divides(p.value, primes) }
+}
+
+pub proof fn product_is_within(a: Root, b: Root, primes: Int) {
+  require is_within(a.radicand, primes), is_within(b.radicand, primes)
+  claim every p: Prime {
+    not divides(p.value, a.times(b).radicand) or divides(p.value, primes)
+  } by {
+    primes_cancel(a, b, p.value)
+  }
+}
+
+pub proof fn common_is_within(primes: Int, n: Int) {
+  require primes >= 0, n >= 0
+  claim every p: Prime {
+    not divides(p.value, greatest_common(primes, n)) or divides(p.value, primes)
+  } by {
+    divisibility.common_factor(p.value, primes, n)
+  }
+}
+
 proof fn prime_in_product(p: Int, a: Int, b: Int) {
   require is_prime(p), a >= 1, b >= 1
   claim divides(p, a * b) == (divides(p, a) or divides(p, b))

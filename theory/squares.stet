@@ -14,6 +14,10 @@ pub spec fn is_square_root(root: Number, number: Number) -> Bool {
   root.times(root).equals(number) and root.sign() >= 0
 }
 
+pub spec fn has_square_root(number: Number) -> Bool {
+  any root: Number { is_square_root(root, number) }
+}
+
 pub spec fn square(sum: [Root]) -> [Root] { product(sum, sum) }
 
 // Whether a number's square is this sum. The number may be negative.
@@ -174,6 +178,19 @@ pub proof fn root_is_unique(a: Number, number: Number) {
     sign_laws.of_multiple(b.sum, y, a.denominator)
     have_two_roots(x, y)
   }
+}
+
+// A number without its sign is the root of its square.
+pub proof fn size_is_root(number: Number, size: Number, squared: Number) {
+  spec exact = if number.sign() < 0 { number.negated() } else { number }
+
+  require size.equals(exact), squared.equals(number.times(number))
+
+  claim is_square_root(size, squared)
+
+  sign_laws.of_negation(number.sum)
+  of_multiple(number.sum, multiple(number.sum, -1), -1)
+  equals_keeps_root(exact, size, squared)
 }
 
 // A root stands to a fraction as their squares do.
