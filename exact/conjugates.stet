@@ -80,8 +80,6 @@ fn splitting_factor(terms: [Term]) -> Nat? {
   var factor = (try terms.last_where(term => term.radicand != one)).radicand
   proof factor.equals_by_value(one)
   for at, term in terms {
-    invariant splits(factor.value(), terms[..at])
-
     common = gcd(factor, term.radicand)
     proof {
       common.equals_by_value(one)

@@ -172,7 +172,6 @@ fn primes_under(sum: RootSum, others: Term) -> Term {
 
   var primes = others
   for at, term in sum.terms {
-    invariant is_within(others.radicand.value(), primes.radicand.value())
     invariant every done in sum.terms[..at] {
       is_within(done.radicand.value(), primes.radicand.value())
     }

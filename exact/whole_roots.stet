@@ -51,8 +51,6 @@ pub fn by_search(n: Nat, primes: Term) -> Term? {
 
     if partial.finish() is some(root) { return root }
     for divisor in (1 << bits) + 1..2 << bits by 2 {
-      invariant partial.is_root_of(n.value())
-
       if partial.rest_over(Nat.from_u64(u64(divisor))) is not none {
         partial.pull_out(Term.sqrt(divisor))
       }
@@ -90,8 +88,6 @@ fn Partial.pull_out(edit self, primes: Term) {
   claim if (old self).has_only(primes) { @has_only(primes) }
 
   loop {
-    invariant @is_root_of(n) and (@has_only(primes) or not (old self).has_only(primes))
-
     proof patterns.common_is_within(primes.radicand.value(), @rest.value())
     var power = primes.common_root(@rest)
     if power.radicand == one { return }

@@ -57,7 +57,6 @@ pub proof fn halves_give_root(
   (u, v) = (multiple(larger.sum, smaller.denominator), multiple(smaller.sum, larger.denominator))
   squares.over_larger_denominator(larger, upper, u, smaller.denominator)
   squares.over_larger_denominator(smaller, lower, v, larger.denominator)
-  prove same(square(u), multiple(upper, k * k)) and same(square(v), multiple(lower, k * k))
   halves_add_up(a, gap, upper, lower)
   halves_multiply(a, b, gap, upper, lower)
   cross_term(u, v, upper, lower, b, k * k, 2 * g * g, side)
@@ -319,9 +318,7 @@ proof fn part_gives_half(
   } by {
     (x, s, t) =
       (coefficient(a, r.value), coefficient(own.sum, r.value), coefficient(gap.sum, r.value))
-    prove s * sign * g == t * own.denominator
     prove coefficient(square(part), r.value) == 2 * (x * own.denominator + s * sign * side)
-    prove coefficient(half, r.value) == (x * g + t * side) * (2 * g)
   }
 }
 

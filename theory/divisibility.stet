@@ -64,11 +64,6 @@ pub proof fn first_factor_is_prime(n: Int, factor: Int) {
 pub proof fn prime_is_square_free(p: Int) {
   require is_prime(p)
   claim is_square_free(p)
-
-  prove every k in 2..=p { not square_divides(k, p) } by {
-    divides_multiple(k, k)
-    divides_is_transitive(k, k * k, p)
-  }
 }
 
 proof fn prime_square_skips_coprime(p: Int, a: Int, b: Int) {
@@ -270,10 +265,6 @@ pub proof fn common_is_square_free(a: Int, b: Int) {
 
   common = greatest_common(a, b)
   common_factor(common, a, b)
-  prove every k in 2..=common { not square_divides(k, common) } by {
-    divides_is_transitive(k * k, common, a)
-    prove k <= a and not square_divides(k, a)
-  }
 }
 
 // This is Gauss's lemma.
@@ -306,7 +297,6 @@ pub proof fn rest_is_square_free(n: Int, outside: Int) {
   prove every k in 2..=rest { not square_divides(k, rest) } by {
     if square_divides(k, rest) {
       larger = k * outside
-      divides_product(larger * larger, rest / (k * k), n)
       prove outside < larger <= n and square_divides(larger, n)
     }
   }

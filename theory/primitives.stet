@@ -39,11 +39,9 @@ proof fn descend(w: [Root], sum: [Root], m: Int, q: Int) {
 
   smaller = divided(w, q)
   squares.of_multiple(smaller, w, q)
-  prove same(multiple(sum, m * m), multiple(square(smaller), q))
   multiple_has_factor(multiple(sum, m * m), square(smaller), q)
   prove every r: Radicand { divides(q, coefficient(sum, r.value)) or divides(q, m) } by {
     divides_a_factor(q, coefficient(sum, r.value), m * m)
-    divides_a_factor(q, m, m)
   }
 
   prove every r: Radicand {
@@ -111,7 +109,6 @@ proof fn factor_of_whole_square(w: [Root], q: Int) {
     if r.value >= 2 {
       p = divisibility.first_factor(r.value, 2)
       divisibility.first_factor_is_prime(r.value, p)
-      prove lacks(w, Prime { value: p }.value)
     }
   }
 
@@ -137,7 +134,6 @@ proof fn times_prime(sum: [Root], p: Int) {
     q.value == p or not lacks(sum, q.value) or lacks(with_prime(sum, p), q.value)
   }
 
-  divisibility.prime_is_square_free(p)
   root = Root { coefficient: 1, radicand: p }
   squares.of_product([root], sum)
   products.root_squared(root)
@@ -154,7 +150,6 @@ proof fn factor_skips_prime(sum: [Root], p: Int, q: Int) {
   require is_prime(p), is_prime(q), p != q, has_factor(with_prime(sum, p), q)
   claim has_factor(sum, q)
 
-  divisibility.prime_is_square_free(p)
   root = Root { coefficient: 1, radicand: p }
   product_has_factor([root], with_prime(sum, p), q)
   products.product_associates([root], [root], sum)
@@ -167,7 +162,6 @@ proof fn factor_skips_multiple(sum: [Root], p: Int, q: Int) {
   require is_prime(p), is_prime(q), p != q, has_factor(multiple(sum, p), q)
   claim has_factor(sum, q)
 
-  prove not divides(q, p)
   prove every r: Radicand { divides(q, coefficient(sum, r.value)) } by {
     divides_a_factor(q, coefficient(sum, r.value), p)
   }
@@ -178,10 +172,7 @@ proof fn divides_a_factor(q: Int, a: Int, b: Int) {
   require is_prime(q)
   claim if divides(q, a * b) { divides(q, a) or divides(q, b) }
 
-  if divides(q, a * b) {
-    prove a.abs() * b.abs() == (a * b).abs()
-    divisibility.prime_divides_a_factor(q, a.abs(), b.abs())
-  }
+  if divides(q, a * b) { divisibility.prime_divides_a_factor(q, a.abs(), b.abs()) }
 }
 
 proof fn square_of_sum_has_factor(total: [Root], a: [Root], b: [Root], side: Int, q: Int) {
@@ -190,8 +181,6 @@ proof fn square_of_sum_has_factor(total: [Root], a: [Root], b: [Root], side: Int
   claim has_factor(square(total), q)
 
   squares.of_sum(total, a, b, side)
-  combination_has_factor(square(a) + square(b), square(a), 1, square(b), q)
-  combination_has_factor(square(total), product(a, b), 2 * side, square(a) + square(b), q)
 }
 
 proof fn product_has_factor(a: [Root], b: [Root], q: Int) {
@@ -199,21 +188,16 @@ proof fn product_has_factor(a: [Root], b: [Root], q: Int) {
   claim has_factor(product(a, b), q)
 
   products.product_scales(a, b, divided(b, q), q)
-  multiple_has_factor(product(a, b), product(a, divided(b, q)), q)
 }
 
 proof fn multiple_has_factor(scaled: [Root], sum: [Root], q: Int) {
   require q >= 1, same(scaled, multiple(sum, q))
-  claim every r: Radicand { divides(q, coefficient(scaled, r.value)) } by {
-    divisibility.divides_multiple(q, coefficient(sum, r.value))
-  }
+  claim every r: Radicand { divides(q, coefficient(scaled, r.value)) }
 }
 
 proof fn combination_has_factor(total: [Root], a: [Root], times: Int, b: [Root], q: Int) {
   require same(total, multiple(a, times) + b), has_factor(a, q), has_factor(b, q)
-  claim every r: Radicand { divides(q, coefficient(total, r.value)) } by {
-    divisibility.divides_combination(q, coefficient(a, r.value), coefficient(b, r.value), times, 1)
-  }
+  claim every r: Radicand { divides(q, coefficient(total, r.value)) }
 }
 
 // Gathers like terms, and divides each by q.

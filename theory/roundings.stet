@@ -104,16 +104,9 @@ proof fn moves_outward(
   } else {
     (from, to) = (4 * scale * scale, 4 * larger * larger)
     comparisons.of_fraction(number, halves * halves, from)
-    comparisons.of_fraction(number, nearer * nearer, to)
-    squares_keep_order(nearer, halves)
-    squares_keep_order(scale, larger)
     products_keep_order(nearer * nearer, halves * halves, d, from, to)
     comparisons.with_other_fraction(sum, halves * halves * d, from, nearer * nearer * d, to)
   }
-}
-
-proof fn squares_keep_order(a: Int, b: Int) {
-  claim if a >= 0 and b >= 0 { (b * b - a * a).sign() == (b - a).sign() }
 }
 
 proof fn products_keep_order(a: Int, b: Int, factor: Int, small: Int, large: Int) {

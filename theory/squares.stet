@@ -62,9 +62,7 @@ pub proof fn of_product(a: [Root], b: [Root]) {
   claim same(square(product(a, b)), product(square(a), square(b)))
 
   products.product_associates(a, b, product(a, b))
-  products.product_associates(b, a, b)
   products.product_commutes(b, a)
-  products.product_keeps_same(product(b, a), b, product(a, b), b)
   products.product_associates(a, b, b)
   products.product_keeps_same(a, product(b, product(a, b)), a, product(a, square(b)))
   products.product_associates(a, a, square(b))
@@ -119,9 +117,7 @@ pub proof fn have_two_roots(a: [Root], b: [Root]) {
   independence.zero_has_no_terms(product(a + b, multiple(b, -1) + a))
   independence.zero_has_no_terms(a + b)
   independence.zero_has_no_terms(multiple(b, -1) + a)
-  sign_laws.of_sum(a, b)
   independence.zero_has_no_terms(a)
-  independence.zero_has_no_terms(b)
 }
 
 pub proof fn are_equal_or_opposite(a: Number, b: Number, sum: [Root]) {
@@ -144,7 +140,6 @@ pub proof fn keep_order(a: [Root], b: [Root]) {
   sign_laws.of_same(product(a + b, multiple(b, -1) + a), square(a) + multiple(square(b), -1))
   sign_laws.of_sum(a, b)
   sign_laws.of_negation(b)
-  sign_laws.of_sum(multiple(b, -1), a)
 }
 
 pub proof fn are_never_negative(root: Number, number: Number) {
@@ -162,7 +157,6 @@ pub proof fn equals_keeps_root(root: Number, other: Number, number: Number) {
   laws.times_keeps_equal(other, root, other)
   laws.times_keeps_equal(other, root, root)
   laws.equals_is_transitive(other.times(other), other.times(root), root.times(root))
-  laws.equals_is_transitive(other.times(other), root.times(root), number)
 }
 
 pub proof fn root_is_unique(a: Number, number: Number) {
@@ -175,7 +169,6 @@ pub proof fn root_is_unique(a: Number, number: Number) {
     of_multiple(a.sum, x, b.denominator)
     of_multiple(b.sum, y, a.denominator)
     sign_laws.of_multiple(a.sum, x, b.denominator)
-    sign_laws.of_multiple(b.sum, y, a.denominator)
     have_two_roots(x, y)
   }
 }

@@ -20,7 +20,6 @@ proof fn common_splits(factor: Int, terms: [Term], at: Int) {
 
   claim splits(if common == 1 { factor } else { common }, terms[..at + 1])
 
-  divisibility.order_keeps_common(factor, terms[at].radicand.value())
   divisibility.common_factor(common, factor, terms[at].radicand.value())
   prove every i in 0..at { has_all_or_none(terms[i].radicand.value(), common) } by {
     factor_has_all_or_none(terms[i].radicand.value(), factor, common)
@@ -36,8 +35,6 @@ proof fn factor_has_all_or_none(radicand: Int, factor: Int, smaller: Int) {
   }
 
   common = greatest_common(radicand, smaller)
-  divisibility.divides_is_transitive(smaller, factor, radicand)
-  divisibility.common_factor(common, radicand, smaller)
   divisibility.divides_is_transitive(common, smaller, factor)
   divisibility.common_factor(common, radicand, factor)
 }
@@ -54,9 +51,5 @@ proof fn any_of_its_primes_splits(without_root: RootSum, with_root: RootSum, fac
     divisibility.common_factor(p.value, term.radicand.value(), factor)
   }
 
-  prove every term in with_root.terms { divides(p.value, term.radicand.value()) } by {
-    divisibility.divides_is_transitive(p.value, factor, term.radicand.value())
-  }
-
-  prove lacks(without_root.value(), p.value) and is_under_all(with_root.value(), p.value)
+  prove every term in with_root.terms { divides(p.value, term.radicand.value()) }
 }

@@ -107,12 +107,10 @@ proof fn root_is_located(
     k = halves.count
     comparisons.of_number(number, square, 4 * scale * scale, k * k)
     if 0 <= k <= root {
-      prove k * k <= floor and (k * k == floor) == (k == root and root * root == floor)
       comparisons.with_other_fraction(square, floor * d, 1, k * k * d, 1)
     }
 
     if k > root {
-      prove k * k >= floor + 1
       comparisons.with_other_fraction(square, (floor + 1) * d, 1, k * k * d, 1)
     }
   }
@@ -123,7 +121,5 @@ proof fn root_of_zero_is_rounded(number: Number, scale: Int, rounding: Round) {
   claim is_rounded(0, number, scale, rounding, :root)
 
   comparisons.of_whole([], 0, 0, 1)
-  comparisons.of_whole([], 0, number.denominator, 1)
   root_is_located(number, scale, [], 0, true, 0)
-  root_is_rounded(0, number, scale, 0, rounding)
 }

@@ -49,8 +49,6 @@ proof fn whole_gives_root(sum: [Root], root: Root, answer: Number) {
   require root.is_root_of(sum[0].coefficient.abs()), answer.equals(Number.of([root]))
   claim squares_to(answer, sum) and answer.sign() >= 0
 
-  prove sum == [sum[0]]
-
   sign_laws.of_root(sum[0])
   sign_laws.of_root(root)
   products.root_squared(root)
@@ -82,13 +80,8 @@ proof fn is_primitive(numerator: RootSum, common: Int, sum: RootSum) {
       prove every i in 0..sum.terms.size {
         divides(larger.value, numerator.terms[i].coefficient.magnitude.value())
       } by {
-        r = Radicand { value: sum.terms[i].radicand.value() }
         forms.coefficient_at(sum.terms, i)
-        prove divides(q.value, coefficient(sum.value(), r.value))
-        divisibility.divides_scales(q.value, sum.terms[i].coefficient.magnitude.value(), common)
       }
-
-      prove divides(larger.value, common)
     }
   }
 }
@@ -102,7 +95,6 @@ proof fn root_needs_no_other_primes(value: Number, sum: [Root], common: Int, pri
   require every q: Prime { not has_factor(sum, q.value) }
   claim if has_square_root(value) { has_root_with(sum, primes) }
 
-  prove divides(Prime { value: 2 }.value, primes)
   prove every root: Number {
     if is_square_root(root, value) { has_root_with(sum, primes) }
   } by {
@@ -111,8 +103,6 @@ proof fn root_needs_no_other_primes(value: Number, sum: [Root], common: Int, pri
     prove every q: Prime { divides(q.value, primes) or lacks(found.sum, q.value) } by {
       if not divides(q.value, primes) { primitives.root_lacks(found, sum, q.value) }
     }
-
-    prove squares_to(found, sum) and has_only(found.sum, primes)
   }
 }
 
@@ -155,7 +145,6 @@ proof fn is_whole(sum: RootSum) {
 
   if sum.terms.first() is some(term) {
     prove term.radicand == sum.terms[sum.terms.size - 1].radicand
-    prove sum.value() == [term.value()]
     sign_laws.of_root(term.value())
   }
 }
@@ -167,7 +156,6 @@ proof fn keeps_both(a: Root, b: Root, shared: Root) {
       == (divides(p.value, a.radicand) or divides(p.value, b.radicand))
   } by {
     patterns.primes_cancel(a, b, p.value)
-    patterns.primes_cancel(a.times(b), shared, p.value)
     divisibility.common_factor(p.value, a.radicand, b.radicand)
   }
 }
