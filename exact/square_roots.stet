@@ -29,7 +29,7 @@ import ./whole_roots
 
 pub type Outcome = exact(Quotient) | inexact | too_hard
 
-// The value can't be negative.
+// A negative value is :inexact, like any other that has no exact root.
 pub fn square_root(value: Quotient) -> Outcome {
   claim if result is :exact(root) { is_square_root(root.value(), value.value()) }
   claim (result is :inexact) == not has_square_root(value.value())
@@ -48,13 +48,11 @@ pub fn square_root(value: Quotient) -> Outcome {
   common = value.numerator.common_factor(Nat.zero())
   sum = value.numerator.without_factor(common)
   primes = primes_under(sum, Term.sqrt(2))
-  proof {
-    is_primitive(value.numerator, common.value(), sum)
-    root_needs_no_other_primes(value.value(), sum.value(), common.value(), primes.radicand.value())
-  }
-
+  spec (number, content) = (value.value(), common.value())
+  proof is_primitive(value.numerator, content, sum)
+  proof root_needs_no_other_primes(number, sum.value(), content, primes.radicand.value())
   root = with_primes(sum, primes) else return :inexact
-  proof root_exists(value.value(), sum.value(), common.value(), root.value())
+  proof root_exists(number, sum.value(), content, root.value())
 
   // These are factored apart, since each may fit in an Int where their product doesn't.
   top = whole_roots.by_search(common, primes) else return :too_hard
@@ -62,17 +60,9 @@ pub fn square_root(value: Quotient) -> Outcome {
   scale = Quotient(RootSum.of(top.mul(bottom)), value.denominator)
   answer = root.mul(scale)
   proof {
-    factor = top.value().times(bottom.value())
-    squares.roots_multiply(top.value(), common.value(), bottom.value(), value.denominator.value())
-    factors_give_root(
-      value.value(),
-      sum.value(),
-      common.value(),
-      root.value(),
-      factor,
-      scale.value(),
-      answer.value(),
-    )
+    (factor, found) = (top.value().times(bottom.value()), answer.value())
+    squares.roots_multiply(top.value(), content, bottom.value(), number.denominator)
+    factors_give_root(number, sum.value(), content, root.value(), factor, scale.value(), found)
   }
 
   :exact(answer)
@@ -80,86 +70,52 @@ pub fn square_root(value: Quotient) -> Outcome {
 
 // Returns √sum, or none unless it has an exact root with just these primes under it.
 fn with_primes(sum: RootSum, primes: Term) -> Quotient? {
-  claim if result is some(root) {
-    squares_to(root.value(), sum.value()) and root.value().sign() >= 0
-  }
+  spec x = sum.value()
+  spec allowed = primes.radicand.value()
 
-  claim if result is none { not has_root_with(sum.value(), primes.radicand.value()) }
+  claim if result is some(root) { squares_to(root.value(), x) and root.value().sign() >= 0 }
+  claim if result is none { not has_root_with(x, allowed) }
 
-  proof negative_has_no_root(sum.value(), primes.radicand.value())
+  proof negative_has_no_root(x, allowed)
   if signs.sign(sum) < 0 { return none }
   halves = conjugates.halves(sum) else {
     proof is_whole(sum)
     whole = try whole_roots.with_primes(sum.terms[0].coefficient.magnitude, primes)
     spec exact = whole.value()
     answer = Quotient(RootSum.of(whole), one)
-    proof whole_gives_root(sum.value(), exact, answer.value())
+    proof whole_gives_root(x, exact, answer.value())
     return answer
   }
 
-  // If the gap could have other primes, √(2 + √2) would ask for its own root again, forever.
-  (a, b) = (halves.without_root, halves.with_root)
+  // The gap is u² - v². If it could have other primes, √(2 + √2) would ask for itself forever.
+  spec (a, b) = (halves.without_root.value(), halves.with_root.value())
   norm = halves.difference_of_squares()
-  fewer = primes_under(norm, primes_under(a, Term.sqrt(1)))
-  proof denesting.root_gives_gap(
-    sum.value(),
-    a.value(),
-    b.value(),
-    norm.value(),
-    primes.radicand.value(),
-    fewer.radicand.value(),
-  )
+  fewer = primes_under(norm, primes_under(halves.without_root, Term.sqrt(1)))
+  proof denesting.root_gives_gap(x, a, b, norm.value(), allowed, fewer.radicand.value())
 
-  // allow(may-not-terminate): each of these three sums has fewer primes under it than `sum`.
+  // allow(may-not-terminate): `norm`, `upper` and `lower` have fewer primes under them than `sum`.
   gap = try with_primes(norm, fewer)
 
   // u² and v² are (a ± gap)/2. Multiplying by scale² leaves them no denominator.
   scale = gap.denominator.mul(Nat.from_u64(2))
-  middle = a.times(gap.denominator)
+  middle = halves.without_root.times(gap.denominator)
   upper = middle.add(gap.numerator).times(scale)
   lower = middle.add(gap.numerator.neg()).times(scale)
-  proof {
-    denesting.root_gives_half(
-      sum.value(),
-      a.value(),
-      b.value(),
-      gap.value(),
-      upper.value(),
-      1,
-      primes.radicand.value(),
-    )
-    denesting.root_gives_half(
-      sum.value(),
-      a.value(),
-      b.value(),
-      gap.value(),
-      lower.value(),
-      -1,
-      primes.radicand.value(),
-    )
-  }
-
+  proof denesting.root_gives_half(x, a, b, gap.value(), upper.value(), 1, allowed)
+  proof denesting.root_gives_half(x, a, b, gap.value(), lower.value(), -1, allowed)
   larger = try with_primes(upper, primes)
   smaller = try with_primes(lower, primes)
-  is_sum = signs.sign(b) > 0
+
+  // Since b is 2uv, its sign says whether u and v pull the same way.
+  is_sum = signs.sign(halves.with_root) > 0
   total = if is_sum { larger.add(smaller) } else { larger.sub(smaller) }
   spec scaled = total.value()
   answer = Quotient(total.numerator, total.denominator.mul(scale))
   proof {
-    (u, v) = (larger.value(), smaller.value())
-    side = if is_sum { 1 } else { -1 }
-    denesting.halves_give_root(
-      a.value(),
-      b.value(),
-      gap.value(),
-      upper.value(),
-      lower.value(),
-      u,
-      v,
-      side,
-    )
+    (u, v, side) = (larger.value(), smaller.value(), if is_sum { 1 } else { -1 })
+    denesting.halves_give_root(a, b, gap.value(), upper.value(), lower.value(), u, v, side)
     exact = if is_sum { u.plus(v) } else { u.minus(v) }
-    scale_comes_out(exact, scaled, answer.value(), sum.value(), scale.value())
+    scale_comes_out(exact, scaled, answer.value(), x, scale.value())
   }
 
   answer

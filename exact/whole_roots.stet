@@ -25,13 +25,9 @@ pub fn with_primes(n: Nat, primes: Term) -> Term? {
 
   var partial = Partial.of(n)
   partial.pull_out(primes)
-  proof if whole_root(partial.rest.value()).radicand != 1 {
-    denesting.needs_another_prime(
-      partial.root.value(),
-      partial.known(),
-      partial.rest.value(),
-      primes.radicand.value(),
-    )
+  spec (rest, allowed) = (partial.rest.value(), primes.radicand.value())
+  proof if whole_root(rest).radicand != 1 {
+    denesting.needs_another_prime(partial.root.value(), partial.known(), rest, allowed)
   }
 
   partial.finish_square()
@@ -63,6 +59,7 @@ pub fn by_search(n: Nat, primes: Term) -> Term? {
 // Stands for root·√rest.
 type Partial { root: Term, rest: Nat }
 
+// The square of `root`.
 spec fn Partial.known(self) -> Int {
   @root.coefficient.value() * @root.coefficient.value() * @root.radicand.value()
 }
