@@ -44,4 +44,27 @@ fn main() {
     total.compare(Surd.fraction(666_667_166_458_822_108, 1_000_000_000)) == 1,
   )
   check("a million digits", Exact.sqrt(2).decimal(1_000_000).ends_with("20441930169048412043"))
+
+  // These digits are from Python too.
+  side = Exact.whole(2).sub(Surd.sqrt(2))
+  check("a root's million digits", side.root_decimal(1_000_000).ends_with("76717780606130246725"))
+  check("the digits of that total's root", total.root_decimal(9) == "25819.898653147")
+  check_exact_roots(primes)
+}
+
+fn check_exact_roots(primes: [Int]) {
+  many = Surd.sum(primes.map(n => Exact.sqrt(n)))
+  check("a root with 13 terms", many.mul(many).square_root() == many)
+  near = many.mul(many).add(Surd.whole(1))
+  check("no root of 12 roots", near.square_root().is_zero() catch :no_exact_root { true })
+
+  var full = Exact.whole(1)
+  for i, prime in primes[..10] { full = full.mul(Exact.sqrt(prime).add(Surd.whole(i + 1))) }
+  full = full.add(Surd.whole(1))
+  check("a root with 1,024 terms", full.mul(full).square_root() == full)
+
+  huge = Exact.from_integer(Integer.from_int(10).pow(1000).add_int(7))
+  check("refusing 1,000 digits", huge.square_root().is_zero() catch :root_too_hard { true })
+  longest = Exact.from_integer(Integer.from_int(10).pow(500_000).add_int(7))
+  check("a square of a million digits", longest.mul(longest).square_root() == longest)
 }
