@@ -30,6 +30,35 @@ fn main() {
 
 demo/main.stet is a longer example, with paths that floats put in the wrong order.
 
+## A distance, both ways
+
+Some lengths have an exact root, and every length has digits.
+
+```stet
+import local/surds { Surd }
+
+// The squared distance from (1, 0) to (x, y).
+fn squared_distance(x: Surd, y: Surd) -> Surd {
+  dx = x.sub(Surd.whole(1))
+  dx.mul(dx).add(y.mul(y))
+}
+
+fn main() {
+  // This is a side of a 12-sided polygon, in a circle of radius 1.
+  half = Surd.fraction(1, 2)
+  square = squared_distance(Surd.sqrt(3).mul(half), half)
+  Console.print("{square}")  // 2 - √3
+  Console.print("{square.square_root()}")  // (√6 - √2)/2
+  Console.print(square.root_decimal(9))  // 0.517638090
+
+  // An octagon's side doesn't simplify.
+  corner = Surd.sqrt(2).mul(half)
+  octagon = squared_distance(corner, corner)
+  label = "{octagon.square_root()}" catch :no_exact_root { "√({octagon})" }
+  Console.print("{label} is about {octagon.root_decimal(4, :half_up)}")  // √(2 - √2) is about 0.7654
+}
+```
+
 ## Calls
 
 | Call | What it gives |
@@ -37,18 +66,29 @@ demo/main.stet is a longer example, with paths that floats put in the wrong orde
 | `Surd.whole(n)`, `Surd.fraction(n, d)`, `Surd.sqrt(n)` | A number, from Ints |
 | `Surd.from_integer(n)` | A whole number, from the chosen integer type |
 | `add`, `sub`, `mul`, `div`, `neg`, `reciprocal` | The exact answer |
+| `square_root()` | The exact root, if it's a sum of fractions times roots of whole numbers |
 | `Surd.sum(values)` | A list's total, much faster than adding one by one |
 | `==`, `is_zero()`, `is_rational()` | Exact tests. A Surd can be a Map's key |
 | `a.compare(b)`, `sign()` | -1, 0 or 1. These never fail |
 | `floor()`, `ceiling()` | An integer |
 | `decimal(places)`, `scaled(places)` | Digits as text (`1.732`) or as an integer (`1732`). They're cut off, unless you also pass a rounding such as `:half_even` |
 | `max_places()` | The most places that fit, or none if there's no limit |
+| `root_floor()`, `root_ceiling()`, `root_decimal(places)`, `root_scaled(places)`, `root_max_places()` | The same for the number's square root, whether or not that's exact or fits |
 | `"{x}"` | The expression: positive terms first, then by radicand, over one denominator |
 | `terms()`, `denominator()` | Its parts, for writing it another way |
 | `convert<U>()` | The same number with another integer type |
 
 A call that fails gives a `Problem`: `:overflow`, `:division_by_zero`, `:negative_root` or
-`:too_many_roots`.
+`:too_many_roots`. A root's digits only fail with `:negative_root` or `:overflow`. `square_root` fails
+with the first of these that applies:
+
+| Problem | When |
+|-|-|
+| `:negative_root` | The number is negative |
+| `:too_many_nested_roots` | It has over 12 independent roots, unless you raise the limit, as in `x.square_root(max_roots: 14)` |
+| `:no_exact_root` | Its root doesn't simplify, like that of 1 + √2 |
+| `:root_too_hard` | It has an exact root, but its square factors can't be found (see below) |
+| `:overflow` | It has an exact root, but that doesn't fit the type |
 
 ## The integer type
 
@@ -71,8 +111,17 @@ terms and their length. A divisor with more than 12 fails with `:too_many_roots`
 the limit, as in `a.div(b, max_roots: 14)`. Within the limit, a division can still take minutes if
 the divisor has thousands of terms, or take gigabytes if the dividend has.
 
-Zero has any number of places in every type, so limit a count of places that comes from outside.
-Otherwise `decimal` can run out of memory.
+An exact root's work grows about fourfold with each independent root, and also with the length of
+the number's coefficients. A root's digits cost about as much as twice as many of the number's own.
+
+**When a root is too hard.** Two whole numbers may have to be factored: the denominator, and the
+greatest common divisor of the coefficients. Each loses the primes below 2²¹ (2,097,152), and those
+under the number's own roots. If what's left of either is neither a perfect square nor below 2⁶³,
+the root fails with `:root_too_hard`. So that never happens to a number that would fit a `Surd<Int>`,
+nor to the square of a fraction or a whole number. A refusal takes about 0.3 ms for each digit.
+
+Zero and its root have any number of places in every type, so limit a count of places that comes
+from outside. Otherwise `decimal` and `root_decimal` can run out of memory.
 
 | Job | Rough time |
 |-|-|
@@ -86,6 +135,13 @@ Otherwise `decimal` can run out of memory.
 | Dividing 10,000 terms by a sum of 12 roots, to an overflow | 0.5 s |
 | Dividing 3,500 terms by a sum of 12 roots, where the answer fits | 9 s and 550 MB |
 | Dividing by 4,096 terms that have 12 independent roots | 90 s or more |
+| 10,000 exact roots of 2 - √3, or their digits to 9 places | 70 ms, or 20 ms |
+| A million digits of the root of 2 - √2 | 1.3 s |
+| The exact root of a fraction of two 19-digit primes | 8 ms |
+| Refusing a number of 38, 1,000 or 100,000 digits as too hard | 30 ms, 0.3 s or 30 s |
+| The exact root of the square of a sum of 13 small roots, or of 13 roots of 19-digit numbers | 2 s, or 6 s |
+| The exact root of 4,096 terms that have 12 independent roots, or finding that there's none | 20 s, or 3 s |
+| The exact root of 256 terms of 1,900 digits that nearly cancel | 6 s |
 
 ## What's proved, and what's tested
 
@@ -102,8 +158,14 @@ These are proved, of every call that returns:
   came from bounds or from squaring. So the order never contradicts itself.
 - **`floor`, `ceiling` and `scaled` are rounded correctly,** with each of the seven roundings, and
   `decimal` is written from that same integer.
-- **Overflow is reported just if the answer doesn't fit,** unless a division was refused first. When
-  `max_places` gives a number, that many places fit, and no more do.
+- **An exact root is never negative, and times itself is exactly the number given.**
+- **`:no_exact_root` is never said of a number that has one.** A root that overflows or is too hard
+  does exist. So the root of x times x is x without its sign, unless it overflows or is refused.
+- **A root's digits are rounded correctly,** in the same way as a number's own, and agree with the
+  exact root's if there is one. They only fail for a negative number, or with overflow.
+- **Overflow is reported just if the answer doesn't fit,** unless a division or an exact root was
+  refused first. When `max_places` or `root_max_places` gives a number, that many places fit, and no
+  more do.
 - `:division_by_zero` is reported just for a divisor of 0, and `:negative_root` just for the root of
   a negative number.
 
@@ -111,17 +173,17 @@ They hold for the four integer types, and for one of your own if it does what `W
 are in proved.stet, and beside each call in surds.stet.
 
 The proofs stop here:
-- **They don't say that a call ends, or that it doesn't panic.** The two recursions, the loop that
-  narrows bounds and the search for common factors are only tested to finish.
+- **They don't say that a call ends, or that it doesn't panic.** The three recursions, the loop that
+  narrows bounds and the searches for factors are only tested to finish.
 - **They rest on definitions,** since the prover has no real numbers. theory/sums.stet, numbers.stet,
-  order.stet and roundings.stet say in integers what a sum, a product, a sign and a rounding are. As
-  a check on those, it's proved that √n is above a fraction that isn't negative just if n is above its
-  square.
+  order.stet, roundings.stet and squares.stet say in integers what a sum, a product, a sign, a rounding
+  and a square root are. As a check on those, it's proved that √n is above a fraction that isn't
+  negative just if n is above its square.
 - They assume the claims of Stet's `big` and standard library, which are proved separately.
 
 These are checked on every call, and a wrong answer would panic: the integer square root that bounds
-start from, that dividing by a common factor leaves no remainder, and that no step in finding a
-common factor goes below 0.
+and roots start from, that dividing by a common factor leaves no remainder, and that no step in
+finding a common factor goes below 0.
 
 These are only tested:
 - **The text.** An expression and a decimal are read back, to see that they say the right number. So
@@ -129,9 +191,12 @@ These are only tested:
   the right place.
 - **Which divisors fail with `:too_many_roots`,** against a plain count. So it's also only tested that
   `div` and `reciprocal` accept the rest.
+- **Which roots fail with `:too_many_nested_roots` or `:root_too_hard`.** So it's only tested that a
+  number that fits an Int, or a fraction's square, is never too hard.
 - **Cost.** With an Int or an i128, a sum of thousands of terms stays within a few megabytes, and so
   does a division of hundreds that overflows.
 
-The tests also compare generated calculations and every rounding with a model that works to 600
-places. They try the ends of the integer types, and numbers that agree to 3,000 digits.
-test/largest.stet runs large sums, divisions and decimals.
+The tests also compare generated calculations, roots and every rounding with a model that works to
+600 places. They try the ends of the integer types, and numbers that agree to 3,000 digits.
+test/largest.stet runs large sums, divisions, roots and decimals. slow/roots.stet, which the gate
+doesn't run, has the largest roots and times the small ones.
