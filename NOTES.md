@@ -1,10 +1,7 @@
 # Notes
 
 ## Open questions
-- **Is a root's refusal for too many roots the same failure as a divisor's?** It has to be in words
-  that suit a root, while a division keeps its own, and one failure has only one message. So it's a
-  case of its own, `:too_many_nested_roots`, with the same count, limit and `max_roots`. The
-  alternative is to share `:too_many_roots`, and take "the divisor" out of a division's message.
+None.
 
 ## Rules that must always hold
 1. Equal numbers always print the same expression, and different numbers never do.
@@ -18,6 +15,10 @@
    or as too hard. It's never said not to exist.
 9. A root is never too hard if the number given would fit an Int, or is the square of a fraction or
    of a whole number.
+10. A distance is the same from either end. The exact one is never negative, and is zero just if the
+    points are equal.
+11. The exact distance times itself is exactly the sum of the differences' squares.
+12. Every digit of a distance is correct.
 
 ## Other rules
 - A negative number that rounds to zero prints without a sign, as in `0.00`.
@@ -30,3 +31,11 @@
 - An exact root's failures come in this order: a negative number, too many roots, no such root, too
   hard, and overflow. So a number that has no exact root is told so, however large it is.
 - A root's digits are only refused for a negative number, or else for overflow.
+- A root's refusal for too many roots is a failure of its own, `:too_many_nested_roots`, apart from a
+  divisor's `:too_many_roots`.
+- An exact distance is refused just as the exact root of its square would be, in the same order and
+  words. `max_roots` counts that square's roots. There's no exception for points on a level or upright
+  line.
+- Only a distance has to fit the type, and not its square or the differences.
+- A distance's digits are only refused for overflow, when they don't fit the points' type. Zero's
+  places aren't limited here either.
