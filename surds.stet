@@ -408,13 +408,20 @@ pub fn Surd.square_root(self, max_roots: Size = default_max_roots) -> Surd<T> fa
   }
 
   if @sign() < 0 { fail :negative_root }
-  if conjugates.has_more_independent_roots(@value.numerator, max_roots) {
+  checked_root<T>(@value, max_roots)
+}
+
+// Only the root has to fit in a T, and not the value.
+fn checked_root<T: Whole>(value: Quotient, max_roots: Size) -> Surd<T> fails Problem {
+  proved require value.value().sign() >= 0
+
+  if conjugates.has_more_independent_roots(value.numerator, max_roots) {
     fail :too_many_nested_roots(max_roots)
   }
 
-  match square_roots.square_root(@value) {
+  match square_roots.square_root(value) {
     :exact(root) => {
-      proof squares.root_is_unique(root.value(), @number())
+      proof squares.root_is_unique(root.value(), value.value())
       Surd.checked(root)
     }
     :inexact => fail :no_exact_root
@@ -496,7 +503,7 @@ pub fn Surd.scaled(self, places: Size, rounding: Round = :down) -> T fails Probl
     is_rounded(result.to_big().value(), @number(), big.power(10, places), rounding, :itself)
   }
 
-  @checked_digits(places, rounding, :itself)
+  checked_digits<T>(@value, places, rounding, :itself)
 }
 
 // Writes the number with that many decimal places. Its digits are those of `scaled`, so they have
@@ -531,7 +538,7 @@ pub fn Surd.max_places(self, rounding: Round = :down) -> Size? fails Problem {
       and no_digits_fit_from<T>(@number(), most + 1, rounding, :itself)
   }
 
-  @most_places(rounding, :itself)
+  most_places<T>(@value, rounding, :itself)
 }
 
 // Returns the floor of the number's square root. This and the next four calls don't need the root
@@ -578,7 +585,7 @@ pub fn Surd.root_scaled(self, places: Size, rounding: Round = :down) -> T fails 
   }
 
   if @sign() < 0 { fail :negative_root }
-  @checked_digits(places, rounding, :root)
+  checked_digits<T>(@value, places, rounding, :root)
 }
 
 // Like `decimal`, for the number's square root.
@@ -617,73 +624,79 @@ pub fn Surd.root_max_places(self, rounding: Round = :down) -> Size? fails Proble
   }
 
   if @sign() < 0 { fail :negative_root }
-  @most_places(rounding, :root)
+  most_places<T>(@value, rounding, :root)
 }
 
-fn Surd.checked_digits(self, places: Size, rounding: Round, of: Subject) -> T fails Problem {
-  proved require of is :itself or @number().sign() >= 0
+// Only the digits have to fit in a T, and not the value.
+fn checked_digits<T: Whole>(value: Quotient, places: Size, rounding: Round, of: Subject) -> T
+    fails Problem {
+  proved require of is :itself or value.value().sign() >= 0
 
   // This saves working out a huge number of digits only to refuse them.
-  if places > 100 and @most_places(rounding, of) is some(most) and places > most { fail :overflow }
-  @digits(places, rounding, of) else fail :overflow
+  if places > 100 and most_places<T>(value, rounding, of) is some(most) and places > most {
+    fail :overflow
+  }
+
+  fitting_digits<T>(value, places, rounding, of) else fail :overflow
 }
 
-fn Surd.most_places(self, rounding: Round, of: Subject) -> Size? fails Problem {
-  proved require of is :itself or @number().sign() >= 0
+fn most_places<T: Whole>(value: Quotient, rounding: Round, of: Subject) -> Size? fails Problem {
+  proved require of is :itself or value.value().sign() >= 0
   claim if fails { fails :overflow }
   claim if succeeds {
-    (result is none) == (@number().equals(Number.whole(0)) or not T.is_bounded)
+    (result is none) == (value.value().equals(Number.whole(0)) or not T.is_bounded)
   }
 
-  claim if is_proper<T>() and fails { no_digits_fit_from<T>(@number(), 0, rounding, of) }
+  claim if is_proper<T>() and fails { no_digits_fit_from<T>(value.value(), 0, rounding, of) }
   claim if is_proper<T>() and succeeds and result is some(most) {
-    digits_fit<T>(@number(), most, rounding, of)
-      and no_digits_fit_from<T>(@number(), most + 1, rounding, of)
+    digits_fit<T>(value.value(), most, rounding, of)
+      and no_digits_fit_from<T>(value.value(), most + 1, rounding, of)
   }
 
-  if @is_zero() or not T.is_bounded { return none }
-  if not @has_room(0, rounding, of) { fail :overflow }
+  proof forms.is_zero_only_without_terms(value)
+  if value.numerator.is_zero() or not T.is_bounded { return none }
+  if not has_room<T>(value, 0, rounding, of) { fail :overflow }
 
   var most = 0, too_many = 1
-  while @has_room(too_many, rounding, of) {
-    invariant not is_proper<T>() or digits_fit<T>(@number(), most, rounding, of)
+  while has_room<T>(value, too_many, rounding, of) {
+    invariant not is_proper<T>() or digits_fit<T>(value.value(), most, rounding, of)
 
     (most, too_many) = (too_many, too_many * 2)
   }
 
   while too_many - most > 1 {
-    invariant not is_proper<T>() or no_digits_fit_from<T>(@number(), too_many, rounding, of)
+    invariant not is_proper<T>() or no_digits_fit_from<T>(value.value(), too_many, rounding, of)
 
     middle = (most + too_many) / 2
-    if @has_room(middle, rounding, of) { most = middle } else { too_many = middle }
+    if has_room<T>(value, middle, rounding, of) { most = middle } else { too_many = middle }
   }
 
   most
 }
 
-fn Surd.has_room(self, places: Size, rounding: Round, of: Subject) -> Bool {
-  proved require of is :itself or @number().sign() >= 0
+fn has_room<T: Whole>(value: Quotient, places: Size, rounding: Round, of: Subject) -> Bool {
+  proved require of is :itself or value.value().sign() >= 0
 
-  @digits(places, rounding, of) is not none
+  fitting_digits<T>(value, places, rounding, of) is not none
 }
 
 // Returns none if they don't fit.
-fn Surd.digits(self, places: Size, rounding: Round, of: Subject) -> T? {
-  proved require of is :itself or @number().sign() >= 0
+fn fitting_digits<T: Whole>(value: Quotient, places: Size, rounding: Round, of: Subject) -> T? {
+  proved require of is :itself or value.value().sign() >= 0
   claim if is_proper<T>() and result is some(digits) {
-    is_rounded(digits.to_big().value(), @number(), big.power(10, places), rounding, of)
-      and digits_fit<T>(@number(), places, rounding, of)
+    is_rounded(digits.to_big().value(), value.value(), big.power(10, places), rounding, of)
+      and digits_fit<T>(value.value(), places, rounding, of)
   }
 
   claim if is_proper<T>() and result is none {
-    no_digits_fit_from<T>(@number(), places, rounding, of)
+    no_digits_fit_from<T>(value.value(), places, rounding, of)
   }
 
   digits = match of {
-    :itself => scaled(@value, places, rounding)
-    :root => scaled_root(@value, places, rounding)
+    :itself => scaled(value, places, rounding)
+    :root => scaled_root(value, places, rounding)
   }
 
-  proof more_places_need_more_room<T>(@number(), places, rounding, digits, of)
+  proof more_places_need_more_room<T>(value.value(), places, rounding, digits, of)
   T.from_big(digits)
 }
