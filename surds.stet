@@ -627,6 +627,22 @@ pub fn Surd.root_max_places(self, rounding: Round = :down) -> Size? fails Proble
   most_places<T>(@value, rounding, :root)
 }
 
+// A point in the plane.
+pub data Point<T: Whole = Int> { x: Surd<T>, y: Surd<T> }
+
+// Returns the straight distance to another point. It fails as `square_root` would on the distance's
+// square, whose independent roots are the ones that `max_roots` limits. But that square is never
+// negative, and doesn't have to fit in a T.
+pub fn Point.distance(self, other: Point<T>, max_roots: Size = default_max_roots) -> Surd<T>
+    fails Problem {
+  checked_root<T>(@squared_distance(other), max_roots)
+}
+
+fn Point.squared_distance(self, other: Point<T>) -> Quotient {
+  (dx, dy) = (@x.value.sub(other.x.value), @y.value.sub(other.y.value))
+  dx.mul(dx).add(dy.mul(dy))
+}
+
 // Only the digits have to fit in a T, and not the value.
 fn checked_digits<T: Whole>(value: Quotient, places: Size, rounding: Round, of: Subject) -> T
     fails Problem {

@@ -1,0 +1,97 @@
+// The distance between two points.
+
+import big { Integer }
+import surds { Point, Surd, Whole }
+
+fn whole(n: Int) -> Surd { Surd.whole(n) }
+fn fraction(numerator: Int, denominator: Int) -> Surd { Surd.fraction(numerator, denominator) }
+fn sqrt(n: Int) -> Surd { Surd.sqrt(n) }
+
+fn point<T: Whole>(x: Surd<T>, y: Surd<T>) -> Point<T> { Point { x, y } }
+fn grid(x: Int, y: Int) -> Point { point(whole(x), whole(y)) }
+
+const primes = [2, 3, 5, 7, 11, 13, 17, 19, 23, 29, 31, 37, 41, 43]
+
+fn sum_of_roots(count: Size) -> Surd { Surd.sum(primes[..count].map(prime => sqrt(prime))) }
+
+test "points on a grid are a whole number or a root apart" {
+  expect "{grid(0, 0).distance(grid(3, 4))}" == "5"
+  expect "{grid(1, 1).distance(grid(3, 3))}" == "2√2"
+  expect "{grid(-1, 2).distance(grid(2, -3))}" == "√34"
+}
+
+test "a point can have fractions" {
+  from = point(fraction(1, 2), fraction(1, 3))
+  expect "{from.distance(grid(0, 0))}" == "√13/6"
+}
+
+test "a 12-sided polygon's side simplifies" {
+  corner = point(sqrt(3).div(whole(2)), fraction(1, 2))
+  expect "{grid(1, 0).distance(corner)}" == "(√6 - √2)/2"
+}
+
+test "an octagon's side doesn't simplify" {
+  corner = point(sqrt(2).div(whole(2)), sqrt(2).div(whole(2)))
+  expect grid(1, 0).distance(corner) fails :no_exact_root
+}
+
+test "a distance is the same from either end" {
+  (left, right) = (point(sqrt(2), whole(7)), point(sqrt(3), whole(7)))
+  (from, to) = each((left, right), (right, left))
+  expect "{from.distance(to)}" == "√3 - √2"
+}
+
+test "a point's distance from itself is zero" {
+  here = each(point(sqrt(2), fraction(1, 3)), point(sum_of_roots(14), whole(Int.min_value())))
+  expect "{here.distance(here)}" == "0"
+  expect "{here.distance(here, max_roots: 0)}" == "0"
+}
+
+test "a distance can be a tie" {
+  to = point(fraction(3, 2), whole(2))
+  expect "{grid(0, 0).distance(to)}" == "5/2"
+}
+
+test "the limit is on the independent roots of the distance's square" {
+  to = point(sum_of_roots(4), whole(0))
+  expect grid(0, 0).distance(to, max_roots: 2) fails :too_many_nested_roots(2)
+  expect "{grid(0, 0).distance(to, max_roots: 3)}" == "√2 + √3 + √5 + √7"
+  expect point(sqrt(2), sqrt(3)).distance(grid(0, 0), max_roots: 0) == sqrt(5)
+}
+
+test "the limit is 12, unless the caller raises it" {
+  to = point(sum_of_roots(14), whole(1))
+  expect grid(0, 0).distance(to) fails :too_many_nested_roots(12)
+  expect grid(0, 0).distance(to, max_roots: 13) fails :no_exact_root
+}
+
+test "a distance fits even where its square doesn't" {
+  far = grid(3_000_000_000_000_000_000, 4_000_000_000_000_000_000)
+  expect grid(0, 0).distance(far) == whole(5_000_000_000_000_000_000)
+
+  near = point(fraction(1, Int.max_value()), whole(0))
+  expect grid(0, 0).distance(near) == near.x
+}
+
+test "a distance fits even where the differences don't" {
+  from = point<i32>(Surd.fraction(-3, 5), Surd.fraction(-4, 5))
+  to = point<i32>(Surd.whole(1_200_000_000), Surd.whole(1_600_000_000))
+  expect to.x.sub(from.x) fails :overflow
+  expect to.y.sub(from.y) fails :overflow
+  expect "{from.distance(to)}" == "2000000001"
+}
+
+test "a distance overflows only if it exists and doesn't fit" {
+  expect grid(0, 0).distance(grid(Int.max_value(), 0)) == whole(Int.max_value())
+  expect grid(-1, 0).distance(grid(Int.max_value(), 0)) fails :overflow
+
+  // These are an octagon's side, times 2^63.
+  corner = sqrt(2).mul(whole(1 << 62))
+  expect grid(Int.min_value(), 0).distance(point(corner.neg(), corner)) fails :no_exact_root
+}
+
+// The first square is a prime that's beyond an Int, and the second has small factors.
+test "a distance can be too hard even between points of Ints" {
+  expect grid(0, 0).distance(grid(10_000_000_000, 19)) fails :root_too_hard
+  expect grid(0, 0).distance(grid(10_000_000_000, 1)) fails :overflow
+}
