@@ -638,6 +638,14 @@ pub fn Point.distance(self, other: Point<T>, max_roots: Size = default_max_roots
   checked_root<T>(@squared_distance(other), max_roots)
 }
 
+// Writes the distance as `root_decimal` would, so it doesn't have to simplify. Only its digits have
+// to fit in a T.
+pub fn Point.distance_decimal(self, other: Point<T>, places: Size, rounding: Round = :down) -> Text
+    fails Problem {
+  digits = checked_digits<T>(@squared_distance(other), places, rounding, :root)
+  notation.decimal(digits.to_big(), places)
+}
+
 fn Point.squared_distance(self, other: Point<T>) -> Quotient {
   (dx, dy) = (@x.value.sub(other.x.value), @y.value.sub(other.y.value))
   dx.mul(dx).add(dy.mul(dy))
