@@ -2,7 +2,7 @@
 // Only the first 300 are trusted, which is far more than these small calculations can cancel.
 
 import big { Integer }
-import surds { Surd, Whole }
+import surds { Point, Problem, Surd, Whole }
 
 const unit = Integer.from_int(10).pow(600)
 const tolerance = Integer.from_int(10).pow(300)
@@ -300,4 +300,70 @@ test "a sum over large denominators is the true total just when that fits" (part
   sums_as_add_does<Int>(parts)
   sums_as_add_does<i128>(parts)
   sums_as_add_does<Integer>(parts)
+}
+
+data Place { x: Operand, y: Operand }
+
+fn Place.exactly<T: Whole>(self) -> Point<T> { Point { x: exactly(@x), y: exactly(@y) } }
+
+fn Place.rough_distance(self, other: Place) -> Approximation {
+  dx = roughly(@x).add(roughly(other.x).neg())
+  dy = roughly(@y).add(roughly(other.y).neg())
+  dx.mul(dx).add(dy.mul(dy)).root()
+}
+
+test "each rounding gives the model's digits of a distance" (
+  from: Place,
+  to: Place,
+  places: Places,
+) {
+  model = from.rough_distance(to)
+  for rounding in Round.all {
+    text = from.exactly<Integer>().distance_decimal(to.exactly(), places, rounding)
+    expect (text.cut('.').1 else "").size == places
+    expect Integer.parse_decimal(text.replace(".", "")) == model.scaled(places, rounding)
+
+    small = from.exactly<i32>().distance_decimal(to.exactly(), places, rounding) catch e { "{e}" }
+    expect small
+      == if fits_i32("{model.scaled(places, rounding)}") { text } else { "{Problem.overflow}" }
+  }
+}
+
+// Few distances simplify by chance, but a whole number of steps across and up always does.
+test "an exact distance is the model's" (from: Place, step: Operand, across: Small, up: Small) {
+  start = from.exactly<Integer>()
+  end = Point {
+    x: start.x.add(exactly<Integer>(step).mul(Surd.whole(across))),
+    y: start.y.add(exactly<Integer>(step).mul(Surd.whole(up))),
+  }
+
+  distance = start.distance(end)
+  square = roughly(step).mul(roughly(step)).mul(approximate("{across * across + up * up}"))
+  expect distance.scaled(100) == square.root().floor(100)
+  expect distance.sign() == if start == end { 0 } else { 1 }
+  expect end.distance(start) == distance
+}
+
+type Limit = Int where 0 <= it <= 4
+
+// The scale makes many squares too large for an i32, while the points still fit.
+test "an exact distance ends as the root of its square does" (
+  from: Place,
+  to: Place,
+  scale: u16,
+  max_roots: Limit,
+) {
+  [x1, y1, x2, y2] = [from.x, from.y, to.x, to.y].map(parts => {
+    exactly<Integer>(parts).mul(Surd.whole(scale))
+  }) else panic("there are four")
+
+  square = x2.sub(x1).mul(x2.sub(x1)).add(y2.sub(y1).mul(y2.sub(y1)))
+  truth = "{square.square_root(max_roots).convert<i32>()}" catch e { "{e}" }
+
+  (start, end) = (
+    Point<i32> { x: x1.convert(), y: y1.convert() },
+    Point<i32> { x: x2.convert(), y: y2.convert() },
+  )
+  expect ("{start.distance(end, max_roots)}" catch e { "{e}" }) == truth
+  expect ("{end.distance(start, max_roots)}" catch e { "{e}" }) == truth
 }
