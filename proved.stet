@@ -1,7 +1,7 @@
 // The spec's rules, in terms of the calls that other programs make.
 
 import big { Integer }
-import ./surds { Surd, Whole, is_proper }
+import ./surds { Point, Surd, Whole, is_proper }
 import ./theory/comparisons
 import ./theory/independence
 import ./theory/laws
@@ -140,4 +140,7 @@ pub fn call_everything<T: Whole, U: Whole>() {
   _ = (a.square_root(), a.root_floor(), a.root_ceiling(), a.root_decimal(2), a.root_max_places())
   _ = (a.terms(), a.is_rational())
   _ = a.convert<U>()
+
+  (from, to) = (Point { x: a, y: b }, Point { x: b, y: a })
+  _ = (from.distance(to), from.distance_decimal(to, 2))
 }

@@ -22,6 +22,7 @@ import ./exact/samples
 import ./exact/signs
 import ./exact/square_roots
 import ./theory/comparisons
+import ./theory/distances { Position, squared_distance }
 import ./theory/divisibility { divides, lowest_multiple }
 import ./theory/laws
 import ./theory/numbers { Number, total }
@@ -630,25 +631,64 @@ pub fn Surd.root_max_places(self, rounding: Round = :down) -> Size? fails Proble
 // A point in the plane.
 pub data Point<T: Whole = Int> { x: Surd<T>, y: Surd<T> }
 
+// The point, as claims see it.
+internal spec fn Point.position(self) -> Position { Position { x: @x.number(), y: @y.number() } }
+
 // Returns the straight distance to another point. It fails as `square_root` would on the distance's
 // square, whose independent roots are the ones that `max_roots` limits. But that square is never
 // negative, and doesn't have to fit in a T.
 pub fn Point.distance(self, other: Point<T>, max_roots: Size = default_max_roots) -> Surd<T>
     fails Problem {
-  checked_root<T>(@squared_distance(other), max_roots)
+  spec exact = squared_distance(@position(), other.position())
+
+  claim if succeeds {
+    is_square_root(result.number(), exact) and fits<T>(result.number())
+  }
+
+  claim if fails {
+    fails :too_many_nested_roots(_)
+      or fails :no_exact_root
+      or fails :root_too_hard
+      or fails :overflow
+  }
+
+  claim if fails :no_exact_root { not has_square_root(exact) }
+  claim if fails :overflow or fails :root_too_hard { has_square_root(exact) }
+  claim every root: Number {
+    if is_square_root(root, exact) and fits<T>(root) { never (fails :overflow) }
+  }
+
+  square = @square_of_distance(other)
+  proof squares.equals_have_the_same_roots(square.value(), exact)
+  checked_root<T>(square, max_roots)
 }
 
 // Writes the distance as `root_decimal` would, so it doesn't have to simplify. Only its digits have
 // to fit in a T.
 pub fn Point.distance_decimal(self, other: Point<T>, places: Size, rounding: Round = :down) -> Text
     fails Problem {
-  digits = checked_digits<T>(@squared_distance(other), places, rounding, :root)
+  digits = checked_digits<T>(@square_of_distance(other), places, rounding, :root)
   notation.decimal(digits.to_big(), places)
 }
 
-fn Point.squared_distance(self, other: Point<T>) -> Quotient {
+fn Point.square_of_distance(self, other: Point<T>) -> Quotient {
+  spec exact = squared_distance(@position(), other.position())
+
+  claim result.value().equals(exact) and result.value().sign() >= 0
+
   (dx, dy) = (@x.value.sub(other.x.value), @y.value.sub(other.y.value))
-  dx.mul(dx).add(dy.mul(dy))
+  (dx_squared, dy_squared) = (dx.mul(dx), dy.mul(dy))
+  square = dx_squared.add(dy_squared)
+  proof distances.follows_its_steps(
+    @position(),
+    other.position(),
+    dx.value(),
+    dy.value(),
+    dx_squared.value(),
+    dy_squared.value(),
+    square.value(),
+  )
+  square
 }
 
 // Only the digits have to fit in a T, and not the value.

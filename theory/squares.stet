@@ -149,6 +149,26 @@ pub proof fn are_never_negative(root: Number, number: Number) {
   if root.times(root).equals(number) { comparisons.equal_signs(root.times(root), number) }
 }
 
+pub proof fn equals_keeps_square(a: Number, b: Number, squared: Number) {
+  require a.equals(b), squared.equals(a.times(a))
+  claim squared.equals(b.times(b))
+
+  laws.times_keeps_equal(a, b, a)
+  laws.times_keeps_equal(a, b, b)
+  laws.equals_is_transitive(squared, a.times(a), a.times(b))
+  laws.equals_is_transitive(squared, a.times(b), b.times(b))
+}
+
+pub proof fn equals_have_the_same_roots(a: Number, b: Number) {
+  require a.equals(b)
+  claim every root: Number { is_square_root(root, a) == is_square_root(root, b) } by {
+    if is_square_root(root, a) { laws.equals_is_transitive(root.times(root), a, b) }
+    if is_square_root(root, b) { laws.equals_is_transitive(root.times(root), b, a) }
+  }
+
+  claim has_square_root(a) == has_square_root(b)
+}
+
 pub proof fn equals_keeps_root(root: Number, other: Number, number: Number) {
   require is_square_root(root, number), other.equals(root)
   claim is_square_root(other, number)
