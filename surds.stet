@@ -667,7 +667,20 @@ pub fn Point.distance(self, other: Point<T>, max_roots: Size = default_max_roots
 // to fit in a T.
 pub fn Point.distance_decimal(self, other: Point<T>, places: Size, rounding: Round = :down) -> Text
     fails Problem {
-  digits = checked_digits<T>(@square_of_distance(other), places, rounding, :root)
+  spec exact = squared_distance(@position(), other.position())
+
+  claim if is_proper<T>() { succeeds == digits_fit<T>(exact, places, rounding, :root) }
+  claim if fails { fails :overflow }
+  claim if is_proper<T>() and succeeds {
+    any digits: Integer {
+      is_rounded(digits.value(), exact, big.power(10, places), rounding, :root)
+        and result == notation.decimal(digits, places)
+    }
+  }
+
+  square = @square_of_distance(other)
+  proof roundings.equals_round_alike(square.value(), exact, big.power(10, places), rounding, :root)
+  digits = checked_digits<T>(square, places, rounding, :root)
   notation.decimal(digits.to_big(), places)
 }
 

@@ -1,5 +1,6 @@
 // Shows how sums and numbers compare with fractions, and with each other.
 
+import ./laws
 import ./numbers { Number }
 import ./order { true_sign }
 import ./products
@@ -79,6 +80,14 @@ pub proof fn equal_signs(a: Number, b: Number) {
   claim a.sign() == b.sign()
 
   sign_laws.of_multiple(a.sum, multiple(a.sum, b.denominator), b.denominator)
+}
+
+pub proof fn equals_compare_alike(a: Number, b: Number, other: Number) {
+  require a.equals(b)
+  claim a.compare(other) == b.compare(other)
+
+  laws.plus_keeps_equal(a, other.negated(), b, other.negated())
+  equal_signs(a.minus(other), b.minus(other))
 }
 
 // This turns a question about a number into one about a multiple of its numerator.

@@ -138,3 +138,24 @@ pub proof fn of_exact_root(n: Int, number: Number, root: Number, scale: Int, rou
     squares.root_keeps_order(root, number, halves.count, 2 * scale)
   }
 }
+
+// An `every` over Int would only cover numbers of 64 bits.
+pub spec data Rounded { value: Int }
+
+pub proof fn equals_round_alike(a: Number, b: Number, scale: Int, rounding: Round, of: Subject) {
+  require scale >= 1, a.equals(b)
+  claim every n: Rounded {
+    is_rounded(n.value, a, scale, rounding, of) == is_rounded(n.value, b, scale, rounding, of)
+  }
+
+  prove every halves: Halves {
+    versus_halves(a, scale, halves.count, of) == versus_halves(b, scale, halves.count, of)
+  } by {
+    comparisons.equals_compare_alike(a, b, Number.fraction(halves.count, 2 * scale))
+    comparisons.equals_compare_alike(
+      a,
+      b,
+      Number.fraction(halves.count * halves.count, 4 * scale * scale),
+    )
+  }
+}
