@@ -3,6 +3,7 @@
 import big { Integer }
 import ./surds { Point, Surd, Whole, is_proper }
 import ./theory/comparisons
+import ./theory/distances { squared_distance }
 import ./theory/independence
 import ./theory/laws
 import ./theory/numbers { Number }
@@ -116,6 +117,62 @@ pub proof fn a_root_has_its_own_digits<T: Whole>(
   }
 }
 
+// It's refused from both ends or from neither, and for the same reason.
+pub fn distance_is_the_same_from_either_end<T: Whole>(
+  a: Point<T>,
+  b: Point<T>,
+  max_roots: Size,
+) -> Bool {
+  claim result
+
+  proof a.has_one_squared_distance(b)
+  there = a.distance(b, max_roots) catch problem {
+    _ = b.distance(a, max_roots) catch other { return other == problem }
+    return false
+  }
+
+  back = b.distance(a, max_roots) catch _ { return false }
+  there == back
+}
+
+pub fn digits_are_the_same_from_either_end<T: Whole>(
+  a: Point<T>,
+  b: Point<T>,
+  places: Size,
+  rounding: Round,
+) -> Bool {
+  claim result
+
+  proof a.has_one_squared_distance(b)
+  there: Text? = a.distance_decimal(b, places, rounding) catch _ { none }
+  back: Text? = b.distance_decimal(a, places, rounding) catch _ { none }
+  there == back
+}
+
+// Different points are never 0 apart, however close, and equal ones are never refused.
+pub fn distance_is_zero_just_between_equal_points<T: Whole>(
+  a: Point<T>,
+  b: Point<T>,
+  max_roots: Size,
+) -> Bool {
+  claim if succeeds { result }
+  claim if is_proper<T>() and a == b { succeeds }
+
+  proof {
+    a.x.has_one_form(b.x)
+    a.y.has_one_form(b.y)
+    distances.is_zero_just_between_equals(a.position(), b.position())
+  }
+
+  distance = a.distance(b, max_roots)
+  proof squares.root_has_the_same_sign(
+    distance.number(),
+    squared_distance(a.position(), b.position()),
+  )
+
+  distance.sign() == if a == b { 0 } else { 1 }
+}
+
 // The claims about overflow go by `from_big`, so this says that it has each type's whole range.
 pub proof fn each_type_has_its_own_range(n: Integer) {
   claim (i32.from_big(n) is not none) == (-(1 << 31) <= n.value() < 1 << 31)
@@ -143,4 +200,7 @@ pub fn call_everything<T: Whole, U: Whole>() {
 
   (from, to) = (Point { x: a, y: b }, Point { x: b, y: a })
   _ = (from.distance(to), from.distance_decimal(to, 2))
+  _ = distance_is_the_same_from_either_end(from, to, 1)
+  _ = digits_are_the_same_from_either_end(from, to, 2, :down)
+  _ = distance_is_zero_just_between_equal_points(from, to, 1)
 }

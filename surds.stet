@@ -24,6 +24,7 @@ import ./exact/square_roots
 import ./theory/comparisons
 import ./theory/distances { Position, squared_distance }
 import ./theory/divisibility { divides, lowest_multiple }
+import ./theory/independence
 import ./theory/laws
 import ./theory/numbers { Number, total }
 import ./theory/parts { is_part }
@@ -415,6 +416,13 @@ pub fn Surd.square_root(self, max_roots: Size = default_max_roots) -> Surd<T> fa
 // Only the root has to fit in a T, and not the value.
 fn checked_root<T: Whole>(value: Quotient, max_roots: Size) -> Surd<T> fails Problem {
   proved require value.value().sign() >= 0
+  claim if is_proper<T>() and value.numerator.is_zero() { succeeds }
+  claim if fails {
+    fails :too_many_nested_roots(_)
+      or fails :no_exact_root
+      or fails :root_too_hard
+      or fails :overflow
+  }
 
   if conjugates.has_more_independent_roots(value.numerator, max_roots) {
     fail :too_many_nested_roots(max_roots)
@@ -658,8 +666,16 @@ pub fn Point.distance(self, other: Point<T>, max_roots: Size = default_max_roots
     if is_square_root(root, exact) and fits<T>(root) { never (fails :overflow) }
   }
 
+  claim if is_proper<T>() and exact.sign() == 0 { succeeds }
+
   square = @square_of_distance(other)
-  proof squares.equals_have_the_same_roots(square.value(), exact)
+  proof {
+    squares.equals_have_the_same_roots(square.value(), exact)
+    comparisons.equal_signs(square.value(), exact)
+    independence.zero_has_no_terms(square.value().sum)
+    forms.is_zero_only_without_terms(square)
+  }
+
   checked_root<T>(square, max_roots)
 }
 

@@ -8,6 +8,25 @@ internal proof fn Surd.has_one_form(self, other: Surd<T>) {
   forms.is_unique(@value, other.value)
 }
 
+// A distance is worked out from this form alone, so it can't depend on which end comes first.
+internal proof fn Point.has_one_squared_distance(self, other: Point<T>) {
+  spec (a, b) = (@position(), other.position())
+
+  claim every there: Quotient {
+    every back: Quotient {
+      if there.value().equals(squared_distance(a, b))
+          and back.value().equals(squared_distance(b, a)) {
+        there == back
+      }
+    }
+  } by {
+    distances.is_symmetric(a, b)
+    laws.equals_is_transitive(there.value(), squared_distance(a, b), squared_distance(b, a))
+    laws.equals_is_transitive(there.value(), squared_distance(b, a), back.value())
+    forms.is_unique(there, back)
+  }
+}
+
 proof fn fits_by_its_form<T: Whole>(value: Quotient, number: Number) {
   claim if value.value().equals(number) { fits<T>(number) == has_parts_in_range<T>(value) }
 

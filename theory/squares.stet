@@ -149,6 +149,14 @@ pub proof fn are_never_negative(root: Number, number: Number) {
   if root.times(root).equals(number) { comparisons.equal_signs(root.times(root), number) }
 }
 
+pub proof fn root_has_the_same_sign(root: Number, number: Number) {
+  require is_square_root(root, number)
+  claim root.sign() == number.sign()
+
+  sign_laws.of_product(root.sum, root.sum)
+  comparisons.equal_signs(root.times(root), number)
+}
+
 pub proof fn equals_keeps_square(a: Number, b: Number, squared: Number) {
   require a.equals(b), squared.equals(a.times(a))
   claim squared.equals(b.times(b))
