@@ -416,12 +416,31 @@ pub fn Surd.square_root(self, max_roots: Size = default_max_roots) -> Surd<T> fa
 // Only the root has to fit in a T, and not the value.
 fn checked_root<T: Whole>(value: Quotient, max_roots: Size) -> Surd<T> fails Problem {
   proved require value.value().sign() >= 0
-  claim if is_proper<T>() and value.numerator.is_zero() { succeeds }
+  claim if succeeds {
+    is_square_root(result.number(), value.value()) and fits<T>(result.number())
+  }
+
   claim if fails {
     fails :too_many_nested_roots(_)
       or fails :no_exact_root
       or fails :root_too_hard
       or fails :overflow
+  }
+
+  claim if fails :no_exact_root { not has_square_root(value.value()) }
+  claim if fails :overflow or fails :root_too_hard { has_square_root(value.value()) }
+  claim every root: Number {
+    if is_square_root(root, value.value()) and fits<T>(root) { never (fails :overflow) }
+  }
+
+  claim if is_proper<T>() and value.numerator.is_zero() { succeeds }
+
+  // So the same value is always refused in the same way.
+  claim if conjugates.has_more_independent_roots(value.numerator, max_roots) {
+    fails :too_many_nested_roots(limit) and limit == max_roots
+  } else {
+    (never (fails :too_many_nested_roots(_)))
+      and (fails :root_too_hard) == (square_roots.square_root(value) is :too_hard)
   }
 
   if conjugates.has_more_independent_roots(value.numerator, max_roots) {

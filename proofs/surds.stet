@@ -8,22 +8,21 @@ internal proof fn Surd.has_one_form(self, other: Surd<T>) {
   forms.is_unique(@value, other.value)
 }
 
-// A distance is worked out from this form alone, so it can't depend on which end comes first.
+// A distance is worked out from its square alone, so it can't depend on which end comes first.
 internal proof fn Point.has_one_squared_distance(self, other: Point<T>) {
   spec (a, b) = (@position(), other.position())
 
-  claim every there: Quotient {
-    every back: Quotient {
-      if there.value().equals(squared_distance(a, b))
-          and back.value().equals(squared_distance(b, a)) {
-        there == back
-      }
+  claim if @square_of_distance(other) returns there {
+    if other.square_of_distance(self) returns back { identical(there, back) }
+  }
+
+  if @square_of_distance(other) returns there {
+    if other.square_of_distance(self) returns back {
+      distances.is_symmetric(a, b)
+      laws.equals_is_transitive(there.value(), squared_distance(a, b), squared_distance(b, a))
+      laws.equals_is_transitive(there.value(), squared_distance(b, a), back.value())
+      forms.is_unique(there, back)
     }
-  } by {
-    distances.is_symmetric(a, b)
-    laws.equals_is_transitive(there.value(), squared_distance(a, b), squared_distance(b, a))
-    laws.equals_is_transitive(there.value(), squared_distance(b, a), back.value())
-    forms.is_unique(there, back)
   }
 }
 
