@@ -19,7 +19,6 @@ internal proof fn Point.has_one_squared_distance(self, other: Point<T>) {
   if @square_of_distance(other) returns there {
     if other.square_of_distance(self) returns back {
       distances.is_symmetric(a, b)
-      laws.equals_is_transitive(there.value(), squared_distance(a, b), squared_distance(b, a))
       laws.equals_is_transitive(there.value(), squared_distance(b, a), back.value())
       forms.is_unique(there, back)
     }

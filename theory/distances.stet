@@ -24,6 +24,8 @@ pub proof fn sign_of_squares(x: Number, y: Number) {
 
   (xx, yy) = (x.times(x), y.times(y))
   (first, second) = (multiple(xx.sum, yy.denominator), multiple(yy.sum, xx.denominator))
+
+  // Neither square is negative, and nor is it over their common denominator.
   sign_laws.of_product(x.sum, x.sum)
   sign_laws.of_product(y.sum, y.sum)
   sign_laws.of_multiple(xx.sum, first, yy.denominator)
@@ -73,7 +75,7 @@ pub proof fn follows_its_steps(
   claim total.equals(squared_distance(a, b)) and total.sign() >= 0
 
   squares.equals_keeps_square(dx, x, dx_squared)
-  squares.equals_keeps_square(dy, y, dy_squared)
+  squares.equals_keeps_square(dy, y, dy_squared)  // The same goes for y.
   laws.plus_keeps_equal(dx_squared, dy_squared, x.times(x), y.times(y))
   laws.equals_is_transitive(total, dx_squared.plus(dy_squared), squared_distance(a, b))
   comparisons.equal_signs(total, squared_distance(a, b))

@@ -152,6 +152,8 @@ pub proof fn equals_round_alike(a: Number, b: Number, scale: Int, rounding: Roun
     versus_halves(a, scale, halves.count, of) == versus_halves(b, scale, halves.count, of)
   } by {
     comparisons.equals_compare_alike(a, b, Number.fraction(halves.count, 2 * scale))
+
+    // A root is compared by its square.
     comparisons.equals_compare_alike(
       a,
       b,

@@ -164,12 +164,12 @@ pub proof fn equals_keeps_square(a: Number, b: Number, squared: Number) {
   laws.times_keeps_equal(a, b, a)
   laws.times_keeps_equal(a, b, b)
   laws.equals_is_transitive(squared, a.times(a), a.times(b))
-  laws.equals_is_transitive(squared, a.times(b), b.times(b))
 }
 
 pub proof fn equals_have_the_same_roots(a: Number, b: Number) {
   require a.equals(b)
   claim every root: Number { is_square_root(root, a) == is_square_root(root, b) } by {
+    // A root of either is a root of the other.
     if is_square_root(root, a) { laws.equals_is_transitive(root.times(root), a, b) }
     if is_square_root(root, b) { laws.equals_is_transitive(root.times(root), b, a) }
   }
