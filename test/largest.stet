@@ -2,7 +2,7 @@
 // return, so this is what shows that these do.
 
 import big { Integer }
-import surds { Surd }
+import surds { Point, Surd }
 
 type Exact = Surd<Integer>
 
@@ -50,6 +50,7 @@ fn main() {
   check("a root's million digits", side.root_decimal(1_000_000).ends_with("76717780606130246725"))
   check("the digits of that total's root", total.root_decimal(9) == "25819.898653147")
   check_exact_roots(primes)
+  check_distances(primes)
 }
 
 fn check_exact_roots(primes: [Int]) {
@@ -67,4 +68,22 @@ fn check_exact_roots(primes: [Int]) {
   check("refusing 1,000 digits", huge.square_root().is_zero() catch :root_too_hard { true })
   longest = Exact.from_integer(Integer.from_int(10).pow(500_000).add_int(7))
   check("a square of a million digits", longest.mul(longest).square_root() == longest)
+}
+
+// These digits are from Python too.
+fn check_distances(primes: [Int]) {
+  (zero, one, half) = (Exact.whole(0), Exact.whole(1), Exact.sqrt(2).div(Surd.whole(2)))
+  side = Point { x: one, y: zero }.distance_decimal(Point { x: half, y: half }, 1_000_000)
+  check("a distance's million digits", side.ends_with("76717780606130246725"))
+
+  origin = Point { x: zero, y: zero }
+  many = Surd.sum(primes.map(n => Exact.sqrt(n)))
+  slant = Point { x: many.mul(Surd.whole(3)), y: many.mul(Surd.whole(-4)) }
+  check("a distance with 13 terms", origin.distance(slant) == many.mul(Surd.whole(5)))
+
+  far = Point { x: Surd.sum(List.filled_by(1000, n => Exact.sqrt(1 + (n + 1) * (n + 1)))), y: one }
+  check("digits from 1,000 terms", origin.distance_decimal(far, 9) == "500503.633721210")
+  check("refusing 1,000 terms", origin.distance(far).is_zero() catch :too_many_nested_roots(12) {
+    true
+  })
 }
