@@ -32,30 +32,26 @@ demo/main.stet is a longer example, with paths that floats put in the wrong orde
 
 ## A distance, both ways
 
-Some lengths have an exact root, and every length has digits.
+Some distances simplify, and every distance has digits.
 
 ```stet
-import local/surds { Surd }
-
-// The squared distance from (1, 0) to (x, y).
-fn squared_distance(x: Surd, y: Surd) -> Surd {
-  dx = x.sub(Surd.whole(1))
-  dx.mul(dx).add(y.mul(y))
-}
+import local/surds { Point, Surd }
 
 fn main() {
   // This is a side of a 12-sided polygon, in a circle of radius 1.
   half = Surd.fraction(1, 2)
-  square = squared_distance(Surd.sqrt(3).mul(half), half)
-  Console.print("{square}")  // 2 - √3
-  Console.print("{square.square_root()}")  // (√6 - √2)/2
-  Console.print(square.root_decimal(9))  // 0.517638090
+  start = Point { x: Surd.whole(1), y: Surd.whole(0) }
+  next = Point { x: Surd.sqrt(3).mul(half), y: half }
+  Console.print("{start.distance(next)}")  // (√6 - √2)/2
+  Console.print(start.distance_decimal(next, 9))  // 0.517638090
 
   // An octagon's side doesn't simplify.
-  corner = Surd.sqrt(2).mul(half)
-  octagon = squared_distance(corner, corner)
-  label = "{octagon.square_root()}" catch :no_exact_root { "√({octagon})" }
-  Console.print("{label} is about {octagon.root_decimal(4, :half_up)}")  // √(2 - √2) is about 0.7654
+  corner = Point { x: Surd.sqrt(2).mul(half), y: Surd.sqrt(2).mul(half) }
+  label = "{start.distance(corner)}" catch :no_exact_root {
+    "about {start.distance_decimal(corner, 4, :half_up)}"
+  }
+
+  Console.print(label)  // about 0.7654
 }
 ```
 
@@ -77,6 +73,9 @@ fn main() {
 | `"{x}"` | The expression: positive terms first, then by radicand, over one denominator |
 | `terms()`, `denominator()` | Its parts, for writing it another way |
 | `convert<U>()` | The same number with another integer type |
+| `Point { x, y }` | A point in the plane, from two numbers of the same type |
+| `a.distance(b)` | The exact distance between two points, if it simplifies |
+| `a.distance_decimal(b, places)` | Its digits as text, whether or not it does. This takes a rounding too |
 
 A call that fails gives a `Problem`: `:overflow`, `:division_by_zero`, `:negative_root` or
 `:too_many_roots`. A root's digits only fail with `:negative_root` or `:overflow`. `square_root` fails
@@ -89,6 +88,10 @@ with the first of these that applies:
 | `:no_exact_root` | Its root doesn't simplify, like that of 1 + √2 |
 | `:root_too_hard` | It has an exact root, but its square factors can't be found (see below) |
 | `:overflow` | It has an exact root, but that doesn't fit the type |
+
+`distance` fails in the same way, going by the number under its root, which is the sum of the two
+differences' squares. It takes `max_roots` too. That number is never negative, and doesn't have to fit
+the type. `distance_decimal` only fails with `:overflow`, when its digits don't fit.
 
 ## The integer type
 
@@ -114,14 +117,19 @@ the divisor has thousands of terms, or take gigabytes if the dividend has.
 An exact root's work grows about fourfold with each independent root, and also with the length of
 the number's coefficients. A root's digits cost about as much as twice as many of the number's own.
 
+A distance starts by squaring both differences, even if it's then refused. So its time and memory grow
+with the square of the number of terms in the points.
+
 **When a root is too hard.** Two whole numbers may have to be factored: the denominator, and the
 greatest common divisor of the coefficients. Each loses the primes below 2²¹ (2,097,152), and those
 under the number's own roots. If what's left of either is neither a perfect square nor below 2⁶³,
 the root fails with `:root_too_hard`. So that never happens to a number that would fit a `Surd<Int>`,
 nor to the square of a fraction or a whole number. A refusal takes about 0.3 ms for each digit.
+A distance's square can be beyond an Int where its points aren't, so the exact distance from (0, 0) to
+(10000000000, 19) is too hard.
 
 Zero and its root have any number of places in every type, so limit a count of places that comes
-from outside. Otherwise `decimal` and `root_decimal` can run out of memory.
+from outside. Otherwise `decimal`, `root_decimal` and `distance_decimal` can run out of memory.
 
 | Job | Rough time |
 |-|-|
@@ -142,6 +150,9 @@ from outside. Otherwise `decimal` and `root_decimal` can run out of memory.
 | The exact root of the square of a sum of 13 small roots, or of 13 roots of 19-digit numbers | 2 s, or 6 s |
 | The exact root of 4,096 terms that have 12 independent roots, or finding that there's none | 20 s, or 3 s |
 | The exact root of 256 terms of 1,900 digits that nearly cancel | 6 s |
+| 10,000 exact sides of the 12-sided polygon above, or their digits to 9 places | 150 ms, or 50 ms |
+| A distance's digits, from a point with 100, 1,000 or 3,000 terms | 8 ms, 2 s or 15 s |
+| Refusing those exact distances for too many roots | 20 ms, 3 s, or 30 s and 1.5 GB |
 
 ## What's proved, and what's tested
 
@@ -163,9 +174,14 @@ These are proved, of every call that returns:
   does exist. So the root of x times x is x without its sign, unless it overflows or is refused.
 - **A root's digits are rounded correctly,** in the same way as a number's own, and agree with the
   exact root's if there is one. They only fail for a negative number, or with overflow.
-- **Overflow is reported just if the answer doesn't fit,** unless a division or an exact root was
-  refused first. When `max_places` or `root_max_places` gives a number, that many places fit, and no
-  more do.
+- **An exact distance is never negative, and times itself is exactly the sum of the differences'
+  squares.** It's zero just if the points are equal, and then it's never refused. `:no_exact_root` is
+  never said of a distance that simplifies.
+- **A distance's digits are rounded correctly,** as a root's are, and only fail with overflow.
+- **A distance is the same from either end.** So are its digits, and so is any failure.
+- **Overflow is reported just if the answer doesn't fit,** unless a division, an exact root or an exact
+  distance was refused first. When `max_places` or `root_max_places` gives a number, that many places
+  fit, and no more do.
 - `:division_by_zero` is reported just for a divisor of 0, and `:negative_root` just for the root of
   a negative number.
 
@@ -176,9 +192,9 @@ The proofs stop here:
 - **They don't say that a call ends, or that it doesn't panic.** The three recursions, the loop that
   narrows bounds and the searches for factors are only tested to finish.
 - **They rest on definitions,** since the prover has no real numbers. theory/sums.stet, numbers.stet,
-  order.stet, roundings.stet and squares.stet say in integers what a sum, a product, a sign, a rounding
-  and a square root are. As a check on those, it's proved that √n is above a fraction that isn't
-  negative just if n is above its square.
+  order.stet, roundings.stet, squares.stet and distances.stet say in integers what a sum, a product, a
+  sign, a rounding, a square root and a distance are. As a check on those, it's proved that √n is above
+  a fraction that isn't negative just if n is above its square.
 - They assume the claims of Stet's `big` and standard library, which are proved separately.
 
 These are checked on every call, and a wrong answer would panic: the integer square root that bounds
@@ -191,12 +207,12 @@ These are only tested:
   the right place.
 - **Which divisors fail with `:too_many_roots`,** against a plain count. So it's also only tested that
   `div` and `reciprocal` accept the rest.
-- **Which roots fail with `:too_many_nested_roots` or `:root_too_hard`.** So it's only tested that a
-  number that fits an Int, or a fraction's square, is never too hard.
+- **Which roots and distances fail with `:too_many_nested_roots` or `:root_too_hard`.** So it's only
+  tested that a number that fits an Int, or a fraction's square, is never too hard.
 - **Cost.** With an Int or an i128, a sum of thousands of terms stays within a few megabytes, and so
   does a division of hundreds that overflows.
 
-The tests also compare generated calculations, roots and every rounding with a model that works to
-600 places. They try the ends of the integer types, and numbers that agree to 3,000 digits.
-test/largest.stet runs large sums, divisions, roots and decimals. slow/roots.stet, which the gate
-doesn't run, has the largest roots and times the small ones.
+The tests also compare generated calculations, roots, distances and every rounding with a model that
+works to 600 places. They try the ends of the integer types, and numbers that agree to 3,000 digits.
+test/largest.stet runs large sums, divisions, roots, distances and decimals. slow/roots.stet, which
+the gate doesn't run, has the largest roots and times the small ones.
