@@ -157,40 +157,40 @@ from outside. Otherwise `decimal`, `root_decimal` and `distance_decimal` can run
 ## What's proved, and what's tested
 
 These are proved, of every call that returns:
-- **Equal numbers print the same.** Two numbers are `==` just if they're the same size, and then
-  they print the same expression. No radicand has a square factor, no root comes twice, no
+- **Equal numbers print the same.** Two numbers are `==` exactly when they have the same value, and
+  then they print the same expression. No radicand has a square factor, no root comes twice, no
   coefficient is 0, and the denominator is positive and in lowest terms.
 - **Arithmetic is exact.** That's `whole`, `from_integer`, `fraction`, `sqrt`, `convert`, `neg`,
   `add`, `sub`, `mul`, `div`, `reciprocal` and `sum`.
 - **`terms`, `denominator` and `is_rational` describe the number correctly.**
 - **A value times its reciprocal is exactly one,** and that product never overflows. The reciprocal
   itself can overflow, or be refused for having too many roots.
-- **`compare`, `sign` and `is_zero` are right,** however close the values are, and whether the answer
-  came from bounds or from squaring. So the order never contradicts itself.
-- **`floor`, `ceiling` and `scaled` are rounded correctly,** with each of the seven roundings, and
-  `decimal` is written from that same integer.
+- **`compare`, `sign` and `is_zero` are right,** however close the values are. So the order never
+  contradicts itself.
+- **`floor`, `ceiling` and `scaled` are rounded correctly,** with each of the seven roundings.
+  `decimal` is written from the integer that `scaled` gives.
 - **An exact root is never negative, and times itself is exactly the number given.**
 - **`:no_exact_root` is never said of a number that has one.** A root that overflows or is too hard
-  does exist. So the root of x times x is x without its sign, unless it overflows or is refused.
+  does exist. So the root of x² is x without its sign, unless it overflows, has too many roots or is
+  too hard.
 - **A root's digits are rounded correctly,** in the same way as a number's own, and agree with the
   exact root's if there is one. They only fail for a negative number, or with overflow.
 - **An exact distance is never negative, and times itself is exactly the sum of the differences'
-  squares.** It's zero just if the points are equal, and then it's never refused. `:no_exact_root` is
-  never said of a distance that simplifies.
+  squares.** It's zero exactly when the points are equal, and then it's never refused.
+  `:no_exact_root` is never said of a distance that simplifies.
 - **A distance's digits are rounded correctly,** as a root's are, and only fail with overflow.
 - **A distance is the same from either end.** So are its digits, and so is any failure.
-- **Overflow is reported just if the answer doesn't fit,** unless a division, an exact root or an exact
-  distance was refused first. When `max_places` or `root_max_places` gives a number, that many places
-  fit, and no more do.
-- `:division_by_zero` is reported just for a divisor of 0, and `:negative_root` just for the root of
-  a negative number.
+- **Overflow is reported exactly when the answer doesn't fit,** unless the call was first refused for
+  too many roots or as too hard. When `max_places` or `root_max_places` gives a number, that many
+  places fit, and no more do.
+- **Dividing by 0 gives `:division_by_zero`, and a negative number's root gives `:negative_root`.**
+  Nothing else gives either.
 
 They hold for the four integer types, and for one of your own if it does what `Whole` asks. The rules
 are in proved.stet, and beside each call in surds.stet.
 
 The proofs stop here:
-- **They don't say that a call ends, or that it doesn't panic.** The three recursions, the loop that
-  narrows bounds and the searches for factors are only tested to finish.
+- **They don't say that a call ends, how long it takes, or that it doesn't panic.** That's only tested.
 - **They rest on definitions,** since the prover has no real numbers. theory/sums.stet, numbers.stet,
   order.stet, roundings.stet, squares.stet and distances.stet say in integers what a sum, a product, a
   sign, a rounding, a square root and a distance are. As a check on those, it's proved that √n is above
@@ -209,8 +209,10 @@ These are only tested:
   `div` and `reciprocal` accept the rest.
 - **Which roots and distances fail with `:too_many_nested_roots` or `:root_too_hard`.** So it's only
   tested that a number that fits an Int, or a fraction's square, is never too hard.
-- **Cost.** With an Int or an i128, a sum of thousands of terms stays within a few megabytes, and so
-  does a division of hundreds that overflows.
+- **Cost.** With an Int or an i128, a sum of thousands of terms stays within a few megabytes. So does
+  dividing hundreds of terms by a sum of 8 or 9 roots, where the answer overflows. But a small integer
+  type doesn't limit the work: a divisor of 100 terms can take hundreds of megabytes to overflow, and a
+  sum of a million fractions can take minutes.
 
 The tests also compare generated calculations, roots, distances and every rounding with a model that
 works to 600 places. They try the ends of the integer types, and numbers that agree to 3,000 digits.
