@@ -29,3 +29,103 @@ test "a type with no largest value has over 100 places" {
   expect at_once(() => Surd<Natural>.whole(2).root_decimal(101)) == root_two
   expect at_once(() => from.distance_decimal(to, 101)) == root_two
 }
+
+// This holds the integers from `low` to `high`, where none means no limit. It only says that it's
+// bounded.
+type Ranged<Ends: Limited> { value: Integer }
+
+trait Limited: Owned + Copy {
+  const low: Integer?
+  const high: Integer?
+}
+
+fn is_within<Ends: Limited>(n: Integer) -> Bool {
+  n.compare(Ends.low else n) >= 0 and n.compare(Ends.high else n) <= 0
+}
+
+Ranged<Ends: Limited> is Whole {
+  is_bounded = true
+  fn to_big(self) -> Integer { @value }
+  fn from_big(n: Integer) -> Ranged<Ends>? {
+    if is_within<Ends>(n) { Ranged { value: n } } else { none }
+  }
+}
+
+type FromMinus100 {}
+type UpTo100 {}
+type Lopsided {}
+
+FromMinus100 is Limited {
+  low = Integer.from_int(-100)
+  high = none
+}
+
+UpTo100 is Limited {
+  low = none
+  high = Integer.from_int(100)
+}
+
+Lopsided is Limited {
+  low = Integer.from_int(-10).pow(151)
+  high = Integer.from_int(10).pow(1700)
+}
+
+type Small = Int where -9 <= it <= 9
+type Radicand = Int where 0 <= it <= 12
+
+// Stands for (whole + times·√radicand)/7.
+data Sample { whole: Small, times: Small, radicand: Radicand }
+
+fn Sample.number<T: Whole>(self) -> Surd<T> {
+  sum = Surd<Integer>.sqrt(@radicand).mul(Surd.whole(@times)).add(Surd.whole(@whole))
+  sum.div(Surd.whole(7)).convert<T>()
+}
+
+type Call = own | root | distance
+
+fn digits<T: Whole>(call: Call, x: Surd<T>, places: Size, rounding: Round) -> Text {
+  (zero, one) = (Surd<T>.whole(0), Surd<T>.whole(1))
+  match call {
+    :own => x.decimal(places, rounding)
+    :root => x.root_decimal(places, rounding)
+    :distance => Point { x, y: one }.distance_decimal(Point { x: zero, y: zero }, places, rounding)
+  }
+}
+
+fn has_the_digits_that_fit<Ends: Limited>(
+  call: Call,
+  sample: Sample,
+  places: Size,
+  rounding: Round,
+) {
+  found = at_once(() => digits(call, sample.number<Ranged<Ends>>(), places, rounding)) catch e {
+    "{e}"
+  }
+
+  truth = digits(call, sample.number<Integer>(), places, rounding) catch e { "{e}" }
+  overflows =
+    Integer.parse_decimal(truth.replace(".", "")) is some(scaled) and not is_within<Ends>(scaled)
+
+  expect found == if overflows { "{Problem.overflow}" } else { truth }
+}
+
+test "digits come at once, and just if they fit, whichever sides a type is limited on" (
+  call: Call,
+  sample: Sample,
+  rounding: Round,
+) {
+  for places in [0, 2, 3, 100, 101, 151, 152, 1650, 1701] {
+    has_the_digits_that_fit<FromMinus100>(call, sample, places, rounding)
+    has_the_digits_that_fit<UpTo100>(call, sample, places, rounding)
+    has_the_digits_that_fit<Lopsided>(call, sample, places, rounding)
+  }
+}
+
+test "an absurd number of places overflows at once on a side that's limited" {
+  below = Surd<Ranged<FromMinus100>>.whole(1).sub(Surd.sqrt(2))
+  expect at_once(() => below.decimal(each(3, 1_000_000_000))) fails :overflow
+  expect at_once(
+    () => digits(each(Call.all), Surd<Ranged<UpTo100>>.sqrt(2), 1 << 50, :down)
+  ) fails :overflow
+  expect at_once(() => Surd<Ranged<Lopsided>>.sqrt(2).decimal(1 << 50)) fails :overflow
+}
