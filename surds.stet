@@ -744,9 +744,14 @@ fn checked_digits<T: Whole>(value: Quotient, places: Size, rounding: Round, of: 
     fails Problem {
   proved require of is :itself or value.value().sign() >= 0
 
-  // This saves working out a huge number of digits only to refuse them.
-  if places > 100 and most_places<T>(value, rounding, of) is some(most) and places > most {
-    fail :overflow
+  // To save working out a huge number of digits only to refuse them, an eighth as many are tried
+  // first, and an eighth of those before that. It's no use looking for the most that fit, since
+  // there may be no end to them.
+  var share = 1
+  while T.is_bounded and places / share > 100 { share *= 8 }
+  while share > 1 {
+    if not has_room<T>(value, places / share, rounding, of) { fail :overflow }
+    share /= 8
   }
 
   fitting_digits<T>(value, places, rounding, of) else fail :overflow
