@@ -28,6 +28,8 @@ None.
   no exceptions, even for `x.div(x)` or for 0 divided by x.
 - A division's terms aren't limited, however long it takes.
 - Zero's places aren't limited, and nor are those of its root.
+- A number's places are limited by the end of the type that's on its own side of 0, even while its
+  digits are all zeros. So -1/1000 has 2 places in a type that starts at 0.
 - An exact root's failures come in this order: a negative number, too many roots, no such root, too
   hard, and overflow. So a number that has no exact root is told so, however large it is.
 - A root's digits are only refused for a negative number, or else for overflow.

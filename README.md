@@ -103,6 +103,32 @@ in an i128.
 The working is done in integers of any size, so a call reports overflow only if its answer doesn't
 fit. With `big.Integer` nothing overflows, and it's up to you to limit input from outside.
 
+If your own type is limited on one side only, say so with `has_largest = false` or
+`has_smallest = false`. Both are the same as `is_bounded` unless you set them.
+
+```stet
+import big { Integer }
+import local/surds { Surd, Whole }
+
+// This holds the integers from -100 upward.
+type Balance { value: Integer }
+
+Balance is Whole {
+  is_bounded = true
+  has_largest = false
+  fn to_big(self) -> Integer { @value }
+  fn from_big(n: Integer) -> Balance? {
+    if n.add_int(100).negative { none } else { Balance { value: n } }
+  }
+}
+
+expect Surd<Balance>.sqrt(2).max_places() is none
+expect Surd<Balance>.whole(1).sub(Surd.sqrt(2)).max_places() == 2  // It's -0.41…
+```
+
+Only `max_places` and `root_max_places` need to be told. The package can't tell a side with no limit
+from one with a very large limit, so if you leave that line out, they search that side forever.
+
 ## What it costs
 
 A sign is read from rough integer bounds if it can be, and otherwise settled by repeated squaring.

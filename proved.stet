@@ -180,6 +180,8 @@ pub proof fn each_type_has_its_own_range(n: Integer) {
   claim (i128.from_big(n) is not none) == (-(1 << 127) <= n.value() < 1 << 127)
   claim Integer.from_big(n) == n
   claim i32.is_bounded and Int.is_bounded and i128.is_bounded and not Integer.is_bounded
+  claim i32.has_largest and Int.has_largest and i128.has_largest and not Integer.has_largest
+  claim i32.has_smallest and Int.has_smallest and i128.has_smallest and not Integer.has_smallest
 }
 
 pub proof fn each_type_is_proper() {

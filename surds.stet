@@ -36,6 +36,11 @@ pub trait Whole: Owned + Copy {
   // This is false if the type can hold every integer.
   const is_bounded: Bool
 
+  // A type that's limited on one side only sets the other side's to false. No search could tell
+  // that from a very large limit, so `max_places` would look for one forever.
+  const has_largest: Bool = Self.is_bounded
+  const has_smallest: Bool = Self.is_bounded
+
   to_big(self) -> Integer uses nothing
 
   // Returns none if n is out of the type's range, which has no gaps and includes 0 and 1.
@@ -158,6 +163,12 @@ spec fn no_digits_fit_from<T: Whole>(
   }
 }
 
+// Whether more and more places of a number, or of its root, are headed for an end of T's range.
+spec fn has_most_places<T: Whole>(number: Number) -> Bool {
+  not number.equals(Number.whole(0))
+    and if number.sign() < 0 { T.has_smallest } else { T.has_largest }
+}
+
 // Every answer comes through here.
 fn Surd.checked(take value: Quotient) -> Surd<T> fails Problem {
   claim if succeeds { result.value == value } else { fails :overflow }
@@ -184,7 +195,7 @@ fn share_a_denominator<T: Whole>(items: [Quotient]) -> Bool {
     every whole: Number { not (are_parts(items, whole) and fits<T>(whole)) }
   }
 
-  if not T.is_bounded { return true }
+  if not T.has_largest { return true }
   var common = Integer.from_int(1)
   for item in items {
     // Any number that has these parts has a denominator of at least `common`.
@@ -553,13 +564,11 @@ pub fn Surd.decimal(self, places: Size, rounding: Round = :down) -> Text fails P
 }
 
 // Returns the most places that `scaled` and `decimal` can give. That's none if there's no limit,
-// because the number is 0 or T has no bounds. It fails if even the whole part doesn't fit.
+// because the number is 0 or T has no end on the number's side of 0. It fails if even the whole
+// part doesn't fit.
 pub fn Surd.max_places(self, rounding: Round = :down) -> Size? fails Problem {
   claim if fails { fails :overflow }
-  claim if succeeds {
-    (result is none) == (@number().equals(Number.whole(0)) or not T.is_bounded)
-  }
-
+  claim if succeeds { (result is not none) == has_most_places<T>(@number()) }
   claim if is_proper<T>() and fails { no_digits_fit_from<T>(@number(), 0, rounding, :itself) }
   claim if is_proper<T>() and succeeds and result is some(most) {
     digits_fit<T>(@number(), most, rounding, :itself)
@@ -638,10 +647,7 @@ pub fn Surd.root_decimal(self, places: Size, rounding: Round = :down) -> Text fa
 pub fn Surd.root_max_places(self, rounding: Round = :down) -> Size? fails Problem {
   claim (fails :negative_root) == (@number().sign() < 0)
   claim if fails { fails :negative_root or fails :overflow }
-  claim if succeeds {
-    (result is none) == (@number().equals(Number.whole(0)) or not T.is_bounded)
-  }
-
+  claim if succeeds { (result is not none) == has_most_places<T>(@number()) }
   claim if is_proper<T>() and fails :overflow {
     no_digits_fit_from<T>(@number(), 0, rounding, :root)
   }
@@ -760,10 +766,7 @@ fn checked_digits<T: Whole>(value: Quotient, places: Size, rounding: Round, of: 
 fn most_places<T: Whole>(value: Quotient, rounding: Round, of: Subject) -> Size? fails Problem {
   proved require of is :itself or value.value().sign() >= 0
   claim if fails { fails :overflow }
-  claim if succeeds {
-    (result is none) == (value.value().equals(Number.whole(0)) or not T.is_bounded)
-  }
-
+  claim if succeeds { (result is not none) == has_most_places<T>(value.value()) }
   claim if is_proper<T>() and fails { no_digits_fit_from<T>(value.value(), 0, rounding, of) }
   claim if is_proper<T>() and succeeds and result is some(most) {
     digits_fit<T>(value.value(), most, rounding, of)
@@ -771,7 +774,13 @@ fn most_places<T: Whole>(value: Quotient, rounding: Round, of: Subject) -> Size?
   }
 
   proof forms.is_zero_only_without_terms(value)
-  if value.numerator.is_zero() or not T.is_bounded { return none }
+  is_limited = if T.has_smallest != T.has_largest and signs.sign(value.numerator) < 0 {
+    T.has_smallest
+  } else {
+    T.has_largest
+  }
+
+  if value.numerator.is_zero() or not is_limited { return none }
   if not has_room<T>(value, 0, rounding, of) { fail :overflow }
 
   var most = 0, too_many = 1

@@ -129,3 +129,58 @@ test "an absurd number of places overflows at once on a side that's limited" {
   ) fails :overflow
   expect at_once(() => Surd<Ranged<Lopsided>>.sqrt(2).decimal(1 << 50)) fails :overflow
 }
+
+// This is like Ranged, but says which sides it's limited on.
+type Described<Ends: Limited> { value: Integer }
+
+Described<Ends: Limited> is Whole {
+  is_bounded = true
+  has_smallest = Ends.low is not none
+  has_largest = Ends.high is not none
+  fn to_big(self) -> Integer { @value }
+  fn from_big(n: Integer) -> Described<Ends>? {
+    if is_within<Ends>(n) { Described { value: n } } else { none }
+  }
+}
+
+type FromZero {}
+
+FromZero is Limited {
+  low = Integer.from_int(0)
+  high = none
+}
+
+test "there's no most places on a side that has no limit" {
+  root = Surd<Described<FromZero>>.sqrt(2)
+  expect at_once(() => root.max_places()) is none and at_once(() => root.root_max_places()) is none
+  expect root.decimal(101) == root_two
+  expect at_once(() => Surd<Described<FromMinus100>>.sqrt(2).max_places()) is none
+  expect at_once(() => Surd<Described<UpTo100>>.sqrt(2).neg().max_places()) is none
+}
+
+test "a number on the limited side has a most places, and overflows beyond it" {
+  below = Surd<Described<FromMinus100>>.whole(1).sub(Surd.sqrt(2))
+  expect below.max_places() == 2 and below.decimal(2) == "-0.41"
+  expect at_once(() => below.decimal(each(3, 1_000_000_000))) fails :overflow
+  expect Surd<Described<UpTo100>>.sqrt(2).root_max_places() == 1
+  expect Surd<Described<FromMinus100>>.sqrt(2).mul(Surd.whole(-99)).max_places() fails :overflow
+}
+
+fn has_its_most_places<Ends: Limited>(sample: Sample, rounding: Round) {
+  x = sample.number<Described<Ends>>()
+  if at_once(() => x.max_places(rounding)) is some(most) {
+    expect x.decimal(most, rounding) succeeds
+    expect x.decimal(most + 1, rounding) fails :overflow
+  } else {
+    expect x.decimal(2000, rounding) succeeds
+  }
+}
+
+test "the most places fit and no more do, or else there's room for thousands" (
+  sample: Sample,
+  rounding: Round,
+) {
+  has_its_most_places<FromMinus100>(sample, rounding)
+  has_its_most_places<UpTo100>(sample, rounding)
+  has_its_most_places<Lopsided>(sample, rounding)
+}
