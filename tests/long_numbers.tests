@@ -30,3 +30,67 @@ test "thousands of steps with small fractions are quick" {
   expect within(100ms, () => after(5000, Exact.whole(0), (x, n) => x.add(Surd.fraction(1, n))))
     == "9.09450885298443696726"
 }
+
+fn power(base: Int, exponent: Size) -> Exact {
+  Surd.from_integer(Integer.from_int(base).pow(exponent))
+}
+
+type Shape = whole | fraction | one_over | multiple_of_roots | with_roots_added | long_coefficients
+
+// Each has about 20,000 digits, and many small factors that a short fraction can cancel.
+fn long_number(shape: Shape) -> Exact {
+  (top, bottom) = (power(21, 15_000), power(110, 10_000))
+  roots = Exact.sqrt(2).add(Surd.sqrt(12))
+  match shape {
+    :whole => top
+    :fraction => top.div(bottom)
+    :one_over => bottom.reciprocal()
+    :multiple_of_roots => top.div(bottom).mul(roots)
+    :with_roots_added => top.div(bottom).add(roots)
+    :long_coefficients => top.add(power(39, 12_000).mul(roots)).div(bottom)
+  }
+}
+
+type Operation = add | sum | sub | mul | div
+
+fn apply(left: Exact, operation: Operation, right: Exact) -> Exact {
+  match operation {
+    :add => left.add(right)
+    :sum => Surd.sum([left, right])
+    :sub => left.sub(right)
+    :mul => left.mul(right)
+    :div => left.div(right)
+  }
+}
+
+table opposite(operation: Operation) -> Operation {
+  :add or :sum => :sub
+  :sub         => :add
+  :mul         => :div
+  :div         => :mul
+}
+
+type Positive = Int where it >= 1
+
+test "a long number and a short fraction combine at once, in either order" (
+  shape: Shape,
+  numerator: Positive,
+  denominator: Positive,
+  is_negative: Bool,
+) {
+  long = long_number(shape)
+  short = Exact.fraction(if is_negative { -numerator } else { numerator }, denominator)
+  for operation in Operation.all {
+    answer = within(1ms, () => apply(long, operation, short))
+    expect within(1ms, () => apply(answer, opposite(operation), short)) == long
+
+    // Clearing unrelated long coefficients from a divisor takes more than this.
+    if operation is :div and shape is :with_roots_added | :long_coefficients { continue }
+    swapped = within(1ms, () => apply(short, operation, long))
+    expect swapped == match operation {
+      :add | :sum | :mul => answer
+      :sub => answer.neg()
+      :div => answer.reciprocal()
+    }
+  }
+}
