@@ -479,8 +479,9 @@ pub fn Surd.sum(values: [Surd<T>]) -> Surd<T> fails Problem {
   var items = values.map(each => each.value)
   prove quotients.values_of(items) == values.map(each => each.number())
 
-  // Over a long common denominator, every term is long too. So first see whether it cancels.
-  if not share_a_denominator<Int>(items) {
+  // Over a long common denominator, every term is long too. So first see whether it cancels,
+  // unless there's only one addition to do.
+  if items.size > 2 and not share_a_denominator<Int>(items) {
     items = like_terms.gather(items)
     if not share_a_denominator<T>(items) { fail :overflow }
   }

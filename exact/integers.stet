@@ -8,6 +8,7 @@ pub const one = Nat.from_u64(1)
 pub fn without_factor(n: Nat, factor: Nat) -> Nat {
   claim factor.value() > 0 and result.value() * factor.value() == n.value()
 
+  if factor == one { return n }
   division = n.div_rem(factor) else panic("a factor is never 0")
   if not division.remainder.is_zero() { panic("a factor leaves no remainder") }
   division.quotient

@@ -63,7 +63,9 @@ fn group(items: [Quotient]) -> Groups {
     for j, term in item.numerator.terms {
       invariant are_groups_of(groups, before.plus(first_terms(item, j)))
 
-      piece = Quotient(RootSum.of(term), item.denominator)
+      // A term that's alone is in lowest terms already.
+      is_alone = item.numerator.terms.size == 1
+      piece = if is_alone { item } else { Quotient(RootSum.of(term), copy item.denominator) }
       spec (done, old_groups, added) = (before.plus(first_terms(item, j)), groups, piece)
       groups.get_or_insert(term.radicand, []).push(piece)
       proof {

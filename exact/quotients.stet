@@ -3,15 +3,17 @@
 part proofs/quotients
 
 import big { Integer, Nat }
-import ../theory/divisibility { divides }
+import ../theory/divisibility { divides, greatest_common }
 import ../theory/laws
 import ../theory/numbers { Number, total }
 import ../theory/products
 import ../theory/sign_laws
-import ../theory/sums { multiple, product, same }
+import ../theory/sums { Radicand, multiple, product, same }
+import ./common_factors { gcd }
 import ./conjugates
+import ./forms
 import ./integers { one, without_factor }
-import ./root_sums { Factor, RootSum, Term, divides_all, is_multiple }
+import ./root_sums { Factor, RootSum, Term, coefficient_of, divides_all, is_multiple }
 
 // Always in lowest terms, so each number has just one form. Zero is 0/1.
 pub type Quotient { pub readonly numerator: RootSum, pub readonly denominator: Nat }
@@ -20,6 +22,13 @@ pub type Quotient { pub readonly numerator: RootSum, pub readonly denominator: N
 
 pub spec fn is_in_lowest_terms(terms: [Term], denominator: Int) -> Bool {
   every k in 2..=denominator { not (divides(k, denominator) and divides_all(k, terms)) }
+}
+
+// Whether n is a multiple of each factor that the denominator shares with all the coefficients.
+spec fn has_all_common(n: Int, terms: [Term], denominator: Int) -> Bool {
+  every k: Factor {
+    if divides(k.value, denominator) and divides_all(k.value, terms) { divides(k.value, n) }
+  }
 }
 
 // The number, as claims see it.
@@ -32,6 +41,15 @@ pub fn Quotient.new(take numerator: RootSum, take denominator: Nat) -> Quotient 
   claim result.value().equals(Number { sum: numerator.value(), denominator: denominator.value() })
 
   common = numerator.common_factor(denominator)
+  Quotient.reduced(numerator, denominator, common)
+}
+
+// Divides out the greatest factor that the denominator shares with all the coefficients.
+fn Quotient.reduced(take numerator: RootSum, take denominator: Nat, common: Nat) -> Quotient {
+  proved require denominator.value() > 0
+    and has_all_common(common.value(), numerator.terms, denominator.value())
+  claim result.value().equals(Number { sum: numerator.value(), denominator: denominator.value() })
+
   if common == one { return Quotient { numerator, denominator } }
 
   (top, bottom) = (numerator.without_factor(common), without_factor(denominator, common))
@@ -81,7 +99,15 @@ pub fn Quotient.add(self, other: Quotient) -> Quotient {
   claim result.value().equals(@value().plus(other.value()))
 
   numerator = @numerator.times(other.denominator).add(other.numerator.times(@denominator))
-  Quotient(numerator, @denominator.mul(other.denominator))
+  denominator = @denominator.mul(other.denominator)
+  if denominator.limbs.size == 1 { return Quotient(numerator, denominator) }
+
+  // Searching two long numbers for a common factor takes the square of their length. But all that
+  // can cancel is in the square of what the denominators share, which is short if either one is.
+  shared = gcd(@denominator, other.denominator)
+  common = numerator.common_factor(shared.mul(shared))
+  proof sum_only_cancels_shared(self, other, numerator)
+  Quotient.reduced(numerator, denominator, common)
 }
 
 pub fn Quotient.sub(self, other: Quotient) -> Quotient {
@@ -134,7 +160,50 @@ fn add_pairs(items: [Quotient]) -> List<Quotient> {
 pub fn Quotient.mul(self, other: Quotient) -> Quotient {
   claim result.value().equals(@value().times(other.value()))
 
+  if other.is_fraction() { return @times_fraction(other) }
+  if @is_fraction() {
+    answer = other.times_fraction(self)
+    proof laws.factors_trade_places(answer.value(), other.value(), @value())
+    return answer
+  }
+
   Quotient(@numerator.mul(other.numerator), @denominator.mul(other.denominator))
+}
+
+// Whether it has no roots, and isn't 0.
+fn Quotient.is_fraction(self) -> Bool { @numerator.terms is [only] and only.radicand == one }
+
+// Each numerator can only cancel with the other's denominator. So as in `add`, a short fraction
+// never has two long numbers searched for a common factor.
+fn Quotient.times_fraction(self, fraction: Quotient) -> Quotient {
+  proved require fraction.is_fraction()
+  claim result.value().equals(@value().times(fraction.value()))
+
+  n = fraction.numerator.terms[0].coefficient
+  prove fraction.value() == Number.fraction(n.value(), fraction.denominator.value())
+  (down, across) = (@numerator.common_factor(fraction.denominator), gcd(n.magnitude, @denominator))
+  (top, factor) = (@numerator.without_factor(down), without_factor(n.magnitude, across))
+  (left, right) = (without_factor(@denominator, across), without_factor(fraction.denominator, down))
+  numerator = if n.negative { top.neg().times(factor) } else { top.times(factor) }
+  proof {
+    nothing_else_is_common(@numerator, fraction.denominator, down, top, right)
+    nothing_else_cancels(self, fraction, top, factor, left, right, numerator, down.value())
+  }
+
+  answer = Quotient { numerator, denominator: left.mul(right) }
+  proof laws.cancels_across(
+    @value(),
+    n.value(),
+    fraction.denominator.value(),
+    top.value(),
+    factor.value() * n.sign(),
+    left.value(),
+    right.value(),
+    down.value(),
+    across.value(),
+    answer.value(),
+  )
+  answer
 }
 
 // Clears the roots from the denominator of 1/self. Each independent root can double both the number
@@ -147,7 +216,12 @@ pub fn Quotient.reciprocal(self) -> Quotient {
   common = @numerator.common_factor(Nat.zero())
   spec factor = common.value()
   sum = @numerator.without_factor(common)
-  scale = Quotient.fraction(@denominator.to_integer(), common.to_integer())
+  proof factor_is_not_in_denominator(self, factor)
+  scale = Quotient {
+    numerator: RootSum.of(Term.whole(@denominator.to_integer())),
+    denominator: common,
+  }
+
   proof scale_leaves_sum(self, factor, sum, scale.value())
 
   // With no roots left, the sum is 1 or -1, which is its own reciprocal.
@@ -159,17 +233,28 @@ pub fn Quotient.reciprocal(self) -> Quotient {
     return answer
   }
 
-  // self · partial is `simpler`, so self · partial · rest is 1.
+  // sum · conjugate is `simpler`, so sum · conjugate · rest is 1.
   simpler = Quotient.of(halves.difference_of_squares())
   conjugate = Quotient.of(halves.conjugate())
-  partial = scale.mul(conjugate)
 
   // allow(may-not-terminate): `simpler` has fewer independent roots than `sum`.
   rest = simpler.reciprocal()
-  answer = partial.mul(rest)
+
+  // The scale goes in last, where it only has to be canceled with a denominator.
+  of_sum = conjugate.mul(rest)
+  answer = scale.mul(of_sum)
   proof {
-    partial_gives_simpler(self, sum, scale, halves, conjugate, partial, simpler)
-    rest_gives_one(self, partial, simpler, rest, answer)
+    (whole, unit) = (Number.of(sum.value()), Number.whole(1))
+    conjugate_gives_simpler(sum, halves, conjugate, simpler)
+    laws.one_more_factor(
+      whole,
+      conjugate.value(),
+      simpler.value(),
+      rest.value(),
+      of_sum.value(),
+      unit,
+    )
+    laws.one_more_factor(@value(), scale.value(), whole, of_sum.value(), answer.value(), unit)
   }
 
   answer

@@ -187,7 +187,7 @@ pub fn RootSum.common_factor(self, n: Nat) -> Nat {
       == (divides(k.value, n.value()) and divides_all(k.value, @terms))
   }
 
-  var common = n
+  var common = copy n
   for at, term in @terms {
     invariant every k: Factor {
       divides(k.value, common.value())

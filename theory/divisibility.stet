@@ -278,6 +278,25 @@ pub proof fn divides_other_factor(a: Int, b: Int, c: Int) {
   }
 }
 
+// What b doesn't have of a, c has to.
+pub proof fn rest_divides_other_factor(a: Int, b: Int, c: Int) {
+  require b >= 0, c >= 0, divides(a, b * c)
+  claim divides(a / greatest_common(a, b), c)
+
+  common = greatest_common(a, b)
+  cofactors(a, b)
+  prove (a / common) * (b * c / a) == (b / common) * c
+  divides_other_factor(a / common, b / common, c)
+}
+
+pub proof fn divides_common_multiple(factor: Int, times: Int, a: Int, b: Int) {
+  require times >= 1, a >= 0, b >= 0, divides(factor, times * a), divides(factor, times * b)
+  claim divides(factor, times * greatest_common(a, b))
+
+  common_scales(a, b, times)
+  common_factor(factor, times * a, times * b)
+}
+
 // Returns the largest number, up to `limit`, whose square divides n.
 pub spec fn largest_square(n: Int, limit: Int) -> Int {
   require limit >= 1

@@ -23,6 +23,14 @@ pub proof fn times_commutes(a: Number, b: Number) {
   products.product_commutes(a.sum, b.sum)
 }
 
+pub proof fn factors_trade_places(both: Number, a: Number, b: Number) {
+  require both.equals(a.times(b))
+  claim both.equals(b.times(a))
+
+  times_commutes(a, b)
+  equals_is_transitive(both, a.times(b), b.times(a))
+}
+
 pub proof fn times_associates(a: Number, b: Number, c: Number) {
   claim a.times(b).times(c) == a.times(b.times(c))
 
@@ -35,6 +43,36 @@ pub proof fn times_fraction(a: Number, numerator: Int, denominator: Int) {
 
   products.product_commutes(a.sum, Number.fraction(numerator, denominator).sum)
   products.product_with_whole(numerator, a.sum)
+}
+
+// In x · n/d, each numerator can be canceled with the other's denominator first.
+pub proof fn cancels_across(
+  x: Number,
+  n: Int,
+  d: Int,
+  top: [Root],
+  factor: Int,
+  left: Int,
+  right: Int,
+  down: Int,
+  across: Int,
+  answer: Number,
+) {
+  require d >= 1, same(x.sum, multiple(top, down)), d == right * down
+  require n == factor * across, x.denominator == left * across
+  require same(answer.sum, multiple(top, factor)), answer.denominator == left * right
+  claim answer.equals(x.times(Number.fraction(n, d)))
+
+  exact = x.times(Number.fraction(n, d))
+  times_fraction(x, n, d)
+  prove every r: Radicand {
+    coefficient(answer.sum, r.value) * exact.denominator
+      == coefficient(exact.sum, r.value) * answer.denominator
+  } by {
+    a = coefficient(top, r.value)
+    prove coefficient(answer.sum, r.value) == a * factor
+    prove coefficient(exact.sum, r.value) == a * down * factor * across
+  }
 }
 
 // Multiplying equal numbers by the same number, from either side, gives equal numbers.

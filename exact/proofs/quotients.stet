@@ -12,11 +12,7 @@ proof fn nothing_else_is_common(
 ) {
   require common.value() >= 1, bottom.value() * common.value() == denominator.value()
   require is_multiple(numerator.terms, top.terms, common.value())
-  require every k: Factor {
-    if divides(k.value, denominator.value()) and divides_all(k.value, numerator.terms) {
-      divides(k.value, common.value())
-    }
-  }
+  require has_all_common(common.value(), numerator.terms, denominator.value())
 
   claim is_in_lowest_terms(top.terms, bottom.value())
 
@@ -31,6 +27,191 @@ proof fn nothing_else_is_common(
     }
 
     prove divides(larger.value, common.value())
+  }
+}
+
+// A quotient's coefficients and denominator share nothing. So what divides n times each of them
+// divides n.
+proof fn divides_multiplier(k: Int, n: Int, value: Quotient) {
+  require n >= 1, divides(k, n * value.denominator.value())
+  require every term in value.numerator.terms { divides(k, n * term.coefficient.magnitude.value()) }
+  claim divides(k, n)
+
+  extra = k / greatest_common(k, n)
+  divisibility.cofactors(k, n)
+  divisibility.rest_divides_other_factor(k, n, value.denominator.value())
+  prove every term in value.numerator.terms {
+    divides(extra, term.coefficient.magnitude.value())
+  } by {
+    divisibility.rest_divides_other_factor(k, n, term.coefficient.magnitude.value())
+  }
+
+  prove divides_all(extra, value.numerator.terms) and extra == 1
+}
+
+proof fn divides_each_coefficient(k: Int, terms: [Term], radicand: Int) {
+  require k >= 1, divides_all(k, terms)
+  decreases terms.size
+  claim divides(k, coefficient_of(terms, radicand))
+
+  if terms.last() is some(last) {
+    rest = terms[..terms.size - 1]
+    divides_each_coefficient(k, rest, radicand)
+    size = last.coefficient.magnitude.value()
+    divisibility.divides_combination(
+      k,
+      coefficient_of(rest, radicand),
+      size,
+      1,
+      last.coefficient.sign(),
+    )
+  }
+}
+
+// Whether this is the numerator of x + y, over the product of their denominators.
+spec fn is_numerator_of_sum(numerator: RootSum, x: Quotient, y: Quotient) -> Bool {
+  every r: Radicand {
+    coefficient_of(numerator.terms, r.value)
+      == coefficient_of(x.numerator.terms, r.value) * y.denominator.value()
+        + coefficient_of(y.numerator.terms, r.value) * x.denominator.value()
+  }
+}
+
+proof fn sum_only_cancels_shared(x: Quotient, y: Quotient, numerator: RootSum) {
+  spec (b, d) = (x.denominator.value(), y.denominator.value())
+  spec shared = greatest_common(b, d)
+
+  require is_numerator_of_sum(numerator, x, y)
+
+  claim has_all_common(shared * shared, numerator.terms, b * d)
+
+  prove every k: Factor {
+    if divides(k.value, b * d) and divides_all(k.value, numerator.terms) {
+      divides(k.value, shared * shared)
+    }
+  } by {
+    if divides(k.value, b * d) and divides_all(k.value, numerator.terms) {
+      sum_only_cancels_square(x, y, numerator, k.value)
+      sum_only_cancels_square(y, x, numerator, k.value)
+      divisibility.divides_common_multiple(k.value, b, b, d)
+      divisibility.divides_common_multiple(k.value, d, b, d)
+      divisibility.divides_common_multiple(k.value, shared, b, d)
+    }
+  }
+}
+
+// In a/b + c/d, what divides both a·d + c·b and b·d also divides a·d², and so d².
+proof fn sum_only_cancels_square(x: Quotient, y: Quotient, numerator: RootSum, k: Int) {
+  spec (b, d) = (x.denominator.value(), y.denominator.value())
+
+  require is_numerator_of_sum(numerator, x, y), divides(k, b * d), divides_all(k, numerator.terms)
+
+  claim divides(k, d * d)
+
+  terms = x.numerator.terms
+  prove every i in 0..terms.size { divides(k, d * d * terms[i].coefficient.magnitude.value()) } by {
+    r = Radicand { value: terms[i].radicand.value() }
+    forms.coefficient_at(terms, i)
+    divides_each_coefficient(k, numerator.terms, r.value)
+    (both, c) =
+      (coefficient_of(numerator.terms, r.value), coefficient_of(y.numerator.terms, r.value))
+    prove both == terms[i].coefficient.value() * d + c * b
+    side = terms[i].coefficient.sign()
+    prove d * d * terms[i].coefficient.magnitude.value()
+      == (side * d) * both + (-side * c) * (b * d)
+    divisibility.divides_combination(k, both, b * d, side * d, -side * c)
+  }
+
+  divisibility.divides_combination(k, b * d, 0, d, 0)
+  divides_multiplier(k, d * d, x)
+}
+
+// x · fraction is top · factor / (left · right), once each numerator is canceled with the other's
+// denominator.
+proof fn nothing_else_cancels(
+  x: Quotient,
+  fraction: Quotient,
+  top: RootSum,
+  factor: Nat,
+  left: Nat,
+  right: Nat,
+  scaled: RootSum,
+  down: Int,
+) {
+  require fraction.numerator.terms.size == 1
+
+  spec (n, b, d) = (
+    fraction.numerator.terms[0].coefficient.magnitude.value(),
+    x.denominator.value(),
+    fraction.denominator.value(),
+  )
+  spec across = greatest_common(n, b)
+
+  require down >= 1,
+    factor.value() * across == n,
+    left.value() * across == b,
+    right.value() * down == d
+  require is_multiple(x.numerator.terms, top.terms, down), scaled.terms.size == top.terms.size
+  require every i in 0..top.terms.size {
+    scaled.terms[i].coefficient.magnitude.value()
+      == top.terms[i].coefficient.magnitude.value() * factor.value()
+  }
+
+  require is_in_lowest_terms(top.terms, right.value())
+
+  claim is_in_lowest_terms(scaled.terms, left.value() * right.value())
+
+  (m, p, q) = (factor.value(), left.value(), right.value())
+  divisibility.cofactors(n, b)
+  prove m >= 1 and p >= 1 and q >= 1 and greatest_common(m, p) == 1
+  prove every k in 2..=p * q { not (divides(k, p * q) and divides_all(k, scaled.terms)) } by {
+    if divides(k, p * q) and divides_all(k, scaled.terms) {
+      prove every i in 0..top.terms.size {
+        divides(k, top.terms[i].coefficient.magnitude.value() * m)
+      } by {
+        prove scaled.terms[i].coefficient.magnitude.value()
+          == top.terms[i].coefficient.magnitude.value() * m
+      }
+
+      // Since x is in lowest terms, k divides `right`.
+      prove every i in 0..top.terms.size {
+        divides(k, q * m * x.numerator.terms[i].coefficient.magnitude.value())
+      } by {
+        prove x.numerator.terms[i].coefficient.magnitude.value()
+          == top.terms[i].coefficient.magnitude.value() * down
+        divisibility.divides_combination(
+          k,
+          top.terms[i].coefficient.magnitude.value() * m,
+          0,
+          q * down,
+          0,
+        )
+      }
+
+      divisibility.divides_combination(k, p * q, 0, m * across, 0)
+      divides_multiplier(k, q * m, x)
+      divisibility.divides_common_multiple(k, q, m, p)
+      prove divides(k, q)
+
+      // Since the fraction is too, k divides all of `top`.
+      prove every i in 0..top.terms.size {
+        divides(k, top.terms[i].coefficient.magnitude.value())
+      } by {
+        a = top.terms[i].coefficient.magnitude.value()
+        divisibility.divides_combination(k, a * m, 0, across, 0)
+        divisibility.divides_combination(k, q, 0, a * down, 0)
+        divides_multiplier(k, a, fraction)
+      }
+
+      prove divides_all(k, top.terms) and k <= q
+    }
+  }
+}
+
+proof fn factor_is_not_in_denominator(value: Quotient, factor: Int) {
+  require divides_all(factor, value.numerator.terms), factor >= 1
+  claim every k in 2..=factor {
+    not (divides(k, factor) and divides(k, value.denominator.value()))
   }
 }
 
@@ -69,58 +250,23 @@ proof fn only_a_sign_is_left(numerator: RootSum, common: Int, sum: RootSum) {
   products.product_with_whole(sum.value()[0].coefficient, sum.value())
 }
 
-proof fn partial_gives_simpler(
-  value: Quotient,
+proof fn conjugate_gives_simpler(
   sum: RootSum,
-  scale: Quotient,
   halves: conjugates.Halves,
   conjugate: Quotient,
-  partial: Quotient,
   simpler: Quotient,
 ) {
-  require value.value().times(scale.value()).equals(Number.of(sum.value())),
-    same(halves.total(), sum.value())
+  require same(halves.total(), sum.value())
   require conjugate.denominator == one, same(conjugate.value().sum, halves.difference())
   require simpler.denominator == one,
     same(simpler.value().sum, product(halves.total(), halves.difference()))
-  require partial.value().equals(scale.value().times(conjugate.value()))
-  claim value.value().times(partial.value()).equals(simpler.value())
+  claim Number.of(sum.value()).times(conjugate.value()).equals(simpler.value())
 
   products.product_keeps_same(
     sum.value(),
     conjugate.value().sum,
     halves.total(),
     halves.difference(),
-  )
-  laws.one_more_factor(
-    value.value(),
-    scale.value(),
-    Number.of(sum.value()),
-    conjugate.value(),
-    partial.value(),
-    simpler.value(),
-  )
-}
-
-proof fn rest_gives_one(
-  value: Quotient,
-  partial: Quotient,
-  simpler: Quotient,
-  rest: Quotient,
-  answer: Quotient,
-) {
-  require value.value().times(partial.value()).equals(simpler.value())
-  require simpler.value().times(rest.value()).equals(Number.whole(1))
-  require answer.value().equals(partial.value().times(rest.value()))
-  claim value.value().times(answer.value()).equals(Number.whole(1))
-
-  laws.one_more_factor(
-    value.value(),
-    partial.value(),
-    simpler.value(),
-    rest.value(),
-    answer.value(),
-    Number.whole(1),
   )
 }
 
