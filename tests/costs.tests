@@ -1,5 +1,5 @@
-// A bounded integer type should bound the working too. These tests limit memory, since that's the
-// same on every machine, and working that's too large is what makes a call slow.
+// A bounded integer type should bound the working too. These tests limit memory or CPU time, which
+// a test counts in steps, so both are the same on every machine.
 
 import random
 import surds { Problem, Surd, Whole }
@@ -8,6 +8,11 @@ import tasks
 // Runs a job, and fails the test if it takes more memory than that.
 fn within<T: Whole>(megabytes: Size, job: fn() -> Surd<T> fails Problem) -> Surd<T> {
   tasks.isolated(limits: tasks.Limits { memory: megabytes << 20 }, job)
+}
+
+// The same for a limit on its time.
+fn within_time<T: Whole>(time: Duration, job: fn() -> Surd<T> fails Problem) -> Surd<T> {
+  tasks.isolated(limits: tasks.Limits { cpu: :total(time) }, job)
 }
 
 // The cosines of the directions (1, 1), (1, 2) and so on, which have many different denominators.
@@ -60,6 +65,22 @@ test "a sum's memory is in proportion to its list, however it ends" (
 ) {
   sum_is_cheap<Int>(seed, 10.pow(radicand_digits), ending)
   sum_is_cheap<i128>(seed, 10.pow(radicand_digits), ending)
+}
+
+// These are 1/(1 + n²), from n = 1.
+fn series(count: Size) -> List<Surd> {
+  List.filled_by(count, i => Surd.fraction(1, 1 + (i + 1) * (i + 1)))
+}
+
+// test/largest.stet adds up a million.
+test "a long sum of plain fractions is quick to overflow" {
+  values = series(30_000)
+  expect within_time(600ms, () => Surd.sum(values)) fails :overflow
+}
+
+test "a total that fits is given, however large the partial totals are" {
+  values = series(10_000)
+  expect "{Surd.sum(values + values[1..].map(value => value.neg()))}" == "1/2"
 }
 
 // The length of a path with the steps (1, first), (1, first + 1) and so on.
