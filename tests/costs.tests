@@ -83,6 +83,68 @@ test "a total that fits is given, however large the partial totals are" {
   expect "{Surd.sum(values + values[1..].map(value => value.neg()))}" == "1/2"
 }
 
+// Of the last three, the first overflows in its denominator alone, the second in its numerator
+// alone, and the third by a hair.
+type Fractions = scattered | all_cancel | three_are_left | two_wholes_are_left | nearly_cancel
+
+fn fractions<T: Whole>(seed: u32, kind: Fractions) -> List<Surd<T>> {
+  var rng = random.new(seed)
+  first = rng.between(1 << 61, 1 << 62)
+  var values = List.filled_by(8192, i => {
+    if kind is :nearly_cancel {
+      // With these signs, the total is a difference of a high order, and far below 10^-200.
+      Surd<T>.fraction(if i.count_ones() % 2 == 0 { 1 } else { -1 }, first + i)
+    } else {
+      Surd<T>.fraction(rng.between(1, 9), rng.between(1, first))
+    }
+  })
+
+  if kind is not :scattered | :nearly_cancel {
+    values = values[..values.size / 2].flat_map(value => [value, value.neg()])
+  }
+
+  if kind is :three_are_left {
+    values += List.filled_by(3, i => Surd<T>.fraction(1, first + i))
+  }
+
+  if kind is :two_wholes_are_left { values += List.filled(2, largest<T>()) }
+  values.push(Surd.fraction(1, 3))
+  rng.shuffle(edit values)
+  values
+}
+
+// The largest power of 2 that the type holds.
+fn largest<T: Whole>() -> Surd<T> {
+  var power = Surd<T>.whole(1)
+  loop {
+    power = power.add(power) catch _ { return power }
+  }
+}
+
+fn sum_is_quick<T: Whole>(seed: u32, kind: Fractions, radicand: Int) {
+  root = Surd<T>.sqrt(radicand)
+  values = fractions<T>(seed, kind).map(value => value.mul(root))
+  if kind is :all_cancel {
+    expect within_time(400ms, () => Surd.sum(values)) == root.div(Surd.whole(3))
+  } else {
+    expect within_time(400ms, () => Surd.sum(values)) fails :overflow
+  }
+}
+
+test "a long sum of like terms is quick, however it ends" (
+  seed: u32,
+  kind: Fractions,
+  has_root: Bool,
+  is_wide: Bool,
+) {
+  radicand = if has_root { 2 } else { 1 }
+  if is_wide {
+    sum_is_quick<i128>(seed, kind, radicand)
+  } else {
+    sum_is_quick<Int>(seed, kind, radicand)
+  }
+}
+
 // The length of a path with the steps (1, first), (1, first + 1) and so on.
 fn path(first: Int, steps: Size) -> Surd {
   Surd.sum(List.filled_by(steps, i => Surd.sqrt(1 + (first + i) * (first + i))))
