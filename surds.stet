@@ -10,11 +10,12 @@ pub module
 
 part proofs/surds
 
-import big { Integer }
+import big { Integer, Nat }
 import ./exact/common_factors { lcm }
 import ./exact/conjugates
 import ./exact/forms
 import ./exact/like_terms
+import ./exact/long_sums
 import ./exact/notation
 import ./exact/quotients { Quotient }
 import ./exact/rounding { scaled, scaled_root }
@@ -210,6 +211,20 @@ fn share_a_denominator<T: Whole>(items: [Quotient]) -> Bool {
   }
 
   true
+}
+
+// Returns a number that's above every T, if there's one of about that many bits or fewer.
+fn beyond_range<T: Whole>(max_bits: Int) -> Nat? {
+  claim if result is some(limit) { T.from_big(limit.to_integer()) is none }
+
+  var bits = 64
+  while T.has_largest and bits <= max_bits {
+    limit = Nat.from_u64(1).shl(bits)
+    if T.from_big(limit.to_integer()) is none { return limit }
+    bits *= 2
+  }
+
+  none
 }
 
 pub fn Surd.whole(n: Int) -> Surd<T> fails Problem {
@@ -482,7 +497,13 @@ pub fn Surd.sum(values: [Surd<T>]) -> Surd<T> fails Problem {
   // Over a long common denominator, every term is long too. So first see whether it cancels,
   // unless there's only one addition to do.
   if items.size > 2 and not share_a_denominator<Int>(items) {
-    items = like_terms.gather(items)
+    // A limit only saves time if it's much shorter than the denominators are together.
+    limit = beyond_range<T>(long_sums.denominator_bits(items) / 64)
+    items = like_terms.gather(items, limit) else {
+      proof if limit is some(most) { long_denominator_overflows<T>(exact, most) }
+      fail :overflow
+    }
+
     if not share_a_denominator<T>(items) { fail :overflow }
   }
 

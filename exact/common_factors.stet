@@ -11,7 +11,7 @@ import ./integers { without_factor }
 pub fn gcd(a: Nat, b: Nat) -> Nat {
   claim result.value() == greatest_common(a.value(), b.value())
 
-  short_gcd(a, b) else long_gcd(a, b)
+  short_gcd(a, b) else long_gcd(a, b, Nat.zero()) else panic("nothing is below 0")
 }
 
 // Returns the lowest common multiple of two positive numbers.
@@ -32,17 +32,27 @@ fn short_gcd(a: Nat, b: Nat) -> Nat? {
   Nat.from_u64(x)
 }
 
+// Like `gcd`, but gives up as soon as the answer is known to be below `least`. So it takes few
+// steps if that's nearly as long as the numbers are.
+//
 // This is Lehmer's algorithm. It's Euclid's, but takes many steps at once where it can.
-fn long_gcd(a: Nat, b: Nat) -> Nat {
-  claim result.value() == greatest_common(a.value(), b.value())
+pub fn long_gcd(a: Nat, b: Nat, least: Nat) -> Nat? {
+  spec greatest = greatest_common(a.value(), b.value())
+
+  claim if result is some(common) { common.value() == greatest } else { greatest < least.value() }
 
   var x = copy a, y = copy b
   loop {
-    invariant greatest_common(x.value(), y.value()) == greatest_common(a.value(), b.value())
+    invariant greatest_common(x.value(), y.value()) == greatest
 
     proof divisibility.order_keeps_common(x.value(), y.value())
     if x.compare(y) < 0 { swap(edit x, edit y) }
     if y.is_zero() { return x }
+    if y.compare(least) < 0 {
+      proof divisibility.common_factor(greatest, x.value(), y.value())
+      return none
+    }
+
     if short_gcd(x, y) is some(common) { return common }
     if leading_steps(x, y) is some(steps) {
       spec (x_before, y_before) = (x.value(), y.value())

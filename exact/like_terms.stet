@@ -7,6 +7,7 @@ import ../theory/laws
 import ../theory/numbers { Number, total }
 import ../theory/parts { is_part, is_share }
 import ../theory/sums { Radicand, coefficient }
+import ./long_sums { needs_denominator_over }
 import ./quotients { Quotient, values_of }
 import ./root_sums { RootSum, Term }
 
@@ -23,11 +24,18 @@ spec fn are_groups_of(groups: Groups, whole: Number) -> Bool {
 }
 
 // Returns a list with the same total, which has one item for each root. So nothing in it cancels.
-pub fn gather(items: [Quotient]) -> List<Quotient> {
+// If there's a limit, it may find that the total's denominator is over that, and return none.
+pub fn gather(items: [Quotient], limit: Nat?) -> List<Quotient>? {
   spec whole = total(values_of(items))
 
-  claim total(values_of(result)).equals(whole)
-  claim every part in result { is_part(part.value(), whole) }
+  claim if result is some(found) { total(values_of(found)).equals(whole) }
+  claim if result is some(found) {
+    every part in found { is_part(part.value(), whole) }
+  }
+
+  claim if result is none {
+    limit is some(most) and needs_denominator_over(whole, most.value())
+  }
 
   groups = group(items)
   entries = groups.into_list()
@@ -36,7 +44,15 @@ pub fn gather(items: [Quotient]) -> List<Quotient> {
     invariant shares.size == at
     invariant every i in 0..at { is_share(shares[i].value(), whole, entries[i].0.value()) }
 
-    share = Quotient.sum(like)
+    share = if limit is some(most) {
+      long_sums.total_within(like, most) else {
+        proof long_sums.whole_needs_as_much(total(values_of(like)), whole, most.value())
+        return none
+      }
+    } else {
+      Quotient.sum(like)
+    }
+
     proof parts.equals_keeps_share(
       total(values_of(like)),
       whole,

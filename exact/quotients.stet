@@ -136,7 +136,8 @@ pub fn Quotient.sum(take items: List<Quotient>) -> Quotient {
 
 pub spec fn values_of(items: [Quotient]) -> [Number] { items.map(item => item.value()) }
 
-fn add_pairs(items: [Quotient]) -> List<Quotient> {
+// Adds each item to its neighbor, which halves the list.
+pub fn add_pairs(items: [Quotient]) -> List<Quotient> {
   claim total(values_of(result)).equals(total(values_of(items)))
 
   var sums = List<Quotient>()

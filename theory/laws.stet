@@ -169,6 +169,24 @@ pub proof fn total_with_pair(sums: [Number], sum: Number, items: [Number], a: Nu
   )
 }
 
+pub proof fn totals_add_up(a: [Number], b: [Number]) {
+  decreases b.size
+  claim total(a).plus(total(b)).equals(total(a + b))
+
+  if b.last() is some(last) {
+    rest = b[..b.size - 1]
+    totals_add_up(a, rest)
+    prove a + b == (a + rest) + [last]
+    plus_associates(total(a), total(rest), last)
+    plus_keeps_equal(total(a).plus(total(rest)), last, total(a + rest), last)
+    equals_is_transitive(
+      total(a).plus(total(b)),
+      total(a).plus(total(rest)).plus(last),
+      total(a + b),
+    )
+  }
+}
+
 pub proof fn plus_over_one_denominator(a: Number, b: Number) {
   require a.denominator == b.denominator
   claim a.plus(b).equals(Number { ..a, sum: a.sum + b.sum })
