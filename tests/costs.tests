@@ -2,7 +2,7 @@
 // a test counts in steps, so both are the same on every machine.
 
 import random
-import surds { Problem, Surd, Whole }
+import surds { Point, Problem, Surd, Whole }
 import tasks
 
 // Runs a job, and fails the test if it takes more memory than that.
@@ -184,4 +184,18 @@ test "a long dividend doesn't multiply the memory that an overflow takes" (
 ) {
   overflow_is_cheap<Int>(seed, extra)
   overflow_is_cheap<i128>(seed, extra)
+}
+
+// Writes the distance from (0, 0), and fails the test unless that's quick and takes little memory.
+fn cheap_distance<T: Whole>(x: Surd<T>, y: Surd<T>, places: Size, rounding: Round = :down) -> Text {
+  origin = Point<T> { x: Surd.whole(0), y: Surd.whole(0) }
+  tasks.isolated(limits: tasks.Limits { cpu: :total(100ms), memory: 4 << 20 }, () => {
+    origin.distance_decimal(Point { x, y }, places, rounding)
+  })
+}
+
+test "the digits of a distance with 3,000 terms are cheap" {
+  x = path(1, 3000)
+  expect cheap_distance(x, Surd.whole(0), 3) == "4501504.182"
+  expect cheap_distance(x, Surd.whole(1_000_000), 3) == "4611240.604"
 }

@@ -60,6 +60,11 @@ test "a distance can be a tie" {
   expect grid(0, 0).distance_decimal(to, 0, :half_up) == "3"
 }
 
+test "a distance that's exactly on a boundary isn't rounded either way" {
+  to = point(sqrt(6).add(sqrt(2)), sqrt(6).sub(sqrt(2)))
+  expect grid(0, 0).distance_decimal(to, 3, each(Round.floor, :ceiling)) == "4.000"
+}
+
 test "the limit is on the independent roots of the distance's square" {
   to = point(sum_of_roots(4), whole(0))
   expect grid(0, 0).distance(to, max_roots: 2) fails :too_many_nested_roots(2)
