@@ -1,6 +1,7 @@
 // A bounded integer type should bound the working too. These tests limit memory or CPU time, which
 // a test counts in steps, so both are the same on every machine.
 
+import big { Integer }
 import random
 import surds { Point, Problem, Surd, Whole }
 import tasks
@@ -198,4 +199,40 @@ test "the digits of a distance with 3,000 terms are cheap" {
   x = path(1, 3000)
   expect cheap_distance(x, Surd.whole(0), 3) == "4501504.182"
   expect cheap_distance(x, Surd.whole(1_000_000), 3) == "4611240.604"
+}
+
+type Magnitude = large | tiny | nearly_whole
+
+// A number with hundreds of terms and either sign. Without its first digits, the terms nearly
+// cancel.
+fn long_side(edit rng: random.Rng, size: Magnitude) -> Surd<Integer> {
+  x = roots<Integer>(edit rng, 300).sub(roots(edit rng, 300)).div(Surd.whole(rng.between(1, 999)))
+  shift = Surd<Integer>.from_integer(Integer.from_int(10).pow(40))
+  rest = x.sub(Surd.from_integer(x.scaled(40)).div(shift))
+  match size {
+    :large => x
+    :tiny => rest
+    :nearly_whole => rest.add(Surd.whole(rng.between(-9, 9)))
+  }
+}
+
+type Places = Int where 0 <= it <= 60
+
+// The sides are 3 and 4 times some number, so the distance is 5 times its size.
+test "a distance's digits are cheap, for long points of any size and sign" (
+  seed: u32,
+  size: Magnitude,
+  places: Places,
+  rounding: Round,
+) {
+  var rng = random.new(seed)
+  side = long_side(edit rng, size)
+  (x, y) = (side.mul(Surd.whole(3)), side.mul(Surd.whole(-4)))
+  expect cheap_distance(x, y, places, rounding)
+    == side.mul(Surd.whole(5 * side.sign())).decimal(places, rounding)
+}
+
+test "a long distance's digits are cheap to overflow" {
+  x = path(1, 3000)
+  expect cheap_distance(x, x, each(13, 100, 101, 1 << 50)) fails :overflow
 }
