@@ -143,7 +143,7 @@ pub fn digits_are_the_same_from_either_end<T: Whole>(
 ) -> Bool {
   claim result
 
-  proof a.has_one_squared_distance(b)
+  proof a.has_the_same_sides(b)
   there: Text? = a.distance_decimal(b, places, rounding) catch _ { none }
   back: Text? = b.distance_decimal(a, places, rounding) catch _ { none }
   there == back

@@ -14,6 +14,7 @@ import big { Integer, Nat }
 import ./exact/common_factors { lcm }
 import ./exact/conjugates
 import ./exact/forms
+import ./exact/hypotenuse
 import ./exact/like_terms
 import ./exact/long_sums
 import ./exact/notation
@@ -23,7 +24,7 @@ import ./exact/samples
 import ./exact/signs
 import ./exact/square_roots
 import ./theory/comparisons
-import ./theory/distances { Position, squared_distance }
+import ./theory/distances { Position, squared_distance, sum_of_squares }
 import ./theory/divisibility { divides, lowest_multiple }
 import ./theory/independence
 import ./theory/laws
@@ -741,10 +742,15 @@ pub fn Point.distance_decimal(self, other: Point<T>, places: Size, rounding: Rou
     }
   }
 
-  square = @square_of_distance(other)
-  proof roundings.equals_round_alike(square.value(), exact, big.power(10, places), rounding, :root)
-  digits = checked_digits<T>(square, places, rounding, :root)
-  notation.decimal(digits.to_big(), places)
+  (dx, dy) = @sides(other)
+  proof roundings.equals_round_alike(
+    sum_of_squares(dx.value(), dy.value()),
+    exact,
+    big.power(10, places),
+    rounding,
+    :root,
+  )
+  notation.decimal(distance_digits<T>(dx, dy, places, rounding).to_big(), places)
 }
 
 fn Point.square_of_distance(self, other: Point<T>) -> Quotient {
@@ -752,19 +758,37 @@ fn Point.square_of_distance(self, other: Point<T>) -> Quotient {
 
   claim result.value().equals(exact) and result.value().sign() >= 0
 
-  (dx, dy) = (@x.value.sub(other.x.value), @y.value.sub(other.y.value))
-  (dx_squared, dy_squared) = (dx.mul(dx), dy.mul(dy))
-  square = dx_squared.add(dy_squared)
-  proof distances.follows_its_steps(
-    @position(),
-    other.position(),
-    dx.value(),
-    dy.value(),
-    dx_squared.value(),
-    dy_squared.value(),
-    square.value(),
-  )
+  (dx, dy) = @sides(other)
+  square = hypotenuse.square(dx, dy)
+  proof laws.equals_is_transitive(square.value(), sum_of_squares(dx.value(), dy.value()), exact)
   square
+}
+
+// Returns how far it is across and up, with either sign.
+fn Point.sides(self, other: Point<T>) -> (Quotient, Quotient) {
+  claim sum_of_squares(result.0.value(), result.1.value())
+    .equals(squared_distance(@position(), other.position()))
+
+  (dx, dy) = (hypotenuse.side(@x.value, other.x.value), hypotenuse.side(@y.value, other.y.value))
+  proof distances.goes_by_sizes(@position(), other.position(), dx.value(), dy.value())
+  (dx, dy)
+}
+
+fn distance_digits<T: Whole>(dx: Quotient, dy: Quotient, places: Size, rounding: Round) -> T
+    fails Problem {
+  spec square = sum_of_squares(dx.value(), dy.value())
+
+  claim if fails { fails :overflow }
+  claim if is_proper<T>() { succeeds == digits_fit<T>(square, places, rounding, :root) }
+  claim if is_proper<T>() and succeeds {
+    is_rounded(result.to_big().value(), square, big.power(10, places), rounding, :root)
+  }
+
+  looking_ahead<T>(places, count => {
+    digits = hypotenuse.scaled(dx, dy, count, rounding)
+    proof more_places_need_more_room<T>(square, count, rounding, digits, :root)
+    T.from_big(digits)
+  })
 }
 
 // Only the digits have to fit in a T, and not the value.
@@ -772,17 +796,23 @@ fn checked_digits<T: Whole>(value: Quotient, places: Size, rounding: Round, of: 
     fails Problem {
   proved require of is :itself or value.value().sign() >= 0
 
-  // To save working out a huge number of digits only to refuse them, an eighth as many are tried
-  // first, and an eighth of those before that. It's no use looking for the most that fit, since
-  // there may be no end to them.
+  looking_ahead<T>(places, count => fitting_digits<T>(value, count, rounding, of))
+}
+
+// Returns the digits to that many places, unless `fitting` gives none for those or for fewer.
+//
+// To save working out a huge number of digits only to refuse them, an eighth as many are tried
+// first, and an eighth of those before that. It's no use looking for the most that fit, since there
+// may be no end to them.
+fn looking_ahead<T: Whole>(places: Size, fitting: fn(Size) -> T?) -> T fails Problem {
   var share = 1
   while T.is_bounded and places / share > 100 { share *= 8 }
   while share > 1 {
-    if not has_room<T>(value, places / share, rounding, of) { fail :overflow }
+    if fitting(places / share) is none { fail :overflow }
     share /= 8
   }
 
-  fitting_digits<T>(value, places, rounding, of) else fail :overflow
+  fitting(places) else fail :overflow
 }
 
 fn most_places<T: Whole>(value: Quotient, rounding: Round, of: Subject) -> Size? fails Problem {

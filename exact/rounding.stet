@@ -122,7 +122,7 @@ spec fn is_just_above(sum: [Root], denominator: Int, n: Int) -> Bool {
   versus(sum, n * denominator, 1) > 0 and versus(sum, (n + 1) * denominator, 1) < 0
 }
 
-fn divide(n: Integer, denominator: Nat, rounding: Round) -> Integer {
+pub fn divide(n: Integer, denominator: Nat, rounding: Round) -> Integer {
   claim denominator.value() > 0
     and is_rounded_quotient(result.value(), n.value(), denominator.value(), rounding)
 

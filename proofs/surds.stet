@@ -8,21 +8,22 @@ internal proof fn Surd.has_one_form(self, other: Surd<T>) {
   forms.is_unique(@value, other.value)
 }
 
-// A distance is worked out from its square alone, so it can't depend on which end comes first.
-internal proof fn Point.has_one_squared_distance(self, other: Point<T>) {
-  spec (a, b) = (@position(), other.position())
+// A distance is worked out from its sides alone, so it can't depend on which end comes first.
+internal proof fn Point.has_the_same_sides(self, other: Point<T>) {
+  claim if @sides(other) returns there {
+    if other.sides(self) returns back { identical(there, back) }
+  }
 
+  hypotenuse.has_one_side(@x.value, other.x.value)
+  hypotenuse.has_one_side(@y.value, other.y.value)
+}
+
+internal proof fn Point.has_one_squared_distance(self, other: Point<T>) {
   claim if @square_of_distance(other) returns there {
     if other.square_of_distance(self) returns back { identical(there, back) }
   }
 
-  if @square_of_distance(other) returns there {
-    if other.square_of_distance(self) returns back {
-      distances.is_symmetric(a, b)
-      laws.equals_is_transitive(there.value(), squared_distance(b, a), back.value())
-      forms.is_unique(there, back)
-    }
-  }
+  @has_the_same_sides(other)
 }
 
 proof fn fits_by_its_form<T: Whole>(value: Quotient, number: Number) {

@@ -65,6 +65,24 @@ test "a distance that's exactly on a boundary isn't rounded either way" {
   expect grid(0, 0).distance_decimal(to, 3, each(Round.floor, :ceiling)) == "4.000"
 }
 
+// Bounds settle the larger gaps, and squaring has to settle the rest.
+test "a distance with many terms rounds from its own side of a boundary" {
+  (one, t) = (Surd<Integer>.whole(1), sum_of_roots(4).add(whole(1)).convert<Integer>())
+  gap = one.div(Surd.from_integer(Integer.from_int(10).pow(each(5, 15, 30, 300))))
+  side = each(-1, 0, 1)
+  radius = Surd<Integer>.fraction(5, 2).add(gap.mul(Surd.whole(side)))
+
+  // For any t, this is on the circle.
+  scale = radius.div(one.add(t.mul(t)))
+  to = point(one.sub(t.mul(t)).mul(scale), t.add(t).mul(scale))
+  from = point<Integer>(Surd.whole(0), Surd.whole(0))
+  for rounding in Round.all {
+    for places in [0, 1, 2, 2000] {
+      expect from.distance_decimal(to, places, rounding) == radius.decimal(places, rounding)
+    }
+  }
+}
+
 test "the limit is on the independent roots of the distance's square" {
   to = point(sum_of_roots(4), whole(0))
   expect grid(0, 0).distance(to, max_roots: 2) fails :too_many_nested_roots(2)

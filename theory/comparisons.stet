@@ -45,6 +45,29 @@ pub proof fn of_root(root: Root, numerator: Int, denominator: Int) {
   sign_laws.of_root_minus_whole(scaled, numerator)
 }
 
+pub proof fn of_negation(sum: [Root], numerator: Int, denominator: Int) {
+  claim versus(multiple(sum, -1), -numerator, denominator) == -versus(sum, numerator, denominator)
+
+  sign_laws.of_negation(gap(sum, numerator, denominator))
+  sign_laws.of_same(
+    gap(multiple(sum, -1), -numerator, denominator),
+    multiple(gap(sum, numerator, denominator), -1),
+  )
+}
+
+pub proof fn of_multiple(
+  sum: [Root],
+  scaled: [Root],
+  factor: Int,
+  numerator: Int,
+  denominator: Int,
+) {
+  require same(scaled, multiple(sum, factor))
+  claim versus(scaled, numerator, denominator) == versus(sum, numerator, denominator * factor)
+
+  sign_laws.of_same(gap(scaled, numerator, denominator), gap(sum, numerator, denominator * factor))
+}
+
 // Inequalities that go the same way can be added.
 pub proof fn of_sum(a: [Root], m: Int, b: [Root], n: Int, denominator: Int) {
   spec (first, second) = (versus(a, m, denominator), versus(b, n, denominator))

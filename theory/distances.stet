@@ -6,7 +6,7 @@ import ./laws
 import ./numbers { Number }
 import ./sign_laws
 import ./squares { is_square_root }
-import ./sums { multiple }
+import ./sums { multiple, same }
 
 // A point in the plane.
 pub spec data Position { x: Number, y: Number }
@@ -41,43 +41,60 @@ pub proof fn is_zero_just_between_equals(a: Position, b: Position) {
   independence.equal_sizes_are_equal(a.y, b.y)
 }
 
-pub proof fn is_symmetric(a: Position, b: Position) {
-  claim squared_distance(a, b).equals(squared_distance(b, a))
+// Whether two numbers are equal, but for their signs.
+pub spec fn have_one_size(a: Number, b: Number) -> Bool { a.equals(b) or a.equals(b.negated()) }
 
-  (dx, dy, back_x, back_y) = (a.x.minus(b.x), a.y.minus(b.y), b.x.minus(a.x), b.y.minus(a.y))
-  order_keeps_square(a.x, b.x)
-  order_keeps_square(a.y, b.y)
-  laws.plus_keeps_equal(dx.times(dx), dy.times(dy), back_x.times(back_x), back_y.times(back_y))
+pub proof fn order_keeps_size(a: Number, b: Number, there: Number, back: Number) {
+  require have_one_size(there, a.minus(b)), have_one_size(back, b.minus(a))
+  claim have_one_size(there, back)
+
+  difference = a.minus(b)
+  prove same(b.minus(a).sum, difference.negated().sum)
+  prove have_one_size(difference, back)
+  size_is_transitive(there, difference, back)
 }
 
-proof fn order_keeps_square(a: Number, b: Number) {
-  claim a.minus(b).times(a.minus(b)).equals(b.minus(a).times(b.minus(a)))
+pub proof fn size_is_transitive(a: Number, b: Number, c: Number) {
+  require have_one_size(a, b), have_one_size(b, c)
+  claim have_one_size(a, c)
 
-  squares.of_multiple(a.minus(b).sum, b.minus(a).sum, -1)
+  middle = if a.equals(b) { b } else { b.negated() }
+  prove have_one_size(middle, c)
+  laws.equals_is_transitive(a, middle, if middle.equals(c) { c } else { c.negated() })
 }
 
-// The square can be worked out a step at a time, with any equal number standing in at each.
-pub proof fn follows_its_steps(
-  a: Position,
-  b: Position,
-  dx: Number,
-  dy: Number,
-  dx_squared: Number,
-  dy_squared: Number,
-  total: Number,
-) {
+// Only the differences' sizes matter, and not their signs or how they're written.
+pub proof fn goes_by_sizes(a: Position, b: Position, dx: Number, dy: Number) {
   spec (x, y) = (a.x.minus(b.x), a.y.minus(b.y))
 
-  require dx.equals(x), dx_squared.equals(dx.times(dx))
-  require dy.equals(y), dy_squared.equals(dy.times(dy))
-  require total.equals(dx_squared.plus(dy_squared))
+  require have_one_size(dx, x), have_one_size(dy, y)
 
-  claim total.equals(squared_distance(a, b)) and total.sign() >= 0
+  claim sum_of_squares(dx, dy).equals(squared_distance(a, b))
 
-  squares.equals_keeps_square(dx, x, dx_squared)
-  squares.equals_keeps_square(dy, y, dy_squared)  // The same goes for y.
-  laws.plus_keeps_equal(dx_squared, dy_squared, x.times(x), y.times(y))
-  laws.equals_is_transitive(total, dx_squared.plus(dy_squared), squared_distance(a, b))
-  comparisons.equal_signs(total, squared_distance(a, b))
+  size_keeps_square(dx, x)
+  size_keeps_square(dy, y)
+  laws.plus_keeps_equal(dx.times(dx), dy.times(dy), x.times(x), y.times(y))
+}
+
+proof fn size_keeps_square(a: Number, b: Number) {
+  require have_one_size(a, b)
+  claim a.times(a).equals(b.times(b))
+
+  if a.equals(b) {
+    squares.equals_keeps_square(a, b, a.times(a))
+  } else {
+    squares.equals_keeps_square(a, b.negated(), a.times(a))
+    squares.of_multiple(b.sum, b.negated().sum, -1)
+  }
+}
+
+// The sum can be worked out a step at a time, with any equal number standing in at each.
+pub proof fn follows_its_steps(x: Number, y: Number, xx: Number, yy: Number, total: Number) {
+  require xx.equals(x.times(x)), yy.equals(y.times(y)), total.equals(xx.plus(yy))
+  claim total.equals(sum_of_squares(x, y)) and total.sign() >= 0
+
+  laws.plus_keeps_equal(xx, yy, x.times(x), y.times(y))
+  laws.equals_is_transitive(total, xx.plus(yy), sum_of_squares(x, y))
+  comparisons.equal_signs(total, sum_of_squares(x, y))
   sign_of_squares(x, y)
 }
