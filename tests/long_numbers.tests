@@ -94,3 +94,17 @@ test "a long number and a short fraction combine at once, in either order" (
     }
   }
 }
+
+// Returns √n, cut off at that many places, as a fraction.
+fn cut_root(n: Int, places: Size) -> Exact {
+  Exact.from_integer(Exact.sqrt(n).scaled(places)).div(power(10, places))
+}
+
+// test/largest.stet has a million places.
+test "a long fraction is compared at once" {
+  long = cut_root(2, 100_000)
+  expect within(20ms, () => long.compare(Surd.whole(5))) == -1
+  expect within(20ms, () => long.compare(cut_root(2, 20))) == 1
+  expect within(20ms, () => long.compare(long)) == 0
+  expect long.compare(Surd.sqrt(2)) == -1
+}
