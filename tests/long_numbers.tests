@@ -108,3 +108,35 @@ test "a long fraction is compared at once" {
   expect within(20ms, () => long.compare(long)) == 0
   expect long.compare(Surd.sqrt(2)) == -1
 }
+
+type Rival = fraction | root | many_roots | another_long_number
+
+fn rival(kind: Rival, n: Positive) -> Exact {
+  match kind {
+    :fraction => Surd.fraction(n, 7)
+    :root => Surd.sqrt(n % 1000)
+    :many_roots => Surd.sum(List.filled_by(200, i => Exact.sqrt(n % 1000 + i)))
+    :another_long_number => power(13, 18_000).div(power(19, 15_680)).add(Surd.sqrt(n % 1000))
+  }
+}
+
+test "a long number is compared at once with any that isn't extremely near" (
+  shape: Shape,
+  kind: Rival,
+  n: Positive,
+  is_negative: Bool,
+) {
+  side = Exact.whole(if is_negative { -1 } else { 1 })
+  (long, other) = (long_number(shape).mul(side), rival(kind, n).mul(side))
+  order = long.sub(other).sign()
+  expect within(20ms, () => long.compare(other)) == order
+  expect within(20ms, () => other.compare(long)) == -order
+  expect within(20ms, () => long.compare(long)) == 0
+}
+
+// The gaps go from what the first estimate settles to what none does.
+test "a long number is ordered against one that agrees with it to any length" {
+  long = cut_root(3, 3000).add(Exact.sqrt(2).sub(Surd.sqrt(5)).mul(cut_root(7, 2000)))
+  gap = Exact.sqrt(each(1, 2, 11)).div(power(10, each(10, 38, 39, 150, 600, 9000)))
+  expect long.compare(long.add(gap)) == -1 and long.compare(long.sub(gap)) == 1
+}
