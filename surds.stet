@@ -18,6 +18,7 @@ import ./exact/hypotenuse
 import ./exact/like_terms
 import ./exact/long_sums
 import ./exact/notation
+import ./exact/ordering
 import ./exact/quotients { Quotient }
 import ./exact/rounding { scaled, scaled_root }
 import ./exact/samples
@@ -526,9 +527,7 @@ pub fn Surd.sign(self) -> Int {
 pub fn Surd.compare(self, other: Surd<T>) -> Int {
   claim result == @number().compare(other.number())
 
-  difference = @value.sub(other.value)
-  proof comparisons.equal_signs(difference.value(), @number().minus(other.number()))
-  signs.sign(difference.numerator)
+  ordering.compare(@value, other.value)
 }
 
 // Returns the largest integer that isn't above the number.

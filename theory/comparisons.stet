@@ -1,8 +1,9 @@
 // Shows how sums and numbers compare with fractions, and with each other.
 
+import ./estimates
 import ./laws
 import ./numbers { Number }
-import ./order { true_sign }
+import ./order { estimate, slack, true_sign }
 import ./products
 import ./sign_laws
 import ./sums { Radicand, Root, coefficient, multiple, product, same }
@@ -129,6 +130,32 @@ pub proof fn of_fraction(number: Number, numerator: Int, denominator: Int) {
   require denominator >= 1
   claim number.compare(Number.fraction(numerator, denominator))
     == versus(number.sum, numerator * number.denominator, denominator)
+}
+
+pub proof fn of_fractions(a: Number, m: Int, b: Number, n: Int) {
+  require same(a.sum, Number.whole(m).sum), same(b.sum, Number.whole(n).sum)
+  claim a.compare(b) == (m * b.denominator - n * a.denominator).sign()
+
+  sign_laws.of_whole(a.minus(b).sum, m * b.denominator - n * a.denominator)
+}
+
+// Two numbers can be estimated apart, and multiplied across afterward.
+pub proof fn by_estimates(a: Number, b: Number, scale: Int) {
+  require scale >= 1
+
+  spec apart = estimate(a.sum, scale) * b.denominator - estimate(b.sum, scale) * a.denominator
+
+  claim if apart.abs() > slack(a.sum) * b.denominator + slack(b.sum) * a.denominator {
+    a.compare(b) == apart.sign()
+  }
+
+  estimates.of_multiple(a.sum, b.denominator, scale)
+  estimates.of_multiple(b.sum, -1, scale)
+  estimates.of_multiple(b.negated().sum, a.denominator, scale)
+  estimates.slack_of_multiple(a.sum, b.denominator)
+  estimates.slack_of_multiple(b.sum, -1)
+  estimates.slack_of_multiple(b.negated().sum, a.denominator)
+  sign_laws.of_estimate(a.minus(b).sum, scale)
 }
 
 pub proof fn is_antisymmetric(a: Number, b: Number) {

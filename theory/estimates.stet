@@ -18,6 +18,29 @@ pub proof fn of_multiple(sum: [Root], factor: Int, scale: Int) {
   products.weighted_multiple(sum, factor, r => floor_root(r * scale * scale))
 }
 
+pub proof fn slack_of_multiple(sum: [Root], factor: Int) {
+  decreases sum.size
+  claim slack(multiple(sum, factor)) == slack(sum) * factor.abs()
+
+  if sum.last() is some(last) {
+    rest = sum[..sum.size - 1]
+    prove multiple(sum, factor)[..sum.size - 1] == multiple(rest, factor)
+    prove (last.coefficient * factor).abs() == last.coefficient.abs() * factor.abs()
+    slack_of_multiple(rest, factor)
+  }
+}
+
+pub proof fn one_more_term(sum: [Root], at: Int, scale: Int, root: Int) {
+  require 0 <= at < sum.size, root >= 0
+  require root * root <= sum[at].radicand * scale * scale < (root + 1) * (root + 1)
+  claim estimate(sum[..at + 1], scale) == estimate(sum[..at], scale) + sum[at].coefficient * root
+  claim slack(sum[..at + 1]) == slack(sum[..at]) + sum[at].coefficient.abs() * sum[at].radicand
+
+  floor = floor_root(sum[at].radicand * scale * scale)
+  smaller_square(floor, root + 1)
+  smaller_square(root, floor + 1)
+}
+
 pub proof fn smaller_square(a: Int, b: Int) {
   require b >= 0, a * a < b * b
   claim a < b

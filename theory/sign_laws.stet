@@ -53,6 +53,15 @@ proof fn sign_is_its_side(sum: [Root]) {
   }
 }
 
+pub proof fn of_estimate(sum: [Root], scale: Int) {
+  require scale >= 1
+  claim if estimate(sum, scale).abs() > slack(sum) { true_sign(sum) == estimate(sum, scale).sign() }
+
+  shows_side(sum, 1, Scale { value: scale })
+  shows_side(sum, -1, Scale { value: scale })
+  sign_is_its_side(sum)
+}
+
 pub proof fn of_multiple(sum: [Root], scaled: [Root], factor: Int) {
   require factor >= 1, same(scaled, multiple(sum, factor))
   claim true_sign(scaled) == true_sign(sum)
