@@ -5,7 +5,7 @@ part proofs/common_factors
 
 import big { Nat, limbs_value, place_value }
 import ../theory/divisibility { greatest_common, lowest_multiple }
-import ./integers { without_factor }
+import ./integers { one, without_factor }
 
 // Returns the greatest common divisor. If one number is 0, that's the other.
 pub fn gcd(a: Nat, b: Nat) -> Nat {
@@ -20,6 +20,21 @@ pub fn lcm(a: Nat, b: Nat) -> Nat {
   claim result.value() == lowest_multiple(a.value(), b.value())
 
   a.mul(without_factor(b, gcd(a, b)))
+}
+
+// Returns two positive numbers without their greatest common divisor. If a divides b, that takes
+// just one division.
+pub fn cancel(a: Nat, b: Nat) -> (Nat, Nat) {
+  spec greatest = greatest_common(a.value(), b.value())
+
+  proved require a.value() > 0 and b.value() > 0
+  claim result.0.value() * greatest == a.value() and result.1.value() * greatest == b.value()
+
+  proof divisibility.order_keeps_common(a.value(), b.value())
+  division = b.div_rem(a) else panic("a isn't 0")
+  if division.remainder.is_zero() { return (one, division.quotient) }
+  common = gcd(a, division.remainder)
+  (without_factor(a, common), without_factor(b, common))
 }
 
 // Returns none unless both numbers fit in a u64.

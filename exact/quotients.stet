@@ -9,7 +9,7 @@ import ../theory/numbers { Number, total }
 import ../theory/products
 import ../theory/sign_laws
 import ../theory/sums { Radicand, multiple, product, same }
-import ./common_factors { gcd }
+import ./common_factors { cancel, gcd }
 import ./conjugates
 import ./forms
 import ./integers { one, without_factor }
@@ -40,6 +40,7 @@ pub fn Quotient.new(take numerator: RootSum, take denominator: Nat) -> Quotient 
   require not denominator.is_zero()
   claim result.value().equals(Number { sum: numerator.value(), denominator: denominator.value() })
 
+  if denominator == one { return Quotient { numerator, denominator } }
   common = numerator.common_factor(denominator)
   Quotient.reduced(numerator, denominator, common)
 }
@@ -182,9 +183,9 @@ fn Quotient.times_fraction(self, fraction: Quotient) -> Quotient {
 
   n = fraction.numerator.terms[0].coefficient
   prove fraction.value() == Number.fraction(n.value(), fraction.denominator.value())
-  (down, across) = (@numerator.common_factor(fraction.denominator), gcd(n.magnitude, @denominator))
-  (top, factor) = (@numerator.without_factor(down), without_factor(n.magnitude, across))
-  (left, right) = (without_factor(@denominator, across), without_factor(fraction.denominator, down))
+  (factor, left) = cancel(n.magnitude, @denominator)
+  down = @numerator.common_factor(fraction.denominator)
+  (top, right) = (@numerator.without_factor(down), without_factor(fraction.denominator, down))
   numerator = if n.negative { top.neg().times(factor) } else { top.times(factor) }
   proof {
     nothing_else_is_common(@numerator, fraction.denominator, down, top, right)
@@ -201,7 +202,7 @@ fn Quotient.times_fraction(self, fraction: Quotient) -> Quotient {
     left.value(),
     right.value(),
     down.value(),
-    across.value(),
+    greatest_common(n.magnitude.value(), @denominator.value()),
     answer.value(),
   )
   answer

@@ -187,11 +187,12 @@ pub fn RootSum.common_factor(self, n: Nat) -> Nat {
       == (divides(k.value, n.value()) and divides_all(k.value, @terms))
   }
 
-  var common = copy n
+  var common = @short_start(n)
+  spec start = common
   for at, term in @terms {
     invariant every k: Factor {
       divides(k.value, common.value())
-        == (divides(k.value, n.value()) and divides_all(k.value, @terms[..at]))
+        == (divides(k.value, start.value()) and divides_all(k.value, @terms[..at]))
     }
 
     if common == one { break }
@@ -202,6 +203,32 @@ pub fn RootSum.common_factor(self, n: Nat) -> Nat {
     } by {
       divisibility.common_factor(k.value, a, b)
     }
+  }
+
+  common
+}
+
+// Returns a number that has the same factors in common with the sum as n has. If any coefficient is
+// short, so is this, and then no two long numbers have to be searched.
+fn RootSum.short_start(self, n: Nat) -> Nat {
+  claim every k: Factor {
+    if divides(k.value, result.value()) { divides(k.value, n.value()) }
+  }
+
+  claim every k: Factor {
+    if divides(k.value, n.value()) and divides_all(k.value, @terms) {
+      divides(k.value, result.value())
+    }
+  }
+
+  if n.limbs.size <= 1 { return n }
+  short = @terms.first_where(term => term.coefficient.magnitude.limbs.size == 1) else return n
+  common = gcd(n, short.coefficient.magnitude)
+  spec (a, b) = (n.value(), short.coefficient.magnitude.value())
+  prove every k: Factor {
+    divides(k.value, common.value()) == (divides(k.value, a) and divides(k.value, b))
+  } by {
+    divisibility.common_factor(k.value, a, b)
   }
 
   common

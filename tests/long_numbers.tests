@@ -31,6 +31,13 @@ test "thousands of steps with small fractions are quick" {
     == "9.09450885298443696726"
 }
 
+// Each step has to square a long coefficient and divide the square, but that's all.
+test "a continued fraction is quick from a root too" {
+  one = Exact.whole(1)
+  expect within(800ms, () => after(5000, one.add(Surd.sqrt(2)), (x, _) => one.add(one.div(x))))
+    == "1.61803398874989484820"
+}
+
 fn power(base: Int, exponent: Size) -> Exact {
   Surd.from_integer(Integer.from_int(base).pow(exponent))
 }
