@@ -83,6 +83,12 @@ fn check_distances(primes: [Int]) {
 
   far = Point { x: Surd.sum(List.filled_by(1000, n => Exact.sqrt(1 + (n + 1) * (n + 1)))), y: one }
   check("digits from 1,000 terms", origin.distance_decimal(far, 9) == "500503.633721210")
+  farther = Point {
+    x: Surd.sum(List.filled_by(100_000, n => Exact.sqrt(1 + (n + 1) * (n + 1)))),
+    y: one,
+  }
+
+  check("digits from 100,000 terms", origin.distance_decimal(farther, 3) == "5000050005.936")
   check("refusing 1,000 terms", origin.distance(far).is_zero() catch :too_many_nested_roots(12) {
     true
   })

@@ -73,7 +73,7 @@ fn series(count: Size) -> List<Surd> {
   List.filled_by(count, i => Surd.fraction(1, 1 + (i + 1) * (i + 1)))
 }
 
-// test/largest.stet adds up a million.
+// test/long_numbers.stet adds up a million.
 test "a long sum of plain fractions is quick to overflow" {
   values = series(30_000)
   expect within_time(600ms, () => Surd.sum(values)) fails :overflow

@@ -19,7 +19,7 @@ fn after(count: Size, start: Exact, step: fn(Exact, Int) -> Exact fails Problem)
   x.decimal(20)
 }
 
-// These digits are from Python. test/largest.stet takes more steps.
+// These digits are from Python. test/long_numbers.stet takes more steps.
 test "thousands of steps with small fractions are quick" {
   (one, rate) = (Exact.whole(1), Exact.fraction(10_001, 10_000))
   expect within(100ms, () => after(1000, one, (x, _) => x.mul(rate))) == "1.10516539260323269724"
@@ -107,7 +107,7 @@ fn cut_root(n: Int, places: Size) -> Exact {
   Exact.from_integer(Exact.sqrt(n).scaled(places)).div(power(10, places))
 }
 
-// test/largest.stet has a million places.
+// test/long_numbers.stet has a million places.
 test "a long fraction is compared at once" {
   long = cut_root(2, 100_000)
   expect within(20ms, () => long.compare(Surd.whole(5))) == -1

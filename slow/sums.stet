@@ -1,0 +1,26 @@
+// Sums of a million fractions, which go by the clock. Build this with `stet build slow/sums.stet`,
+// and run it.
+
+import surds { Problem, Surd }
+
+fn check(job: Str, values: [Surd], expected: Str) {
+  start = Clock.monotonic()
+  total = "{Surd.sum(values)}" catch e { "{e}" }
+  time = Clock.monotonic() - start
+  if total != expected or time > 15s { panic("{job} gave {total}, in {time}") }
+  Console.print("{job}: ok, in {time}")
+}
+
+fn series(count: Size, denominator: fn(Int) -> Int) -> List<Surd> {
+  List.filled_by(count, i => Surd.fraction(1, denominator(i + 1)))
+}
+
+fn main() {
+  overflow = "{Problem.overflow}"
+  check("1/(1 + n²)", series(1_000_000, n => 1 + n * n), overflow)
+  check("1/n²", series(1_000_000, n => n * n), overflow)
+  check("the largest denominators", series(1_000_000, n => Int.max_value() - n), overflow)
+
+  there = series(500_000, n => 1 + n * n)
+  check("there and back", there + there[1..].map(x => x.neg()), "1/2")
+}

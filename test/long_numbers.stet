@@ -1,0 +1,60 @@
+// Runs the long chains, sums and comparisons that README.md gives times for, apart from those in
+// slow/sums.stet. The digits are from Python.
+
+import big { Integer }
+import surds { Problem, Surd }
+
+type Exact = Surd<Integer>
+
+fn check(job: Str, is_right: Bool) {
+  if not is_right { panic("{job} gave a wrong answer") }
+  Console.print("{job}: ok")
+}
+
+fn main() {
+  check_steps()
+  check_long_sums()
+  check_long_comparisons()
+}
+
+// Takes the steps 1 to `count`, and returns 20 places of where they end.
+fn after(count: Size, start: Exact, step: fn(Exact, Int) -> Exact fails Problem) -> Text {
+  var x = start
+  for n in 1..=count { x = step(x, n) }
+  x.decimal(20)
+}
+
+fn check_steps() {
+  (zero, one, rate) = (Exact.whole(0), Exact.whole(1), Exact.fraction(10_001, 10_000))
+  silver = one.add(Surd.sqrt(2))
+  check("10,000 products", after(10_000, one, (x, _) => x.mul(rate)) == "2.71814592682522486403")
+  check(
+    "10,000 quotients",
+    after(10_000, silver, (x, _) => x.div(rate)) == "0.88818394132094274344",
+  )
+  for start in [one, silver] {
+    golden = after(30_000, start, (x, _) => one.add(one.div(x)))
+    check("a continued fraction from {start}", golden == "1.61803398874989484820")
+  }
+
+  total = after(30_000, zero, (x, n) => x.add(Surd.fraction(1, n)))
+  check("30,000 running totals", total == "10.88618499211989936215")
+}
+
+fn overflows(values: [Surd]) -> Bool {
+  _ = Surd.sum(values) catch :overflow { return true }
+  false
+}
+
+fn check_long_sums() {
+  series = List.filled_by(1_000_000, i => Surd<Int>.fraction(1, 1 + (i + 1) * (i + 1)))
+  check("overflowing with 300,000 fractions", overflows(series[..300_000]))
+  check("overflowing with a million", overflows(series))
+}
+
+fn check_long_comparisons() {
+  unit = Exact.from_integer(Integer.from_int(10).pow(1_000_000))
+  long = Exact.from_integer(Exact.sqrt(2).scaled(1_000_000)).div(unit)
+  others = [Exact.whole(5), Exact.sqrt(3), Exact.sqrt(2), long, Exact.fraction(7, 5)]
+  check("comparing a million digits", others.map(x => long.compare(x)) == [-1, -1, -1, 0, 1])
+}
