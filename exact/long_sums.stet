@@ -19,7 +19,7 @@ import ./root_sums { RootSum, coefficient_of }
 
 // Up to about this length, lowest terms cost little, and often keep the totals short. No answer
 // depends on this number.
-const short_bits = 2048
+const short_bits = 4096
 
 // Whether each number that has this one as a part has a denominator that's over the limit.
 pub spec fn needs_denominator_over(part: Number, limit: Int) -> Bool {
