@@ -1,7 +1,9 @@
 # Notes
 
 ## Open questions
-None.
+1. Should `max_places` give up on a type that has no limit on one side, but doesn't say so? It can't
+   tell that from a very large limit, so today it searches forever. Stopping at some size would give
+   a wrong answer for a type that's larger.
 
 ## Rules that must always hold
 1. Equal numbers always print the same expression, and different numbers never do.

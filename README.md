@@ -135,6 +135,16 @@ A sign is read from rough integer bounds if it can be, and otherwise settled by 
 Squaring gets slow beyond six independent roots, so there the bounds are narrowed until they decide.
 Both ways are exact. (√2 + √3 + √6 has two independent roots, since √6 is √2·√3.)
 
+Two fractions are compared by multiplying across. Long numbers with roots are estimated first, and
+only subtracted if they're extremely near.
+
+Adding, subtracting, multiplying or dividing a long number and a short fraction takes time in
+proportion to the length. Keeping lowest terms between two long numbers takes its square, and so can
+dividing by a long number that has roots.
+
+With a type that has a largest value, `sum` takes a few seconds for a million fractions, whether the
+total fits or overflows. With any other, a total that's long takes the square of its length.
+
 Dividing is the costly operation, since each independent root in the divisor can double the answer's
 terms and their length. A divisor with more than 12 fails with `:too_many_roots`, unless you raise
 the limit, as in `a.div(b, max_roots: 14)`. Within the limit, a division can still take minutes if
@@ -143,8 +153,10 @@ the divisor has thousands of terms, or take gigabytes if the dividend has.
 An exact root's work grows about fourfold with each independent root, and also with the length of
 the number's coefficients. A root's digits cost about as much as twice as many of the number's own.
 
-A distance starts by squaring both differences, even if it's then refused. So its time and memory grow
-with the square of the number of terms in the points.
+An exact distance starts by squaring both differences, even if it's then refused. So its time and
+memory grow with the square of the number of terms in the points. A distance's digits cost about as
+much as the coordinates' own. But if it's on a rounding's boundary, or extremely near one, they need
+that squaring too.
 
 **When a root is too hard.** Two whole numbers may have to be factored: the denominator, and the
 greatest common divisor of the coefficients. Each loses the primes below 2²¹ (2,097,152), and those
@@ -159,13 +171,21 @@ from outside. Otherwise `decimal`, `root_decimal` and `distance_decimal` can run
 
 | Job | Rough time |
 |-|-|
-| One operation on numbers of two terms | 0.3 to 4 µs |
+| One operation on numbers of two terms | 0.2 to 3 µs |
 | The root of the largest prime Int | 6 ms |
 | Adding up √1 to √1000000 | 2 s |
 | Comparing that total with a fraction that's within 10⁻⁹ of it | 0.4 s |
 | A million digits of √2 | 0.5 s |
 | Adding up 100,000 roots with different denominators, to an overflow | 0.2 s |
-| Dividing by a sum of 12 small roots, or of 12 roots of 19-digit numbers | 0.3 s, or 1 s |
+| Adding up a million plain fractions in an Int, whether they cancel or overflow | 2 to 4 s |
+| The same in an i128, with denominators of 38 digits | 8 s |
+| Adding up 1/n in a `big.Integer`, for n up to a million | 6 s |
+| Multiplying or dividing by 10001/10000, 10,000 times over | 0.1 s |
+| 30,000 steps of a running total of 1/n, or of taking x to 1 + 1/x | 0.2 s |
+| Taking x to 1 + 1/x 30,000 times, from 1 + √2 | 3 s |
+| Dividing one whole number of a million digits by another, in lowest terms | 6 s |
+| Comparing that fraction with 5, with another like it, or with a root that matches all its digits | 0.1 ms, 20 ms or 0.3 s |
+| Dividing by a sum of 12 small roots, or of 12 roots of 19-digit numbers | 0.1 s, or 0.5 s |
 | Dividing 10,000 terms by a sum of 12 roots, to an overflow | 0.5 s |
 | Dividing 3,500 terms by a sum of 12 roots, where the answer fits | 9 s and 550 MB |
 | Dividing by 4,096 terms that have 12 independent roots | 90 s or more |
@@ -177,8 +197,8 @@ from outside. Otherwise `decimal`, `root_decimal` and `distance_decimal` can run
 | The exact root of 4,096 terms that have 12 independent roots, or finding that there's none | 20 s, or 3 s |
 | The exact root of 256 terms of 1,900 digits that nearly cancel | 6 s |
 | 10,000 exact sides of the 12-sided polygon above, or their digits to 9 places | 150 ms, or 50 ms |
-| A distance's digits, from a point with 100, 1,000 or 3,000 terms | 8 ms, 2 s or 15 s |
-| Refusing those exact distances for too many roots | 20 ms, 3 s, or 30 s and 1.5 GB |
+| A distance's digits, from a point with 3,000 or 100,000 terms | 1 ms, or 40 ms |
+| Refusing an exact distance for too many roots, with 100, 1,000 or 3,000 terms | 6 ms, 1 s, or 16 s and 1.5 GB |
 
 ## What's proved, and what's tested
 
@@ -208,7 +228,8 @@ These are proved, of every call that returns:
 - **A distance is the same from either end.** So are its digits, and so is any failure.
 - **Overflow is reported exactly when the answer doesn't fit,** unless the call was first refused for
   too many roots or as too hard. When `max_places` or `root_max_places` gives a number, that many
-  places fit, and no more do.
+  places fit, and no more do. It gives none just for 0, or where the type says that it has no limit
+  on the number's side of 0.
 - **Dividing by 0 gives `:division_by_zero`, and a negative number's root gives `:negative_root`.**
   Nothing else gives either.
 
@@ -236,11 +257,15 @@ These are only tested:
 - **Which roots and distances fail with `:too_many_nested_roots` or `:root_too_hard`.** So it's only
   tested that a number that fits an Int, or a fraction's square, is never too hard.
 - **Cost.** With an Int or an i128, a sum of thousands of terms stays within a few megabytes. So does
-  dividing hundreds of terms by a sum of 8 or 9 roots, where the answer overflows. But a small integer
-  type doesn't limit the work: a divisor of 100 terms can take hundreds of megabytes to overflow, and a
-  sum of a million fractions can take minutes.
+  dividing hundreds of terms by a sum of 8 or 9 roots, where the answer overflows, and so do the
+  digits of a distance with thousands of terms. There are limits on the time of those digits, of long
+  sums of fractions, of steps with a short fraction, of long comparisons, and of digits in a type
+  that's limited on one side. But a small integer type doesn't limit all the work: a divisor of 100
+  terms can take hundreds of megabytes to overflow, and a product of thousands of terms over a
+  gigabyte.
 
 The tests also compare generated calculations, roots, distances and every rounding with a model that
 works to 600 places. They try the ends of the integer types, and numbers that agree to 3,000 digits.
-test/largest.stet runs large sums, divisions, roots, distances and decimals. slow/roots.stet, which
-the gate doesn't run, has the largest roots and times the small ones.
+The scripts in test/ run large sums, divisions, roots, distances, decimals, chains of steps and
+comparisons. The gate doesn't run slow/roots.stet, which has the largest roots and times the small
+ones, or slow/sums.stet, which times sums of a million fractions.
