@@ -39,6 +39,7 @@ pub fn total_within(take items: List<Quotient>, limit: Nat) -> Quotient? {
   }
 
   while items.size > 1 and denominator_bits(items) / items.size < short_bits {
+    // Adding in pairs keeps the total.
     invariant total(values_of(items)).equals(exact)
 
     spec before = total(values_of(items))
@@ -48,15 +49,12 @@ pub fn total_within(take items: List<Quotient>, limit: Nat) -> Quotient? {
 
   sum = Unreduced.sum(items)
   spec value = sum.value()
-  proof laws.equals_is_transitive(value, total(values_of(items)), exact)
   if sum.stays_over(limit) {
     proof equals_needs_as_much(value, exact, limit.value())
     return none
   }
 
-  answer = Quotient(sum.numerator, sum.denominator)
-  proof laws.equals_is_transitive(answer.value(), value, exact)
-  answer
+  Quotient(sum.numerator, sum.denominator)
 }
 
 // Returns the length of all the denominators together.

@@ -139,12 +139,4 @@ proof fn long_denominator_overflows<T: Whole>(number: Number, limit: Nat) {
   require long_sums.needs_denominator_over(number, limit.value())
   require T.from_big(limit.to_integer()) is none
   claim if is_proper<T>() { not fits<T>(number) }
-
-  if is_proper<T>() {
-    prove every form: Quotient {
-      if form.value().equals(number) { not has_parts_in_range<T>(form) }
-    } by {
-      prove if form.value().equals(number) { is_part(number, form.value()) }
-    }
-  }
 }

@@ -50,7 +50,6 @@ pub proof fn order_keeps_size(a: Number, b: Number, there: Number, back: Number)
 
   difference = a.minus(b)
   prove same(b.minus(a).sum, difference.negated().sum)
-  prove have_one_size(difference, back)
   size_is_transitive(there, difference, back)
 }
 
@@ -72,7 +71,7 @@ pub proof fn goes_by_sizes(a: Position, b: Position, dx: Number, dy: Number) {
   claim sum_of_squares(dx, dy).equals(squared_distance(a, b))
 
   size_keeps_square(dx, x)
-  size_keeps_square(dy, y)
+  size_keeps_square(dy, y)  // The same goes for y.
   laws.plus_keeps_equal(dx.times(dx), dy.times(dy), x.times(x), y.times(y))
 }
 

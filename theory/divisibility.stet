@@ -293,7 +293,6 @@ pub proof fn divides_common_multiple(factor: Int, times: Int, a: Int, b: Int) {
   require times >= 1, a >= 0, b >= 0, divides(factor, times * a), divides(factor, times * b)
   claim divides(factor, times * greatest_common(a, b))
 
-  common_scales(a, b, times)
   common_factor(factor, times * a, times * b)
 }
 

@@ -24,7 +24,6 @@ pub proof fn slack_of_multiple(sum: [Root], factor: Int) {
 
   if sum.last() is some(last) {
     rest = sum[..sum.size - 1]
-    prove multiple(sum, factor)[..sum.size - 1] == multiple(rest, factor)
     prove (last.coefficient * factor).abs() == last.coefficient.abs() * factor.abs()
     slack_of_multiple(rest, factor)
   }
@@ -35,10 +34,6 @@ pub proof fn one_more_term(sum: [Root], at: Int, scale: Int, root: Int) {
   require root * root <= sum[at].radicand * scale * scale < (root + 1) * (root + 1)
   claim estimate(sum[..at + 1], scale) == estimate(sum[..at], scale) + sum[at].coefficient * root
   claim slack(sum[..at + 1]) == slack(sum[..at]) + sum[at].coefficient.abs() * sum[at].radicand
-
-  floor = floor_root(sum[at].radicand * scale * scale)
-  smaller_square(floor, root + 1)
-  smaller_square(root, floor + 1)
 }
 
 pub proof fn smaller_square(a: Int, b: Int) {

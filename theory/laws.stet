@@ -68,10 +68,6 @@ pub proof fn cancels_across(
   prove every r: Radicand {
     coefficient(answer.sum, r.value) * exact.denominator
       == coefficient(exact.sum, r.value) * answer.denominator
-  } by {
-    a = coefficient(top, r.value)
-    prove coefficient(answer.sum, r.value) == a * factor
-    prove coefficient(exact.sum, r.value) == a * down * factor * across
   }
 }
 

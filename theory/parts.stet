@@ -45,17 +45,6 @@ pub proof fn equals_keeps_part(part: Number, whole: Number, other: Number) {
   claim is_part(part, other)
 }
 
-pub proof fn part_of_part(a: Number, b: Number, c: Number) {
-  claim if is_part(a, b) and is_part(b, c) { is_part(a, c) }
-
-  if is_part(a, b) and is_part(b, c) {
-    prove every r: Radicand { coefficient(a.sum, r.value) == 0 or agree_on(a, c, r.value) } by {
-      prove coefficient(a.sum, r.value) == 0 or coefficient(b.sum, r.value) != 0
-      agreement_is_transitive(a, b, c, r.value)
-    }
-  }
-}
-
 // A new term goes to its own root's share.
 pub proof fn share_gains_term(part: Number, whole: Number, term: Number, radicand: Int) {
   require is_share(part, whole, radicand), is_share(term, term, radicand)

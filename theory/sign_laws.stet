@@ -57,8 +57,6 @@ pub proof fn of_estimate(sum: [Root], scale: Int) {
   require scale >= 1
   claim if estimate(sum, scale).abs() > slack(sum) { true_sign(sum) == estimate(sum, scale).sign() }
 
-  shows_side(sum, 1, Scale { value: scale })
-  shows_side(sum, -1, Scale { value: scale })
   sign_is_its_side(sum)
 }
 

@@ -26,7 +26,6 @@ proof fn size_has_one_form(a: Quotient, b: Quotient) {
   if a.value().equals(b.value().negated()) {
     first_term_is_later(a, b)
     first_term_is_later(b, a)
-    prove a.numerator.terms.size == 0 and b.numerator.terms.size == 0
   }
 
   forms.is_unique(a, b)
@@ -45,8 +44,6 @@ proof fn first_term_is_later(a: Quotient, b: Quotient) {
     r = Radicand { value: mine[0].radicand.value() }
     forms.coefficient_at(mine, 0)
     prove coefficient(b.value().sum, r.value) < 0
-    if theirs.size > 0 { forms.coefficient_at(theirs, 0) }
-    prove any term in theirs { term.radicand.value() == r.value }
   }
 }
 
@@ -75,11 +72,9 @@ proof fn square_is_between(sum: [Root], low: Int, high: Int, unit: Int, least: I
   comparisons.of_negation(sum, low, unit)
   comparisons.of_negation(sum, high, unit)
   (from, to) = if number.sign() < 0 { (-high, -low) } else { (low, high) }
-  prove is_within(size.sum, from, to, unit)
   comparisons.with_zero(size.sum)
   comparisons.with_other_fraction(size.sum, to, unit, 0, 1)
   comparisons.with_other_fraction(size.sum, 0, 1, least, unit)
-  comparisons.with_other_fraction(size.sum, from, unit, least, unit)
   comparisons.with_other_fraction(size.sum, to, unit, most, unit)
   prove to >= 0 and is_within(size.sum, least, most, unit)
 
@@ -196,9 +191,7 @@ proof fn end_shows_side(
 
   comparisons.of_fraction(number, k * k, 4 * scale * scale)
   comparisons.of_multiple(number.sum, total, scale * scale, k * k * (d * d), 4)
-  prove side == versus(total, k * k * (d * d), 4)
   squares_keep_order(2 * end, k * (d * unit))
-  prove (end * end * 4 - k * k * (d * d) * (unit * unit)).sign() == step
   comparisons.with_other_fraction(total, end * end, unit * unit, k * k * (d * d), 4)
 }
 

@@ -15,7 +15,6 @@ proof fn halves_add_up(items: [Quotient], middle: Int, left: Number, right: Numb
   laws.totals_add_up(first, second)
   laws.plus_keeps_equal(left, right, total(first), total(second))
   laws.equals_is_transitive(sum, left.plus(right), total(first).plus(total(second)))
-  laws.equals_is_transitive(sum, total(first).plus(total(second)), total(first + second))
 }
 
 // What doesn't cancel from a term's denominator has to be in the denominator of any number that has
@@ -32,7 +31,6 @@ proof fn first_term_needs_more(sum: Unreduced, limit: Int) {
 
   common = greatest_common(d, size)
   divisibility.cofactors(d, size)
-  prove common * limit < d
   prove d / common > limit
   r = Radicand { value: term.radicand.value() }
   forms.coefficient_at(sum.numerator.terms, 0)
@@ -42,8 +40,6 @@ proof fn first_term_needs_more(sum: Unreduced, limit: Int) {
     if is_part(sum.value(), form.value()) {
       theirs = coefficient_of(form.numerator.terms, r.value)
       prove term.coefficient.value() * form.denominator.value() == theirs * d
-      prove size * form.denominator.value() == d * theirs.abs()
-      divisibility.divides_multiple(d, theirs.abs())
       divisibility.rest_divides_other_factor(d, size, form.denominator.value())
     }
   }
@@ -54,17 +50,9 @@ proof fn equals_needs_as_much(a: Number, b: Number, limit: Int) {
   claim needs_denominator_over(b, limit)
 
   prove is_part(a, b)
-
-  whole_needs_as_much(a, b, limit)
 }
 
 pub proof fn whole_needs_as_much(part: Number, whole: Number, limit: Int) {
   require needs_denominator_over(part, limit), is_part(part, whole)
   claim needs_denominator_over(whole, limit)
-
-  prove every form: Quotient {
-    if is_part(whole, form.value()) { is_part(part, form.value()) }
-  } by {
-    parts.part_of_part(part, whole, form.value())
-  }
 }

@@ -40,11 +40,7 @@ proof fn divides_multiplier(k: Int, n: Int, value: Quotient) {
   extra = k / greatest_common(k, n)
   divisibility.cofactors(k, n)
   divisibility.rest_divides_other_factor(k, n, value.denominator.value())
-  prove every term in value.numerator.terms {
-    divides(extra, term.coefficient.magnitude.value())
-  } by {
-    divisibility.rest_divides_other_factor(k, n, term.coefficient.magnitude.value())
-  }
+  prove every term in value.numerator.terms { divides(extra, term.coefficient.magnitude.value()) }
 
   prove divides_all(extra, value.numerator.terms) and extra == 1
 }
@@ -57,14 +53,6 @@ proof fn divides_each_coefficient(k: Int, terms: [Term], radicand: Int) {
   if terms.last() is some(last) {
     rest = terms[..terms.size - 1]
     divides_each_coefficient(k, rest, radicand)
-    size = last.coefficient.magnitude.value()
-    divisibility.divides_combination(
-      k,
-      coefficient_of(rest, radicand),
-      size,
-      1,
-      last.coefficient.sign(),
-    )
   }
 }
 
@@ -93,6 +81,8 @@ proof fn sum_only_cancels_shared(x: Quotient, y: Quotient, numerator: RootSum) {
     if divides(k.value, b * d) and divides_all(k.value, numerator.terms) {
       sum_only_cancels_square(x, y, numerator, k.value)
       sum_only_cancels_square(y, x, numerator, k.value)
+
+      // So k divides b · shared and d · shared, and so shared².
       divisibility.divides_common_multiple(k.value, b, b, d)
       divisibility.divides_common_multiple(k.value, d, b, d)
       divisibility.divides_common_multiple(k.value, shared, b, d)
@@ -116,13 +106,8 @@ proof fn sum_only_cancels_square(x: Quotient, y: Quotient, numerator: RootSum, k
     (both, c) =
       (coefficient_of(numerator.terms, r.value), coefficient_of(y.numerator.terms, r.value))
     prove both == terms[i].coefficient.value() * d + c * b
-    side = terms[i].coefficient.sign()
-    prove d * d * terms[i].coefficient.magnitude.value()
-      == (side * d) * both + (-side * c) * (b * d)
-    divisibility.divides_combination(k, both, b * d, side * d, -side * c)
   }
 
-  divisibility.divides_combination(k, b * d, 0, d, 0)
   divides_multiplier(k, d * d, x)
 }
 
@@ -166,29 +151,14 @@ proof fn nothing_else_cancels(
   prove m >= 1 and p >= 1 and q >= 1 and greatest_common(m, p) == 1
   prove every k in 2..=p * q { not (divides(k, p * q) and divides_all(k, scaled.terms)) } by {
     if divides(k, p * q) and divides_all(k, scaled.terms) {
-      prove every i in 0..top.terms.size {
-        divides(k, top.terms[i].coefficient.magnitude.value() * m)
-      } by {
-        prove scaled.terms[i].coefficient.magnitude.value()
-          == top.terms[i].coefficient.magnitude.value() * m
-      }
-
       // Since x is in lowest terms, k divides `right`.
       prove every i in 0..top.terms.size {
         divides(k, q * m * x.numerator.terms[i].coefficient.magnitude.value())
       } by {
         prove x.numerator.terms[i].coefficient.magnitude.value()
           == top.terms[i].coefficient.magnitude.value() * down
-        divisibility.divides_combination(
-          k,
-          top.terms[i].coefficient.magnitude.value() * m,
-          0,
-          q * down,
-          0,
-        )
       }
 
-      divisibility.divides_combination(k, p * q, 0, m * across, 0)
       divides_multiplier(k, q * m, x)
       divisibility.divides_common_multiple(k, q, m, p)
       prove divides(k, q)
@@ -198,8 +168,6 @@ proof fn nothing_else_cancels(
         divides(k, top.terms[i].coefficient.magnitude.value())
       } by {
         a = top.terms[i].coefficient.magnitude.value()
-        divisibility.divides_combination(k, a * m, 0, across, 0)
-        divisibility.divides_combination(k, q, 0, a * down, 0)
         divides_multiplier(k, a, fraction)
       }
 
