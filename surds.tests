@@ -1,6 +1,4 @@
-fn whole(n: Int) -> Surd { Surd.whole(n) }
-fn fraction(numerator: Int, denominator: Int) -> Surd { Surd.fraction(numerator, denominator) }
-fn sqrt(n: Int) -> Surd { Surd.sqrt(n) }
+import ./tests/helpers { fraction, primes, root_two_to, sqrt, sum_of_roots, whole }
 
 const largest = Int.max_value()
 const smallest = Int.min_value()
@@ -66,12 +64,6 @@ test "a sum of a list is its items added one by one" (radicands: List<u8>) {
   for value in values { total = total.add(value) }
   expect Surd.sum(values) == total
 }
-
-fn sum_of_roots<T: Whole>(radicands: [Int]) -> Surd<T> {
-  Surd.sum(radicands.map(n => Surd<T>.sqrt(n)))
-}
-
-const primes = [2, 3, 5, 7, 11, 13, 17, 19, 23, 29, 31, 37, 41, 43, 47, 53, 59, 61, 67, 71]
 
 test "dividing clears the roots from the denominator" {
   expect "{fraction(-2, 3).reciprocal()}" == "-3/2"
@@ -234,19 +226,16 @@ test "digits are cut off, unless a rounding is chosen" {
   expect whole(0).decimal(25) == "0.{"0".repeat(25)}"
 }
 
-// These digits are from Python's decimal module.
-const root_two = "1.41421356237309504880168872420969807856967187537694807317667973799073247846210703885038753432764157273501384623091229702"
-
 fn gives_places<T: Whole>(places: Size) -> Bool {
   root = Surd<T>.sqrt(2)
-  root.max_places() == places and root.decimal(places) == root_two[..places + 2]
+  root.max_places() == places and root.decimal(places) == root_two_to(places)
 }
 
 test "there are as many digits as the integer type holds" {
   expect gives_places<i32>(9) and gives_places<Int>(18) and gives_places<i128>(38)
   expect sqrt(2).decimal(19) fails :overflow
   expect sqrt(99).max_places() == 17 and whole(largest).max_places() == 0
-  expect Surd<Integer>.sqrt(2).decimal(root_two.size - 2) == root_two
+  expect Surd<Integer>.sqrt(2).decimal(119) == root_two_to(119)
   expect Surd<Integer>.sqrt(2).max_places() is none and whole(0).max_places() is none
 }
 
@@ -291,7 +280,7 @@ Wide is Whole {
 test "every place that fits is given, even beyond 100" {
   root = Surd<Wide>.sqrt(2)
   expect root.max_places() == 119
-  for places in 99..=119 { expect root.decimal(places) == root_two[..places + 2] }
+  for places in 99..=119 { expect root.decimal(places) == root_two_to(places) }
   expect root.decimal(120) fails :overflow
 
   // This is 0.999…, with over 120 nines, so rounding it up takes one more digit.

@@ -3,13 +3,7 @@
 
 import big { Integer }
 import surds { Problem, Surd }
-
-type Exact = Surd<Integer>
-
-fn check(job: Str, is_right: Bool) {
-  if not is_right { panic("{job} failed") }
-  Console.print("{job}: ok")
-}
+import ../tests/helpers { Exact, check, primes }
 
 // Whether a job is right 10,000 times over, in under a second.
 fn is_quick(job: fn() -> Bool fails Problem) -> Bool {
@@ -27,9 +21,8 @@ fn main() {
   check("10,000 roots in a second", is_quick(() => small.square_root() == root))
   check("10,000 roots' digits in a second", is_quick(() => small.root_decimal(9) == "0.517638090"))
 
-  primes: List<Int> = [2, 3, 5, 7, 11, 13, 17, 19, 23, 29, 31, 37]
   var full = Exact.whole(1)
-  for i, prime in primes { full = full.mul(Exact.sqrt(prime).add(Surd.whole(i + 1))) }
+  for i, prime in primes[..12] { full = full.mul(Exact.sqrt(prime).add(Surd.whole(i + 1))) }
   full = full.add(Surd.whole(1))
   check("a root with 4,096 terms", full.mul(full).square_root() == full)
 

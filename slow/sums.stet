@@ -2,8 +2,9 @@
 // and run it.
 
 import surds { Problem, Surd }
+import ../tests/helpers { series }
 
-fn check(job: Str, values: [Surd], expected: Str) {
+fn time_sum(job: Str, values: [Surd], expected: Str) {
   start = Clock.monotonic()
   total = "{Surd.sum(values)}" catch e { "{e}" }
   time = Clock.monotonic() - start
@@ -11,16 +12,16 @@ fn check(job: Str, values: [Surd], expected: Str) {
   Console.print("{job}: ok, in {time}")
 }
 
-fn series(count: Size, denominator: fn(Int) -> Int) -> List<Surd> {
+fn reciprocals(count: Size, denominator: fn(Int) -> Int) -> List<Surd> {
   List.filled_by(count, i => Surd.fraction(1, denominator(i + 1)))
 }
 
 fn main() {
   overflow = "{Problem.overflow}"
-  check("1/(1 + n²)", series(1_000_000, n => 1 + n * n), overflow)
-  check("1/n²", series(1_000_000, n => n * n), overflow)
-  check("the largest denominators", series(1_000_000, n => Int.max_value() - n), overflow)
+  time_sum("1/(1 + n²)", series(1_000_000), overflow)
+  time_sum("1/n²", reciprocals(1_000_000, n => n * n), overflow)
+  time_sum("the largest denominators", reciprocals(1_000_000, n => Int.max_value() - n), overflow)
 
-  there = series(500_000, n => 1 + n * n)
-  check("there and back", there + there[1..].map(x => x.neg()), "1/2")
+  there = series(500_000)
+  time_sum("there and back", there + there[1..].map(x => x.neg()), "1/2")
 }

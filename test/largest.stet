@@ -3,22 +3,15 @@
 
 import big { Integer }
 import surds { Point, Surd }
-
-type Exact = Surd<Integer>
-
-fn check(job: Str, is_right: Bool) {
-  if not is_right { panic("{job} gave a wrong answer") }
-  Console.print("{job}: ok")
-}
+import ../tests/helpers { Exact, check, primes, sum_of_roots }
 
 fn main() {
-  primes: List<Int> = [2, 3, 5, 7, 11, 13, 17, 19, 23, 29, 31, 37, 41]
   one = Exact.whole(1)
 
   large = Surd.sum(primes[..12].map(n => Exact.sqrt(Int.max_value() - 2 * n * n)))
   check("dividing by 12 large roots", large.reciprocal().mul(large) == one)
 
-  many = Surd.sum(primes.map(n => Exact.sqrt(n)))
+  many = sum_of_roots<Integer>(primes[..13])
   check("refusing 13 roots", (many.reciprocal().is_zero() catch :too_many_roots(12) { true }))
   check("allowing 13 roots", many.reciprocal(max_roots: 13).mul(many) == one)
 
@@ -49,12 +42,12 @@ fn main() {
   side = Exact.whole(2).sub(Surd.sqrt(2))
   check("a root's million digits", side.root_decimal(1_000_000).ends_with("76717780606130246725"))
   check("the digits of that total's root", total.root_decimal(9) == "25819.898653147")
-  check_exact_roots(primes)
-  check_distances(primes)
+  check_exact_roots()
+  check_distances()
 }
 
-fn check_exact_roots(primes: [Int]) {
-  many = Surd.sum(primes.map(n => Exact.sqrt(n)))
+fn check_exact_roots() {
+  many = sum_of_roots<Integer>(primes[..13])
   check("a root with 13 terms", many.mul(many).square_root() == many)
   near = many.mul(many).add(Surd.whole(1))
   check("no root of 12 roots", near.square_root().is_zero() catch :no_exact_root { true })
@@ -71,13 +64,13 @@ fn check_exact_roots(primes: [Int]) {
 }
 
 // These digits are from Python too.
-fn check_distances(primes: [Int]) {
+fn check_distances() {
   (zero, one, half) = (Exact.whole(0), Exact.whole(1), Exact.sqrt(2).div(Surd.whole(2)))
   side = Point { x: one, y: zero }.distance_decimal(Point { x: half, y: half }, 1_000_000)
   check("a distance's million digits", side.ends_with("76717780606130246725"))
 
   origin = Point { x: zero, y: zero }
-  many = Surd.sum(primes.map(n => Exact.sqrt(n)))
+  many = sum_of_roots<Integer>(primes[..13])
   slant = Point { x: many.mul(Surd.whole(3)), y: many.mul(Surd.whole(-4)) }
   check("a distance with 13 terms", origin.distance(slant) == many.mul(Surd.whole(5)))
 

@@ -2,26 +2,13 @@
 // slow/sums.stet. The digits are from Python.
 
 import big { Integer }
-import surds { Problem, Surd }
-
-type Exact = Surd<Integer>
-
-fn check(job: Str, is_right: Bool) {
-  if not is_right { panic("{job} gave a wrong answer") }
-  Console.print("{job}: ok")
-}
+import surds { Surd }
+import ../tests/helpers { Exact, after, check, series }
 
 fn main() {
   check_steps()
   check_long_sums()
   check_long_comparisons()
-}
-
-// Takes the steps 1 to `count`, and returns 20 places of where they end.
-fn after(count: Size, start: Exact, step: fn(Exact, Int) -> Exact fails Problem) -> Text {
-  var x = start
-  for n in 1..=count { x = step(x, n) }
-  x.decimal(20)
 }
 
 fn check_steps() {
@@ -47,9 +34,9 @@ fn overflows(values: [Surd]) -> Bool {
 }
 
 fn check_long_sums() {
-  series = List.filled_by(1_000_000, i => Surd<Int>.fraction(1, 1 + (i + 1) * (i + 1)))
-  check("overflowing with 300,000 fractions", overflows(series[..300_000]))
-  check("overflowing with a million", overflows(series))
+  values = series(1_000_000)
+  check("overflowing with 300,000 fractions", overflows(values[..300_000]))
+  check("overflowing with a million", overflows(values))
 }
 
 fn check_long_comparisons() {

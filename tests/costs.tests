@@ -5,6 +5,7 @@ import big { Integer }
 import random
 import surds { Point, Problem, Surd, Whole }
 import tasks
+import ./helpers { series }
 
 // Runs a job, and fails the test if it takes more memory than that.
 fn within<T: Whole>(megabytes: Size, job: fn() -> Surd<T> fails Problem) -> Surd<T> {
@@ -66,11 +67,6 @@ test "a sum's memory is in proportion to its list, however it ends" (
 ) {
   sum_is_cheap<Int>(seed, 10.pow(radicand_digits), ending)
   sum_is_cheap<i128>(seed, 10.pow(radicand_digits), ending)
-}
-
-// These are 1/(1 + n²), from n = 1.
-fn series(count: Size) -> List<Surd> {
-  List.filled_by(count, i => Surd.fraction(1, 1 + (i + 1) * (i + 1)))
 }
 
 // test/long_numbers.stet adds up a million.

@@ -2,17 +2,10 @@
 
 import big { Integer }
 import surds { Point, Surd, Whole }
-
-fn whole(n: Int) -> Surd { Surd.whole(n) }
-fn fraction(numerator: Int, denominator: Int) -> Surd { Surd.fraction(numerator, denominator) }
-fn sqrt(n: Int) -> Surd { Surd.sqrt(n) }
+import ./helpers { fraction, primes, sqrt, sum_of_roots, whole }
 
 fn point<T: Whole>(x: Surd<T>, y: Surd<T>) -> Point<T> { Point { x, y } }
 fn grid(x: Int, y: Int) -> Point { point(whole(x), whole(y)) }
-
-const primes = [2, 3, 5, 7, 11, 13, 17, 19, 23, 29, 31, 37, 41, 43]
-
-fn sum_of_roots(count: Size) -> Surd { Surd.sum(primes[..count].map(prime => sqrt(prime))) }
 
 test "points on a grid are a whole number or a root apart" {
   expect "{grid(0, 0).distance(grid(3, 4))}" == "5"
@@ -47,7 +40,10 @@ test "a distance is the same from either end" {
 }
 
 test "a point's distance from itself is zero" {
-  here = each(point(sqrt(2), fraction(1, 3)), point(sum_of_roots(14), whole(Int.min_value())))
+  here = each(
+    point(sqrt(2), fraction(1, 3)),
+    point(sum_of_roots<Int>(primes[..14]), whole(Int.min_value())),
+  )
   expect "{here.distance(here)}" == "0"
   expect "{here.distance(here, max_roots: 0)}" == "0"
   expect here.distance_decimal(here, 3) == "0.000"
@@ -67,7 +63,8 @@ test "a distance that's exactly on a boundary isn't rounded either way" {
 
 // Bounds settle the larger gaps, and squaring has to settle the rest.
 test "a distance with many terms rounds from its own side of a boundary" {
-  (one, t) = (Surd<Integer>.whole(1), sum_of_roots(4).add(whole(1)).convert<Integer>())
+  (one, t) =
+    (Surd<Integer>.whole(1), sum_of_roots<Int>(primes[..4]).add(whole(1)).convert<Integer>())
   gap = one.div(Surd.from_integer(Integer.from_int(10).pow(each(5, 15, 30, 300))))
   side = each(-1, 0, 1)
   radius = Surd<Integer>.fraction(5, 2).add(gap.mul(Surd.whole(side)))
@@ -84,7 +81,7 @@ test "a distance with many terms rounds from its own side of a boundary" {
 }
 
 test "the limit is on the independent roots of the distance's square" {
-  to = point(sum_of_roots(4), whole(0))
+  to = point(sum_of_roots<Int>(primes[..4]), whole(0))
   expect grid(0, 0).distance(to, max_roots: 2) fails :too_many_nested_roots(2)
   expect "{grid(0, 0).distance(to, max_roots: 3)}" == "√2 + √3 + √5 + √7"
   expect grid(0, 0).distance_decimal(to, 3) == "8.028"
@@ -92,7 +89,7 @@ test "the limit is on the independent roots of the distance's square" {
 }
 
 test "the limit is 12, unless the caller raises it" {
-  to = point(sum_of_roots(14), whole(1))
+  to = point(sum_of_roots<Int>(primes[..14]), whole(1))
   expect grid(0, 0).distance(to) fails :too_many_nested_roots(12)
   expect grid(0, 0).distance(to, max_roots: 13) fails :no_exact_root
 }
@@ -133,7 +130,8 @@ test "a distance can be too hard even between points of Ints" {
 
 // These digits are from Python's decimal module.
 test "a distance has digits even where the exact one is refused" {
-  expect grid(0, 0).distance_decimal(point(sum_of_roots(14), whole(1)), 15) == "58.232937117989715"
+  expect grid(0, 0).distance_decimal(point(sum_of_roots<Int>(primes[..14]), whole(1)), 15)
+    == "58.232937117989715"
   expect grid(0, 0).distance_decimal(grid(10_000_000_000, 19), 8) == "10000000000.00000001"
 }
 

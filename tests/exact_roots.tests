@@ -2,8 +2,7 @@
 
 import big { Integer }
 import surds { Surd, Whole }
-
-type Exact = Surd<Integer>
+import ./helpers { Exact, primes, sum_of_roots }
 
 // Adds up coefficient·√radicand for each pair.
 fn number<T: Whole>(terms: [(Int, Int)]) -> Surd<T> {
@@ -46,23 +45,19 @@ test "a root that doesn't simplify says so" {
   expect root_of([(5, 1), (1, 15)]) fails :no_exact_root
 }
 
-const primes = [2, 3, 5, 7, 11, 13, 17, 19, 23, 29, 31, 37, 41]
-
-fn sum_of_roots(count: Size) -> Surd { number(primes[..count].map(prime => (1, prime))) }
-
 test "a negative number fails before anything else, however near 0 it is" {
   expect root_of([(3, 2), (1, 5), (-1, 10), (-1, 11)]) fails :negative_root
   expect root_of([(Int.min_value(), 1)]) fails :negative_root
-  expect sum_of_roots(13).neg().square_root() fails :negative_root
+  expect sum_of_roots<Int>(primes[..13]).neg().square_root() fails :negative_root
 }
 
 test "too many independent roots are refused, unless the caller allows them" {
-  expect sum_of_roots(13).square_root() fails :too_many_nested_roots(12)
-  expect sum_of_roots(13).square_root(max_roots: 13) fails :no_exact_root
-  expect sum_of_roots(12).square_root() fails :no_exact_root
+  expect sum_of_roots<Int>(primes[..13]).square_root() fails :too_many_nested_roots(12)
+  expect sum_of_roots<Int>(primes[..13]).square_root(max_roots: 13) fails :no_exact_root
+  expect sum_of_roots<Int>(primes[..12]).square_root() fails :no_exact_root
 
   // It's the number's roots that count, and not its root's.
-  root = sum_of_roots(4)
+  root = sum_of_roots<Int>(primes[..4])
   expect root.mul(root).square_root(max_roots: 2) fails :too_many_nested_roots(2)
   expect root.mul(root).square_root(max_roots: 3) == root
   expect Surd<Int>.whole(2).square_root(max_roots: 0) == Surd.sqrt(2)

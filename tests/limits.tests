@@ -3,6 +3,7 @@
 import big { Integer }
 import surds { Point, Problem, Surd, Whole }
 import tasks
+import ./helpers { root_two_to }
 
 // Runs a job, and fails the test if it takes over a second. These should take milliseconds.
 fn at_once<R: Owned + Copy>(job: fn() -> R fails Problem) -> R {
@@ -20,14 +21,12 @@ Natural is Whole {
   }
 }
 
-const root_two = "1.41421356237309504880168872420969807856967187537694807317667973799073247846210703885038753432764157273"
-
 test "a type with no largest value has over 100 places" {
   (zero, one) = (Surd<Natural>.whole(0), Surd<Natural>.whole(1))
   (from, to) = (Point { x: zero, y: zero }, Point { x: one, y: one })
-  expect at_once(() => Surd<Natural>.sqrt(2).decimal(101)) == root_two
-  expect at_once(() => Surd<Natural>.whole(2).root_decimal(101)) == root_two
-  expect at_once(() => from.distance_decimal(to, 101)) == root_two
+  expect at_once(() => Surd<Natural>.sqrt(2).decimal(101)) == root_two_to(101)
+  expect at_once(() => Surd<Natural>.whole(2).root_decimal(101)) == root_two_to(101)
+  expect at_once(() => from.distance_decimal(to, 101)) == root_two_to(101)
 }
 
 // This holds the integers from `low` to `high`, where none means no limit. It only says that it's
@@ -153,7 +152,7 @@ FromZero is Limited {
 test "there's no most places on a side that has no limit" {
   root = Surd<Described<FromZero>>.sqrt(2)
   expect at_once(() => root.max_places()) is none and at_once(() => root.root_max_places()) is none
-  expect root.decimal(101) == root_two
+  expect root.decimal(101) == root_two_to(101)
   expect at_once(() => Surd<Described<FromMinus100>>.sqrt(2).max_places()) is none
   expect at_once(() => Surd<Described<UpTo100>>.sqrt(2).neg().max_places()) is none
 }

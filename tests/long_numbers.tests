@@ -4,19 +4,11 @@
 import big { Integer }
 import surds { Problem, Surd }
 import tasks
-
-type Exact = Surd<Integer>
+import ./helpers { Exact, after }
 
 // Runs a job, and fails the test if it takes longer than that.
 fn within<R: Owned + Copy>(time: Duration, job: fn() -> R fails Problem) -> R {
   tasks.isolated(limits: tasks.Limits { cpu: :total(time) }, job)
-}
-
-// Takes the steps 1 to `count`, and returns 20 places of where they end.
-fn after(count: Size, start: Exact, step: fn(Exact, Int) -> Exact fails Problem) -> Text {
-  var x = start
-  for n in 1..=count { x = step(x, n) }
-  x.decimal(20)
 }
 
 // These digits are from Python. test/long_numbers.stet takes more steps.

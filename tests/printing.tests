@@ -3,8 +3,7 @@
 
 import big { Integer }
 import surds { Surd }
-
-type Exact = Surd<Integer>
+import ./helpers { Exact }
 
 fn integer(text: Str) -> Integer {
   Integer.parse_decimal(text) else panic("{text} is an integer")

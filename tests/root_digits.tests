@@ -2,12 +2,7 @@
 
 import big { Integer }
 import surds { Surd }
-
-type Exact = Surd<Integer>
-
-fn whole(n: Int) -> Surd { Surd.whole(n) }
-fn fraction(numerator: Int, denominator: Int) -> Surd { Surd.fraction(numerator, denominator) }
-fn sqrt(n: Int) -> Surd { Surd.sqrt(n) }
+import ./helpers { Exact, fraction, sqrt, whole }
 
 test "an octagon's side has as many digits as the type holds" {
   square = whole(2).sub(sqrt(2))

@@ -3,8 +3,7 @@
 
 import big { Integer }
 import surds { Surd }
-
-type Exact = Surd<Integer>
+import ./helpers { Exact }
 
 // Each bit says whether one of these is under a root. All five together are beyond 64 bits.
 const primes = [2, 3, 251, 4_294_967_291, 1_000_000_000_039]
