@@ -6,6 +6,9 @@ import surds { Problem, Surd, Whole }
 
 pub type Exact = Surd<Integer>
 
+pub const largest_int = Int.max_value()
+pub const smallest_int = Int.min_value()
+
 pub const primes: List<Int> = [
   2, 3, 5, 7, 11, 13, 17, 19, 23, 29, 31, 37, 41, 43, 47, 53, 59, 61, 67, 71,
 ]
@@ -22,6 +25,14 @@ pub fn sqrt(n: Int) -> Surd { Surd.sqrt(n) }
 
 pub fn sum_of_roots<T: Whole>(radicands: [Int]) -> Surd<T> {
   Surd.sum(radicands.map(n => Surd<T>.sqrt(n)))
+}
+
+// Returns (1 - √2)^n. That's about 0.41^n in size, and it's negative if n is odd.
+pub fn tiny_power(n: Size) -> Exact {
+  base = Exact.whole(1).sub(Surd.sqrt(2))
+  var power = Exact.whole(1)
+  for _ in 0..n { power = power.mul(base) }
+  power
 }
 
 // Returns 1/(1 + n²) for each n from 1 to `count`.
