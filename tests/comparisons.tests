@@ -5,6 +5,7 @@ import surds { Surd }
 import ./helpers {
   fraction, largest_int, primes, smallest_int, sqrt, sum_of_roots, tiny_power, whole,
 }
+import ./overlaps { Terms, sum_of }
 
 test "numbers are put in order" {
   expect [sqrt(2).neg(), whole(0), sqrt(2)].map(value => value.sign()) == [-1, 0, 1]
@@ -45,4 +46,12 @@ test "numbers that agree to thousands of digits are ordered, with few roots or m
   nudged = value.add(value.mul(tiny_power(n)))
   side = if n % 2 == 0 { 1 } else { -1 }
   expect nudged.compare(value) == side and value.compare(nudged) == -side
+}
+
+test "squaring settles a number against its own first 50 places" (terms: Terms) {
+  value = sum_of(terms)
+  scale = Surd.from_integer(Integer.from_int(10).pow(50))
+  below = Surd.from_integer(value.scaled(50, :floor)).div(scale)
+  expect value.compare(below) == if value.is_rational() { 0 } else { 1 }
+  expect value.compare(below.add(scale.reciprocal())) == -1
 }

@@ -3,6 +3,7 @@
 import big { Integer }
 import surds { Surd }
 import ./helpers { fraction, primes, sqrt, sum_of_roots, whole }
+import ./overlaps { Terms, independent_roots, sum_of }
 
 test "dividing clears the roots from the denominator" {
   expect "{fraction(-2, 3).reciprocal()}" == "-3/2"
@@ -43,4 +44,13 @@ test "a divisor is limited by its independent roots, and not by its terms" {
   value = sum_of_roots<Int>([1, 6, 10, 15])
   expect value.reciprocal(max_roots: 1) fails :too_many_roots(1)
   expect value.reciprocal(max_roots: 2).mul(value) == whole(1)
+}
+
+test "a divisor is refused just if it has more independent roots than the limit" (terms: Terms) {
+  (value, count) = (sum_of(terms), independent_roots(terms))
+  if value.is_zero() { return }
+  expect value.reciprocal(max_roots: count).mul(value) == Surd.whole(1)
+  if count > 0 {
+    expect value.reciprocal(max_roots: count - 1) fails :too_many_roots(count - 1)
+  }
 }

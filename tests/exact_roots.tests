@@ -3,6 +3,7 @@
 import big { Integer }
 import surds { Surd, Whole }
 import ./helpers { Exact, primes, sum_of_roots }
+import ./overlaps { Terms, independent_roots, sum_of }
 
 // Adds up coefficient·√radicand for each pair.
 fn number<T: Whole>(terms: [(Int, Int)]) -> Surd<T> {
@@ -116,4 +117,66 @@ test "a root that needs a huge number's factors is too hard, but only if it exis
   expect product.mul(number([(2, 1), (1, 3)])).square_root() fails :root_too_hard
   expect product.mul(number([(2, 1), (1, 2)])).square_root() fails :no_exact_root
   expect product.root_floor() == 9_223_372_036_854_775_712
+}
+
+test "a root is refused just if it has more independent roots than the limit" (terms: Terms) {
+  (value, count) = (sum_of(terms), independent_roots(terms))
+  positive = value.mul(Surd.whole(value.sign()))
+  root = positive.square_root(max_roots: count) catch :no_exact_root { Exact.whole(0) }
+  expect root.is_zero() or root.mul(root) == positive
+  if count > 0 {
+    expect positive.square_root(max_roots: count - 1) fails :too_many_nested_roots(count - 1)
+  }
+}
+
+// Squaring hides the primes that are under every root. The two large ones together are beyond the
+// limit that README.md gives, and only they are.
+test "the root of x times x is x without its sign" (terms: Terms, denominator: u16) {
+  value = sum_of(terms).mul(Surd.fraction(1, Int(denominator) + 1))
+  both = Integer.from_int(overlaps.factors[3]).mul_int(overlaps.factors[4])
+  hides_both =
+    value.terms().all(term => term.radicand.magnitude.gcd(both.magnitude) == both.magnitude)
+  if hides_both and not value.is_zero() {
+    expect value.mul(value).square_root() fails :root_too_hard
+  } else {
+    expect value.mul(value).square_root() == value.mul(Surd.whole(value.sign()))
+  }
+}
+
+// None of these has an exact root: √2, 1 + √2, 2 + √2, 3 + √2, 5 + √5, 5 + √15 and 1 + √2 + √3.
+const inexact: List<(Int, List<Int>)> = [
+  (0, [2]),
+  (1, [2]),
+  (2, [2]),
+  (3, [2]),
+  (5, [5]),
+  (5, [15]),
+  (1, [2, 3]),
+]
+
+test "a square times a number with no exact root has none" (terms: Terms, pick: u8) {
+  (whole, radicands) = inexact[Int(pick) % inexact.size]
+  factor = Surd.sum(radicands.map(n => Exact.sqrt(n))).add(Surd.whole(whole))
+  value = sum_of(terms)
+  if not value.is_zero() {
+    expect value.mul(value).mul(factor).square_root() fails :no_exact_root
+  }
+}
+
+// This is the schoolbook rule.
+test "a + b√r has an exact root just if a² - b²r is a square" {
+  r = each(2, 3, 5, 6, 15, 30)
+  for a in 1..=40 {
+    for b in -12..=12 {
+      value = Exact.whole(a).add(Exact.sqrt(r).mul(Surd.whole(b)))
+      gap = a * a - b * b * r
+      if gap >= 0 and gap.isqrt() * gap.isqrt() == gap {
+        expect value.square_root().mul(value.square_root()) == value
+      } else if gap < 0 and b < 0 {
+        expect value.square_root() fails :negative_root
+      } else {
+        expect value.square_root() fails :no_exact_root
+      }
+    }
+  }
 }
