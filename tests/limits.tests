@@ -1,25 +1,20 @@
 // Integer types of a caller's own, which may be limited on one side only.
 
 import big { Integer }
-import surds { Point, Problem, Surd, Whole }
+import surds { Point, Problem, Surd }
 import tasks
 import ./helpers { root_two_to }
+import ./ranges {
+  Call, FromMinus100, FromZero, Limited, Lopsided, Ranged, Sample, Undeclared, UpTo100, digits,
+  is_in_range,
+}
 
 // Runs a job, and fails the test if it takes over a second. These should take milliseconds.
 fn at_once<R: Owned + Copy>(job: fn() -> R fails Problem) -> R {
   tasks.isolated(limits: tasks.Limits { cpu: :total(1s) }, job)
 }
 
-// This holds 0, 1, 2 and so on, and doesn't say that it has no largest value.
-type Natural { value: Integer }
-
-Natural is Whole {
-  is_bounded = true
-  fn to_big(self) -> Integer { @value }
-  fn from_big(n: Integer) -> Natural? {
-    if n.negative { none } else { Natural { value: n } }
-  }
-}
+type Natural = Ranged<Undeclared<FromZero>>
 
 test "a type with no largest value has over 100 places" {
   (zero, one) = (Surd<Natural>.whole(0), Surd<Natural>.whole(1))
@@ -29,81 +24,21 @@ test "a type with no largest value has over 100 places" {
   expect at_once(() => from.distance_decimal(to, 101)) == root_two_to(101)
 }
 
-// This holds the integers from `low` to `high`, where none means no limit. It only says that it's
-// bounded.
-type Ranged<Ends: Limited> { value: Integer }
-
-trait Limited: Owned + Copy {
-  const low: Integer?
-  const high: Integer?
-}
-
-fn is_within<Ends: Limited>(n: Integer) -> Bool {
-  n.compare(Ends.low else n) >= 0 and n.compare(Ends.high else n) <= 0
-}
-
-Ranged<Ends: Limited> is Whole {
-  is_bounded = true
-  fn to_big(self) -> Integer { @value }
-  fn from_big(n: Integer) -> Ranged<Ends>? {
-    if is_within<Ends>(n) { Ranged { value: n } } else { none }
-  }
-}
-
-type FromMinus100 {}
-type UpTo100 {}
-type Lopsided {}
-
-FromMinus100 is Limited {
-  low = Integer.from_int(-100)
-  high = none
-}
-
-UpTo100 is Limited {
-  low = none
-  high = Integer.from_int(100)
-}
-
-Lopsided is Limited {
-  low = Integer.from_int(-10).pow(151)
-  high = Integer.from_int(10).pow(1700)
-}
-
-type Small = Int where -9 <= it <= 9
-type Radicand = Int where 0 <= it <= 12
-
-// Stands for (whole + times·√radicand)/7.
-data Sample { whole: Small, times: Small, radicand: Radicand }
-
-fn Sample.number<T: Whole>(self) -> Surd<T> {
-  sum = Surd<Integer>.sqrt(@radicand).mul(Surd.whole(@times)).add(Surd.whole(@whole))
-  sum.div(Surd.whole(7)).convert<T>()
-}
-
-type Call = own | root | distance
-
-fn digits<T: Whole>(call: Call, x: Surd<T>, places: Size, rounding: Round) -> Text {
-  (zero, one) = (Surd<T>.whole(0), Surd<T>.whole(1))
-  match call {
-    :own => x.decimal(places, rounding)
-    :root => x.root_decimal(places, rounding)
-    :distance => Point { x, y: one }.distance_decimal(Point { x: zero, y: zero }, places, rounding)
-  }
-}
-
 fn has_the_digits_that_fit<Ends: Limited>(
   call: Call,
   sample: Sample,
   places: Size,
   rounding: Round,
 ) {
-  found = at_once(() => digits(call, sample.number<Ranged<Ends>>(), places, rounding)) catch e {
+  found = at_once(
+    () => digits(call, sample.number<Ranged<Undeclared<Ends>>>(), places, rounding)
+  ) catch e {
     "{e}"
   }
 
   truth = digits(call, sample.number<Integer>(), places, rounding) catch e { "{e}" }
   overflows =
-    Integer.parse_decimal(truth.replace(".", "")) is some(scaled) and not is_within<Ends>(scaled)
+    Integer.parse_decimal(truth.replace(".", "")) is some(scaled) and not is_in_range<Ends>(scaled)
 
   expect found == if overflows { "{Problem.overflow}" } else { truth }
 }
@@ -121,52 +56,32 @@ test "digits come at once, and just if they fit, whichever sides a type is limit
 }
 
 test "an absurd number of places overflows at once on a side that's limited" {
-  below = Surd<Ranged<FromMinus100>>.whole(1).sub(Surd.sqrt(2))
+  below = Surd<Ranged<Undeclared<FromMinus100>>>.whole(1).sub(Surd.sqrt(2))
   expect at_once(() => below.decimal(each(3, 1_000_000_000))) fails :overflow
   expect at_once(
-    () => digits(each(Call.all), Surd<Ranged<UpTo100>>.sqrt(2), 1 << 50, :down)
+    () => digits(each(Call.all), Surd<Ranged<Undeclared<UpTo100>>>.sqrt(2), 1 << 50, :down)
   ) fails :overflow
   expect at_once(() => Surd<Ranged<Lopsided>>.sqrt(2).decimal(1 << 50)) fails :overflow
 }
 
-// This is like Ranged, but says which sides it's limited on.
-type Described<Ends: Limited> { value: Integer }
-
-Described<Ends: Limited> is Whole {
-  is_bounded = true
-  has_smallest = Ends.low is not none
-  has_largest = Ends.high is not none
-  fn to_big(self) -> Integer { @value }
-  fn from_big(n: Integer) -> Described<Ends>? {
-    if is_within<Ends>(n) { Described { value: n } } else { none }
-  }
-}
-
-type FromZero {}
-
-FromZero is Limited {
-  low = Integer.from_int(0)
-  high = none
-}
-
 test "there's no most places on a side that has no limit" {
-  root = Surd<Described<FromZero>>.sqrt(2)
+  root = Surd<Ranged<FromZero>>.sqrt(2)
   expect at_once(() => root.max_places()) is none and at_once(() => root.root_max_places()) is none
   expect root.decimal(101) == root_two_to(101)
-  expect at_once(() => Surd<Described<FromMinus100>>.sqrt(2).max_places()) is none
-  expect at_once(() => Surd<Described<UpTo100>>.sqrt(2).neg().max_places()) is none
+  expect at_once(() => Surd<Ranged<FromMinus100>>.sqrt(2).max_places()) is none
+  expect at_once(() => Surd<Ranged<UpTo100>>.sqrt(2).neg().max_places()) is none
 }
 
 test "a number on the limited side has a most places, and overflows beyond it" {
-  below = Surd<Described<FromMinus100>>.whole(1).sub(Surd.sqrt(2))
+  below = Surd<Ranged<FromMinus100>>.whole(1).sub(Surd.sqrt(2))
   expect below.max_places() == 2 and below.decimal(2) == "-0.41"
   expect at_once(() => below.decimal(each(3, 1_000_000_000))) fails :overflow
-  expect Surd<Described<UpTo100>>.sqrt(2).root_max_places() == 1
-  expect Surd<Described<FromMinus100>>.sqrt(2).mul(Surd.whole(-99)).max_places() fails :overflow
+  expect Surd<Ranged<UpTo100>>.sqrt(2).root_max_places() == 1
+  expect Surd<Ranged<FromMinus100>>.sqrt(2).mul(Surd.whole(-99)).max_places() fails :overflow
 }
 
 fn has_its_most_places<Ends: Limited>(sample: Sample, rounding: Round) {
-  x = sample.number<Described<Ends>>()
+  x = sample.number<Ranged<Ends>>()
   if at_once(() => x.max_places(rounding)) is some(most) {
     expect x.decimal(most, rounding) succeeds
     expect x.decimal(most + 1, rounding) fails :overflow
