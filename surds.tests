@@ -1,7 +1,7 @@
+import ./tests/helpers { fraction, largest_int, series, smallest_int, sqrt, whole }
+
 // Making numbers, adding and multiplying them, and the words of each failure. Every other subject
 // has its own file in tests/.
-
-import ./tests/helpers { fraction, largest_int, smallest_int, sqrt, whole }
 
 test "a number that's reached in two ways is equal, and prints the same" {
   golden = whole(1).add(sqrt(5)).mul(fraction(1, 2))
@@ -50,6 +50,11 @@ test "a sum of a list is its items added one by one" (radicands: List<u8>) {
   var total = whole(0)
   for value in values { total = total.add(value) }
   expect Surd.sum(values) == total
+}
+
+test "a total that fits is given, however large the partial totals are" {
+  values = series(10_000)
+  expect "{Surd.sum(values + values[1..].map(value => value.neg()))}" == "1/2"
 }
 
 test "each problem says what went wrong" {

@@ -1,9 +1,8 @@
 // Runs the long chains, sums and comparisons that README.md gives times for, apart from those in
 // slow/sums.stet. The digits are from Python.
 
-import big { Integer }
 import surds { Surd }
-import ../tests/helpers { Exact, after, check, series }
+import ../tests/helpers { Exact, after, check, cut_root, series }
 
 fn main() {
   check_steps()
@@ -40,8 +39,7 @@ fn check_long_sums() {
 }
 
 fn check_long_comparisons() {
-  unit = Exact.from_integer(Integer.from_int(10).pow(1_000_000))
-  long = Exact.from_integer(Exact.sqrt(2).scaled(1_000_000)).div(unit)
+  long = cut_root(2, 1_000_000)
   others = [Exact.whole(5), Exact.sqrt(3), Exact.sqrt(2), long, Exact.fraction(7, 5)]
   check("comparing a million digits", others.map(x => long.compare(x)) == [-1, -1, -1, 0, 1])
 }

@@ -2,10 +2,11 @@
 
 import big { Integer }
 import surds { Surd }
-import ./helpers {
-  fraction, largest_int, primes, smallest_int, sqrt, sum_of_roots, tiny_power, whole,
-}
 import ./overlaps { Terms, sum_of }
+import ./helpers {
+  Exact, cut_root, fraction, largest_int, power, primes, smallest_int, sqrt, sum_of_roots,
+  tiny_power, whole,
+}
 
 test "numbers are put in order" {
   expect [sqrt(2).neg(), whole(0), sqrt(2)].map(value => value.sign()) == [-1, 0, 1]
@@ -54,4 +55,11 @@ test "squaring settles a number against its own first 50 places" (terms: Terms) 
   below = Surd.from_integer(value.scaled(50, :floor)).div(scale)
   expect value.compare(below) == if value.is_rational() { 0 } else { 1 }
   expect value.compare(below.add(scale.reciprocal())) == -1
+}
+
+// The gaps go from what the first estimate settles to what none does.
+test "a long number is ordered against one that agrees with it to any length" {
+  long = cut_root(3, 3000).add(Exact.sqrt(2).sub(Surd.sqrt(5)).mul(cut_root(7, 2000)))
+  gap = Exact.sqrt(each(1, 2, 11)).div(power(10, each(10, 38, 39, 150, 600, 9000)))
+  expect long.compare(long.add(gap)) == -1 and long.compare(long.sub(gap)) == 1
 }

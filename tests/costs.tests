@@ -1,21 +1,24 @@
-// A bounded integer type should bound the working too. These tests limit memory or CPU time, which
-// a test counts in steps, so both are the same on every machine.
+// Every limit on a call's time or memory, apart from those in slow/, which go by the clock. A test
+// counts its CPU time in steps, so these limits are the same on every machine. They cover just the
+// jobs below, and README.md warns of others that are costly even in a small integer type.
 
 import big { Integer }
 import random
 import surds { Point, Problem, Surd, Whole }
 import tasks
-import ./helpers { series }
+import ./helpers { Exact, after, cut_root, power, series }
+
+// Runs a job, and fails the test if it takes longer than that.
+fn within_time<R: Owned + Copy>(time: Duration, job: fn() -> R fails Problem) -> R {
+  tasks.isolated(limits: tasks.Limits { cpu: :total(time) }, job)
+}
 
 // Runs a job, and fails the test if it takes more memory than that.
-fn within<T: Whole>(megabytes: Size, job: fn() -> Surd<T> fails Problem) -> Surd<T> {
+fn within_megabytes<R: Owned + Copy>(megabytes: Size, job: fn() -> R fails Problem) -> R {
   tasks.isolated(limits: tasks.Limits { memory: megabytes << 20 }, job)
 }
 
-// The same for a limit on its time.
-fn within_time<T: Whole>(time: Duration, job: fn() -> Surd<T> fails Problem) -> Surd<T> {
-  tasks.isolated(limits: tasks.Limits { cpu: :total(time) }, job)
-}
+// Sums
 
 // The cosines of the directions (1, 1), (1, 2) and so on, which have many different denominators.
 fn cosines(count: Size) -> List<Surd> {
@@ -24,13 +27,13 @@ fn cosines(count: Size) -> List<Surd> {
 
 test "adding up many cosines overflows in little memory" {
   values = cosines(3000)
-  expect within(8, () => Surd.sum(values)) fails :overflow
+  expect within_megabytes(8, () => Surd.sum(values)) fails :overflow
 }
 
 test "adding up many cosines, there and back, gives 0 in little memory" {
   there = cosines(3000)
   values = there + there.map(value => value.neg())
-  expect within(8, () => Surd.sum(values)) == Surd.whole(0)
+  expect within_megabytes(8, () => Surd.sum(values)) == Surd.whole(0)
 }
 
 // Terms with denominators of up to 9 digits, and radicands up to `largest`.
@@ -52,9 +55,9 @@ fn sum_is_cheap<T: Whole>(seed: u32, largest: Size, ending: Ending) {
   if ending is :cancels_in_any_order { rng.shuffle(edit values) }
 
   if ending is :overflows {
-    expect within(4, () => Surd.sum(values)) fails :overflow
+    expect within_megabytes(4, () => Surd.sum(values)) fails :overflow
   } else {
-    expect within(4, () => Surd.sum(values)) == rest
+    expect within_megabytes(4, () => Surd.sum(values)) == rest
   }
 }
 
@@ -73,11 +76,6 @@ test "a sum's memory is in proportion to its list, however it ends" (
 test "a long sum of plain fractions is quick to overflow" {
   values = series(30_000)
   expect within_time(600ms, () => Surd.sum(values)) fails :overflow
-}
-
-test "a total that fits is given, however large the partial totals are" {
-  values = series(10_000)
-  expect "{Surd.sum(values + values[1..].map(value => value.neg()))}" == "1/2"
 }
 
 // Of the last three, the first overflows in its denominator alone, the second in its numerator
@@ -104,17 +102,17 @@ fn fractions<T: Whole>(seed: u32, kind: Fractions) -> List<Surd<T>> {
     values += List.filled_by(3, i => Surd<T>.fraction(1, first + i))
   }
 
-  if kind is :two_wholes_are_left { values += List.filled(2, largest<T>()) }
+  if kind is :two_wholes_are_left { values += List.filled(2, largest_power<T>()) }
   values.push(Surd.fraction(1, 3))
   rng.shuffle(edit values)
   values
 }
 
 // The largest power of 2 that the type holds.
-fn largest<T: Whole>() -> Surd<T> {
-  var power = Surd<T>.whole(1)
+fn largest_power<T: Whole>() -> Surd<T> {
+  var value = Surd<T>.whole(1)
   loop {
-    power = power.add(power) catch _ { return power }
+    value = value.add(value) catch _ { return value }
   }
 }
 
@@ -142,6 +140,8 @@ test "a long sum of like terms is quick, however it ends" (
   }
 }
 
+// Divisions
+
 // The length of a path with the steps (1, first), (1, first + 1) and so on.
 fn path(first: Int, steps: Size) -> Surd {
   Surd.sum(List.filled_by(steps, i => Surd.sqrt(1 + (first + i) * (first + i))))
@@ -149,7 +149,7 @@ fn path(first: Int, steps: Size) -> Surd {
 
 test "the ratio of a long path to a short one overflows in little memory" {
   (long, short) = (path(1, 300), path(1000, 9))
-  expect within(8, () => long.div(short)) fails :overflow
+  expect within_megabytes(8, () => long.div(short)) fails :overflow
 }
 
 fn roots<T: Whole>(edit rng: random.Rng, count: Size) -> Surd<T> {
@@ -171,8 +171,8 @@ fn overflow_is_cheap<T: Whole>(seed: u32, extra: Extra) {
   }
 
   dividend = roots<T>(edit rng, 500).add(exact)
-  expect within(4, () => dividend.div(divisor)) fails :overflow
-  expect within(4, () => exact.div(divisor)).mul(divisor) == exact
+  expect within_megabytes(4, () => dividend.div(divisor)) fails :overflow
+  expect within_megabytes(4, () => exact.div(divisor)).mul(divisor) == exact
 }
 
 test "a long dividend doesn't multiply the memory that an overflow takes" (
@@ -182,6 +182,8 @@ test "a long dividend doesn't multiply the memory that an overflow takes" (
   overflow_is_cheap<Int>(seed, extra)
   overflow_is_cheap<i128>(seed, extra)
 }
+
+// Distances
 
 // Writes the distance from (0, 0), and fails the test unless that's quick and takes little memory.
 fn cheap_distance<T: Whole>(x: Surd<T>, y: Surd<T>, places: Size, rounding: Round = :down) -> Text {
@@ -231,4 +233,122 @@ test "a distance's digits are cheap, for long points of any size and sign" (
 test "a long distance's digits are cheap to overflow" {
   x = path(1, 3000)
   expect cheap_distance(x, x, each(13, 100, 101, 1 << 50)) fails :overflow
+}
+
+// Arithmetic on numbers with thousands of digits
+
+// These digits are from Python. test/long_numbers.stet takes more steps.
+test "thousands of steps with small fractions are quick" {
+  (one, rate) = (Exact.whole(1), Exact.fraction(10_001, 10_000))
+  expect within_time(100ms, () => after(1000, one, (x, _) => x.mul(rate)))
+    == "1.10516539260323269724"
+  expect within_time(100ms, () => after(1000, one.add(Surd.sqrt(2)), (x, _) => x.div(rate)))
+    == "2.18448168801809916616"
+  expect within_time(100ms, () => after(5000, one, (x, _) => one.add(one.div(x))))
+    == "1.61803398874989484820"
+  expect within_time(100ms, () => after(5000, Exact.whole(0), (x, n) => x.add(Surd.fraction(1, n))))
+    == "9.09450885298443696726"
+}
+
+// Each step has to square a long coefficient and divide the square, but that's all.
+test "a continued fraction is quick from a root too" {
+  one = Exact.whole(1)
+  expect within_time(800ms, () => after(5000, one.add(Surd.sqrt(2)), (x, _) => one.add(one.div(x))))
+    == "1.61803398874989484820"
+}
+
+type Shape = whole | fraction | one_over | multiple_of_roots | with_roots_added | long_coefficients
+
+// Each has about 20,000 digits, and many small factors that a short fraction can cancel.
+fn long_number(shape: Shape) -> Exact {
+  (top, bottom) = (power(21, 15_000), power(110, 10_000))
+  roots = Exact.sqrt(2).add(Surd.sqrt(12))
+  match shape {
+    :whole => top
+    :fraction => top.div(bottom)
+    :one_over => bottom.reciprocal()
+    :multiple_of_roots => top.div(bottom).mul(roots)
+    :with_roots_added => top.div(bottom).add(roots)
+    :long_coefficients => top.add(power(39, 12_000).mul(roots)).div(bottom)
+  }
+}
+
+type Operation = add | sum | sub | mul | div
+
+fn apply(left: Exact, operation: Operation, right: Exact) -> Exact {
+  match operation {
+    :add => left.add(right)
+    :sum => Surd.sum([left, right])
+    :sub => left.sub(right)
+    :mul => left.mul(right)
+    :div => left.div(right)
+  }
+}
+
+table opposite(operation: Operation) -> Operation {
+  :add or :sum => :sub
+  :sub         => :add
+  :mul         => :div
+  :div         => :mul
+}
+
+type Positive = Int where it >= 1
+
+test "a long number and a short fraction combine at once, in either order" (
+  shape: Shape,
+  numerator: Positive,
+  denominator: Positive,
+  is_negative: Bool,
+) {
+  long = long_number(shape)
+  short = Exact.fraction(if is_negative { -numerator } else { numerator }, denominator)
+  for operation in Operation.all {
+    answer = within_time(1ms, () => apply(long, operation, short))
+    expect within_time(1ms, () => apply(answer, opposite(operation), short)) == long
+
+    // Clearing unrelated long coefficients from a divisor takes more than this.
+    if operation is :div and shape is :with_roots_added | :long_coefficients { continue }
+    swapped = within_time(1ms, () => apply(short, operation, long))
+    expect swapped == match operation {
+      :add | :sum | :mul => answer
+      :sub => answer.neg()
+      :div => answer.reciprocal()
+    }
+  }
+}
+
+// Comparisons of numbers with thousands of digits
+
+// test/long_numbers.stet has a million places.
+test "a long fraction is compared at once" {
+  long = cut_root(2, 100_000)
+  expect within_time(20ms, () => long.compare(Surd.whole(5))) == -1
+  expect within_time(20ms, () => long.compare(cut_root(2, 20))) == 1
+  expect within_time(20ms, () => long.compare(long)) == 0
+  expect long.compare(Surd.sqrt(2)) == -1
+}
+
+type Rival = fraction | root | many_roots | another_long_number
+
+fn rival(kind: Rival, n: Positive) -> Exact {
+  match kind {
+    :fraction => Surd.fraction(n, 7)
+    :root => Surd.sqrt(n % 1000)
+    :many_roots => Surd.sum(List.filled_by(200, i => Exact.sqrt(n % 1000 + i)))
+    :another_long_number => power(13, 18_000).div(power(19, 15_680)).add(Surd.sqrt(n % 1000))
+  }
+}
+
+test "a long number is compared at once with any that isn't extremely near" (
+  shape: Shape,
+  kind: Rival,
+  n: Positive,
+  is_negative: Bool,
+) {
+  side = Exact.whole(if is_negative { -1 } else { 1 })
+  (long, other) = (long_number(shape).mul(side), rival(kind, n).mul(side))
+  order = long.sub(other).sign()
+  expect within_time(20ms, () => long.compare(other)) == order
+  expect within_time(20ms, () => other.compare(long)) == -order
+  expect within_time(20ms, () => long.compare(long)) == 0
 }

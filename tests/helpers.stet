@@ -27,6 +27,15 @@ pub fn sum_of_roots<T: Whole>(radicands: [Int]) -> Surd<T> {
   Surd.sum(radicands.map(n => Surd<T>.sqrt(n)))
 }
 
+pub fn power(base: Int, exponent: Size) -> Exact {
+  Surd.from_integer(Integer.from_int(base).pow(exponent))
+}
+
+// Returns √n, cut off at that many places, as a fraction.
+pub fn cut_root(n: Int, places: Size) -> Exact {
+  Exact.from_integer(Exact.sqrt(n).scaled(places)).div(power(10, places))
+}
+
 // Returns (1 - √2)^n. That's about 0.41^n in size, and it's negative if n is odd.
 pub fn tiny_power(n: Size) -> Exact {
   base = Exact.whole(1).sub(Surd.sqrt(2))
