@@ -6,7 +6,10 @@ import big { Integer }
 import random
 import surds { Point, Problem, Surd, Whole }
 import tasks
-import ./helpers { Exact, after, cut_root, power, series }
+import ./ranges {
+  Call, FromMinus100, FromZero, Lopsided, Ranged, Sample, Undeclared, UpTo100, digits, edge_places,
+}
+import ./helpers { Exact, after, cut_root, power, root_two_to, series }
 
 // Runs a job, and fails the test if it takes longer than that.
 fn within_time<R: Owned + Copy>(time: Duration, job: fn() -> R fails Problem) -> R {
@@ -351,4 +354,64 @@ test "a long number is compared at once with any that isn't extremely near" (
   expect within_time(20ms, () => long.compare(other)) == order
   expect within_time(20ms, () => other.compare(long)) == -order
   expect within_time(20ms, () => long.compare(long)) == 0
+}
+
+// Digits in a type that's limited on one side, or very differently on each
+
+type Natural = Ranged<Undeclared<FromZero>>
+
+test "a type with no largest value has over 100 places at once" {
+  (zero, one) = (Surd<Natural>.whole(0), Surd<Natural>.whole(1))
+  (from, to) = (Point { x: zero, y: zero }, Point { x: one, y: one })
+  expect within_time(1s, () => Surd<Natural>.sqrt(2).decimal(101)) == root_two_to(101)
+  expect within_time(1s, () => Surd<Natural>.whole(2).root_decimal(101)) == root_two_to(101)
+  expect within_time(1s, () => from.distance_decimal(to, 101)) == root_two_to(101)
+}
+
+test "an absurd number of places overflows at once on a side that's limited" {
+  below = Surd<Ranged<Undeclared<FromMinus100>>>.whole(1).sub(Surd.sqrt(2))
+  expect within_time(1s, () => below.decimal(each(3, 1_000_000_000))) fails :overflow
+
+  above = Surd<Ranged<Undeclared<UpTo100>>>.sqrt(2)
+  expect within_time(1s, () => digits(each(Call.all), above, 1 << 50, :down)) fails :overflow
+  expect within_time(1s, () => Surd<Ranged<Lopsided>>.sqrt(2).decimal(1 << 50)) fails :overflow
+
+  declared = below.convert<Ranged<FromMinus100>>()
+  expect within_time(1s, () => declared.decimal(each(3, 1_000_000_000))) fails :overflow
+}
+
+test "a side that has no limit is known at once to have no most places" {
+  root = Surd<Ranged<FromZero>>.sqrt(2)
+  expect within_time(1s, () => root.max_places()) is none
+  expect within_time(1s, () => root.root_max_places()) is none
+  expect root.decimal(101) == root_two_to(101)
+  expect within_time(1s, () => Surd<Ranged<FromMinus100>>.sqrt(2).max_places()) is none
+  expect within_time(1s, () => Surd<Ranged<UpTo100>>.sqrt(2).neg().max_places()) is none
+}
+
+// tests/integer_types.tests checks the answers to these calls, and to those of the next test.
+fn digits_are_quick<T: Whole>(call: Call, sample: Sample, rounding: Round) {
+  x = sample.number<T>()
+  for places in edge_places {
+    expect within_time(1s, () => digits(call, x, places, rounding) catch e { "{e}" }) succeeds
+  }
+}
+
+test "digits come or fail at once, whichever sides a type is limited on" (
+  call: Call,
+  sample: Sample,
+  rounding: Round,
+) {
+  digits_are_quick<Ranged<Undeclared<FromMinus100>>>(call, sample, rounding)
+  digits_are_quick<Ranged<Undeclared<UpTo100>>>(call, sample, rounding)
+  digits_are_quick<Ranged<Lopsided>>(call, sample, rounding)
+}
+
+test "the most places are found at once, whichever sides a type is limited on" (
+  sample: Sample,
+  rounding: Round,
+) {
+  expect within_time(1s, () => sample.number<Ranged<FromMinus100>>().max_places(rounding)) succeeds
+  expect within_time(1s, () => sample.number<Ranged<UpTo100>>().max_places(rounding)) succeeds
+  expect within_time(1s, () => sample.number<Ranged<Lopsided>>().max_places(rounding)) succeeds
 }

@@ -1,8 +1,12 @@
 // The four integer types, and those of a caller's own.
 
 import big { Integer }
-import surds { Surd, Whole }
+import surds { Problem, Surd, Whole }
 import ./helpers { largest_int, root_two_to, tiny_power, whole }
+import ./ranges {
+  Call, FromMinus100, Limited, Lopsided, Ranged, Sample, Undeclared, UpTo100, digits, edge_places,
+  is_in_range,
+}
 
 test "each integer type has its own range" {
   expect Surd<i32>.whole(1 << 31) fails :overflow
@@ -59,4 +63,58 @@ test "every place that fits is given, even beyond 100" {
   almost_one = Surd<Integer>.whole(1).add(gap).convert<Wide>()
   expect almost_one.decimal(120, :down) == "0.{"9".repeat(120)}"
   expect almost_one.decimal(120, :up) fails :overflow
+}
+
+fn has_the_digits_that_fit<Ends: Limited>(
+  call: Call,
+  sample: Sample,
+  places: Size,
+  rounding: Round,
+) {
+  x = sample.number<Ranged<Undeclared<Ends>>>()
+  found = digits(call, x, places, rounding) catch e { "{e}" }
+  truth = digits(call, sample.number<Integer>(), places, rounding) catch e { "{e}" }
+  overflows =
+    Integer.parse_decimal(truth.replace(".", "")) is some(scaled) and not is_in_range<Ends>(scaled)
+
+  expect found == if overflows { "{Problem.overflow}" } else { truth }
+}
+
+test "digits come just if they fit, whichever sides a type is limited on" (
+  call: Call,
+  sample: Sample,
+  rounding: Round,
+) {
+  for places in edge_places {
+    has_the_digits_that_fit<FromMinus100>(call, sample, places, rounding)
+    has_the_digits_that_fit<UpTo100>(call, sample, places, rounding)
+    has_the_digits_that_fit<Lopsided>(call, sample, places, rounding)
+  }
+}
+
+test "a number on the limited side has a most places, and overflows beyond it" {
+  below = Surd<Ranged<FromMinus100>>.whole(1).sub(Surd.sqrt(2))
+  expect below.max_places() == 2 and below.decimal(2) == "-0.41"
+  expect below.decimal(3) fails :overflow
+  expect Surd<Ranged<UpTo100>>.sqrt(2).root_max_places() == 1
+  expect Surd<Ranged<FromMinus100>>.sqrt(2).mul(Surd.whole(-99)).max_places() fails :overflow
+}
+
+fn has_its_most_places<Ends: Limited>(sample: Sample, rounding: Round) {
+  x = sample.number<Ranged<Ends>>()
+  if x.max_places(rounding) is some(most) {
+    expect x.decimal(most, rounding) succeeds
+    expect x.decimal(most + 1, rounding) fails :overflow
+  } else {
+    expect x.decimal(2000, rounding) succeeds
+  }
+}
+
+test "the most places fit and no more do, or else there's room for thousands" (
+  sample: Sample,
+  rounding: Round,
+) {
+  has_its_most_places<FromMinus100>(sample, rounding)
+  has_its_most_places<UpTo100>(sample, rounding)
+  has_its_most_places<Lopsided>(sample, rounding)
 }

@@ -62,6 +62,10 @@ pub Undeclared<Ends: Limited> is Limited {
   declares_open_side = false
 }
 
+// These are on both sides of where digits leave each range above, and of where `decimal` starts to
+// look ahead for an overflow.
+pub const edge_places = [0, 2, 3, 100, 101, 151, 152, 1650, 1701]
+
 pub type Small = Int where -9 <= it <= 9
 pub type Radicand = Int where 0 <= it <= 12
 
