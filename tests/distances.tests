@@ -61,6 +61,19 @@ test "a distance that's exactly on a boundary isn't rounded either way" {
   expect grid(0, 0).distance_decimal(to, 3, each(Round.floor, :ceiling)) == "4.000"
 }
 
+// Bounds are tried from 8 terms up, so this takes both ways.
+test "a distance has its digits with 8 terms, and with 7" {
+  (x, y) = (sum_of_roots<Int>([2, 3, 5, 7]), sum_of_roots<Int>([11, 13]).sub(sqrt(17)))
+  (eight, seven) = (point(x, y.sub(sqrt(19))), point(x, y))
+  expect grid(0, 0).distance(eight) fails :no_exact_root
+  expect grid(0, 0).distance_decimal(eight, 6, :floor) == "8.178214"
+  expect grid(0, 0).distance_decimal(eight, 6, :ceiling) == "8.178215"
+  expect grid(0, 0).distance_decimal(eight, 18) == "8.178214486537104544"
+  expect grid(0, 0).distance_decimal(eight, 19) fails :overflow
+  expect grid(0, 0).distance_decimal(seven, 6, :floor) == "8.502054"
+  expect grid(0, 0).distance_decimal(seven, 6, :ceiling) == "8.502055"
+}
+
 // Bounds settle the larger gaps, and squaring has to settle the rest.
 test "a distance with many terms rounds from its own side of a boundary" {
   (one, t) =

@@ -2,8 +2,8 @@
 
 import big { Integer }
 import surds { Surd }
-import ./helpers { fraction, primes, sqrt, sum_of_roots, whole }
 import ./overlaps { Terms, independent_roots, sum_of }
+import ./helpers { fraction, primes, sqrt, sum_of_roots, whole }
 
 test "dividing clears the roots from the denominator" {
   expect "{fraction(-2, 3).reciprocal()}" == "-3/2"
@@ -12,6 +12,12 @@ test "dividing clears the roots from the denominator" {
   expect "{sum_of_roots<Int>([1, 2, 3]).reciprocal()}" == "(2 + √2 - √6)/4"
   expect "{sum_of_roots<Int>([2, 3, 5]).reciprocal()}" == "(3√2 + 2√3 - √30)/12"
   expect "{sqrt(3).add(sqrt(2)).div(sqrt(3).sub(sqrt(2)))}" == "5 + 2√6"
+}
+
+test "a quotient has a floor and digits" {
+  quotient = sqrt(7).add(sqrt(5)).div(sqrt(7).sub(sqrt(5)))
+  expect "{quotient}" == "6 + √35" and quotient.floor() == 11
+  expect quotient.decimal(6) == "11.916079" and quotient.max_places() == 17
 }
 
 test "radicands that overlap in every way are cleared" {

@@ -2,8 +2,8 @@
 
 import big { Integer }
 import surds { Surd, Whole }
-import ./helpers { Exact, primes, sum_of_roots }
 import ./overlaps { Terms, independent_roots, sum_of }
+import ./helpers { Exact, primes, sqrt, sum_of_roots }
 
 // Adds up coefficient·√radicand for each pair.
 fn number<T: Whole>(terms: [(Int, Int)]) -> Surd<T> {
@@ -33,6 +33,10 @@ test "a nested root is written without nesting" {
   expect root_of([(10, 1), (2, 6), (-2, 10), (-2, 15)]) == "√2 + √3 - √5"
   expect root_of([(12, 1), (-4, 2), (-2, 3)]) == "1 + √2 + √3 - √6"
   expect root_of([(1_000_000_000_000_000_002, 1), (2_000_000_000, 2)]) == "1000000000 + √2"
+}
+
+test "a nested root can have a fraction under it" {
+  expect "{Surd<Int>.fraction(7, 4).add(sqrt(3)).square_root()}" == "(2 + √3)/2"
 }
 
 test "a root that doesn't simplify says so" {

@@ -2,11 +2,11 @@
 
 import big { Integer }
 import surds { Problem, Surd, Whole }
-import ./helpers { largest_int, root_two_to, tiny_power, whole }
 import ./ranges {
-  Call, FromMinus100, Limited, Lopsided, Ranged, Sample, Undeclared, UpTo100, digits, edge_places,
-  is_in_range,
+  Call, FromMinus100, FromZero, Limited, Lopsided, Ranged, Sample, Undeclared, UpTo100, digits,
+  edge_places, is_in_range,
 }
+import ./helpers { largest_int, root_two_to, tiny_power, whole }
 
 test "each integer type has its own range" {
   expect Surd<i32>.whole(1 << 31) fails :overflow
@@ -21,6 +21,16 @@ test "each integer type has its own range" {
   unlimited = square.convert<Integer>()
   expect unlimited.mul(unlimited)
     == Surd<Integer>.from_integer(Integer.from_int(largest_int).pow(4))
+}
+
+fn sum_of_three<T: Whole>() -> Text {
+  "{Surd.sum([1_000_000_007, 1_000_000_009, 998_244_353].map(n => Surd<T>.fraction(1, n)))}"
+}
+
+test "a sum with a long denominator is given in each type that holds it" {
+  total = "2996488737971909711/998244368971909710889394239"
+  expect sum_of_three<Ranged<FromZero>>() == total and sum_of_three<i128>() == total
+  expect sum_of_three<Int>() fails :overflow
 }
 
 type Digit { value: Int }
@@ -98,6 +108,19 @@ test "a number on the limited side has a most places, and overflows beyond it" {
   expect below.decimal(3) fails :overflow
   expect Surd<Ranged<UpTo100>>.sqrt(2).root_max_places() == 1
   expect Surd<Ranged<FromMinus100>>.sqrt(2).mul(Surd.whole(-99)).max_places() fails :overflow
+}
+
+test "a lower limit ends a negative number's places" {
+  value = Surd<Ranged<FromMinus100>>.fraction(-1, 1000)
+  expect value.max_places() == 5 and value.decimal(5) == "-0.00100"
+  expect value.decimal(6) fails :overflow
+}
+
+test "an upper limit ends a positive number's places, but not a negative one's" {
+  root = Surd<Ranged<UpTo100>>.sqrt(2)
+  expect root.max_places() == 1 and root.decimal(1) == "1.4"
+  expect root.decimal(2) fails :overflow
+  expect root.neg().decimal(5) == "-1.41421"
 }
 
 fn has_its_most_places<Ends: Limited>(sample: Sample, rounding: Round) {

@@ -13,6 +13,12 @@ test "an octagon's side has as many digits as the type holds" {
   expect square.root_decimal(20) fails :overflow
 }
 
+test "a number with no exact root still has its root's digits" {
+  square = whole(5).add(whole(2).mul(sqrt(5)))
+  expect square.square_root() fails :no_exact_root
+  expect square.root_decimal(6, :half_up) == "3.077684" and square.root_max_places() == 18
+}
+
 test "a root has digits even where it wouldn't fit the type" {
   expect Surd<i32>.fraction(46_349, 46_351).root_decimal(9) == "0.999978425"
 }
