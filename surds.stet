@@ -8,6 +8,10 @@
 
 pub module
 
+part api/integer_types
+part api/arithmetic
+part api/sum
+part api/early_overflow
 part proofs/surds
 
 import big { Integer, Nat }
@@ -33,62 +37,6 @@ import ./theory/numbers { Number, total }
 import ./theory/parts { is_part }
 import ./theory/roundings { Subject, is_rounded }
 import ./theory/squares { has_square_root, is_square_root }
-
-// An integer type that a Surd can use.
-pub trait Whole: Owned + Copy {
-  // This is false if the type can hold every integer.
-  const is_bounded: Bool
-
-  // A type that's limited on one side only sets the other side's to false. No search could tell
-  // that from a very large limit, so `max_places` would look for one forever.
-  const has_largest: Bool = Self.is_bounded
-  const has_smallest: Bool = Self.is_bounded
-
-  to_big(self) -> Integer uses nothing
-
-  // Returns none if n is out of the type's range, which has no gaps and includes 0 and 1.
-  from_big(n: Integer) -> Self? uses nothing
-}
-
-// Whether a type does what `Whole` asks. Some claims are only for such a type.
-internal spec fn is_proper<T: Whole>() -> Bool {
-  T.from_big(Integer.from_int(1)) is not none
-    and (every n: Integer {
-      if T.from_big(n) is some(whole) { whole.to_big() == n }
-    })
-    and every whole: T { reaches<T>(whole.to_big().value()) }
-}
-
-// Whether T has each integer from 0 to `end`.
-internal spec fn reaches<T: Whole>(end: Int) -> Bool {
-  every n: Integer {
-    if min(end, 0) <= n.value() <= max(end, 0) { T.from_big(n) is not none }
-  }
-}
-
-pub i32 is Whole {
-  is_bounded = true
-  fn to_big(self) -> Integer { Integer.from_int(self) }
-  fn from_big(n: Integer) -> i32? { i32.of(try n.to_int()) }
-}
-
-pub Int is Whole {
-  is_bounded = true
-  fn to_big(self) -> Integer { Integer.from_int(self) }
-  fn from_big(n: Integer) -> Int? { n.to_int() }
-}
-
-pub i128 is Whole {
-  is_bounded = true
-  fn to_big(self) -> Integer { Integer.from_i128(self) }
-  fn from_big(n: Integer) -> i128? { n.to_i128() }
-}
-
-pub Integer is Whole {
-  is_bounded = false
-  fn to_big(self) -> Integer { self }
-  fn from_big(n: Integer) -> Integer? { n }
-}
 
 // How many independent roots a divisor, or a number whose exact root is taken, may have, unless the
 // caller says otherwise.
@@ -137,17 +85,6 @@ Surd<T: Whole> is Shown {
 // Stands for coefficient·√radicand. The radicand is positive, and has no square factor.
 pub data Term<T: Whole = Int> { coefficient: T, radicand: T }
 
-// Whether each integer in a number's one form is within T's range.
-internal spec fn fits<T: Whole>(number: Number) -> Bool {
-  any form: Quotient { form.value().equals(number) and has_parts_in_range<T>(form) }
-}
-
-spec fn has_parts_in_range<T: Whole>(form: Quotient) -> Bool {
-  T.from_big(form.denominator.to_integer()) is not none and every term in form.numerator.terms {
-    T.from_big(term.coefficient) is not none and T.from_big(term.radicand.to_integer()) is not none
-  }
-}
-
 // Whether some T is number · 10^places, or √number · 10^places, rounded.
 spec fn digits_fit<T: Whole>(number: Number, places: Int, rounding: Round, of: Subject) -> Bool {
   any digits: T {
@@ -189,44 +126,6 @@ fn Surd.checked(take value: Quotient) -> Surd<T> fails Problem {
 
   if not is_in_range { fail :overflow }
   Surd { value }
-}
-
-// Whether the items' lowest common denominator fits in a T. If it doesn't, nor does any number
-// that they're parts of.
-fn share_a_denominator<T: Whole>(items: [Quotient]) -> Bool {
-  claim if is_proper<T>() and not result {
-    every whole: Number { not (are_parts(items, whole) and fits<T>(whole)) }
-  }
-
-  if not T.has_largest { return true }
-  var common = Integer.from_int(1)
-  for item in items {
-    // Any number that has these parts has a denominator of at least `common`.
-    invariant common.value() > 0 and divides_every_whole(common.value(), items)
-
-    proof lcm_divides_every_whole(common.value(), item, items)
-    common = lcm(common.magnitude, item.denominator).to_integer()
-    if T.from_big(common) is none {
-      proof no_whole_fits<T>(common, items)
-      return false
-    }
-  }
-
-  true
-}
-
-// Returns a number that's above every T, if there's one of about that many bits or fewer.
-fn beyond_range<T: Whole>(max_bits: Int) -> Nat? {
-  claim if result is some(limit) { T.from_big(limit.to_integer()) is none }
-
-  var bits = 64
-  while T.has_largest and bits <= max_bits {
-    limit = Nat.from_u64(1).shl(bits)
-    if T.from_big(limit.to_integer()) is none { return limit }
-    bits *= 2
-  }
-
-  none
 }
 
 pub fn Surd.whole(n: Int) -> Surd<T> fails Problem {
@@ -317,107 +216,6 @@ pub fn Surd.is_rational(self) -> Bool {
   @value.numerator.to_integer() is not none
 }
 
-pub fn Surd.neg(self) -> Surd<T> fails Problem {
-  spec exact = @number().negated()
-
-  claim succeeds == fits<T>(exact)
-  claim if succeeds { result.number().equals(exact) } else { fails :overflow }
-
-  Surd.checked(@value.neg())
-}
-
-pub fn Surd.add(self, other: Surd<T>) -> Surd<T> fails Problem {
-  spec exact = @number().plus(other.number())
-
-  claim succeeds == fits<T>(exact)
-  claim if succeeds { result.number().equals(exact) } else { fails :overflow }
-
-  Surd.checked(@value.add(other.value))
-}
-
-pub fn Surd.sub(self, other: Surd<T>) -> Surd<T> fails Problem {
-  spec exact = @number().minus(other.number())
-
-  claim succeeds == fits<T>(exact)
-  claim if succeeds { result.number().equals(exact) } else { fails :overflow }
-
-  Surd.checked(@value.sub(other.value))
-}
-
-pub fn Surd.mul(self, other: Surd<T>) -> Surd<T> fails Problem {
-  spec exact = @number().times(other.number())
-
-  claim succeeds == fits<T>(exact)
-  claim if succeeds { result.number().equals(exact) } else { fails :overflow }
-
-  Surd.checked(@value.mul(other.value))
-}
-
-// Divides, and clears the roots from the denominator.
-//
-// A divisor with k independent roots can give an answer with 2^k terms of 2^k digits each, and
-// there's no telling whether it fits until its reciprocal is worked out. So one with more than
-// `max_roots` is refused. √2 + √3 + √6 has two, since √6 is √2·√3.
-pub fn Surd.div(self, divisor: Surd<T>, max_roots: Size = default_max_roots) -> Surd<T>
-    fails Problem {
-  claim if succeeds {
-    divisor.number().times(result.number()).equals(@number()) and fits<T>(result.number())
-  }
-
-  claim (fails :division_by_zero) == divisor.number().equals(Number.whole(0))
-  claim if fails {
-    fails :division_by_zero or fails :too_many_roots(_) or fails :overflow
-  }
-
-  claim every exact: Number {
-    if is_proper<T>() and divisor.number().times(exact).equals(@number()) and fits<T>(exact) {
-      never (fails :overflow)
-    }
-  }
-
-  if divisor.is_zero() { fail :division_by_zero }
-  if conjugates.has_more_independent_roots(divisor.value.numerator, max_roots) {
-    fail :too_many_roots(max_roots)
-  }
-
-  reciprocal = divisor.value.reciprocal()
-  spec product = @number().times(reciprocal.value())
-  proof laws.reciprocal_divides(@number(), divisor.number(), reciprocal.value(), product)
-
-  // A long reciprocal can make each of the product's many terms as long, so a few are tried first.
-  is_long = T.from_big(reciprocal.denominator.to_integer()) is none
-  if is_long and not share_a_denominator<T>(samples.of_product(@value, reciprocal)) {
-    proof equals_keeps_overflow<T>(product)
-    fail :overflow
-  }
-
-  quotient = @value.mul(reciprocal)
-  proof laws.reciprocal_divides(@number(), divisor.number(), reciprocal.value(), quotient.value())
-  Surd.checked(quotient)
-}
-
-// Returns 1 divided by the number. See `div` for `max_roots`.
-pub fn Surd.reciprocal(self, max_roots: Size = default_max_roots) -> Surd<T> fails Problem {
-  claim if succeeds {
-    @number().times(result.number()).equals(Number.whole(1)) and fits<T>(result.number())
-  }
-
-  claim (fails :division_by_zero) == @number().equals(Number.whole(0))
-  claim if fails {
-    fails :division_by_zero or fails :too_many_roots(_) or fails :overflow
-  }
-
-  claim every exact: Number {
-    if is_proper<T>() and @number().times(exact).equals(Number.whole(1)) and fits<T>(exact) {
-      never (fails :overflow)
-    }
-  }
-
-  one = Surd<T> { value: Quotient.whole(Integer.from_int(1)) }
-  prove one.number() == Number.whole(1)
-  one.div(self, max_roots)
-}
-
 // Returns the square root, if that's a sum of fractions times roots of whole numbers. Otherwise it
 // fails with :no_exact_root, and `root_decimal` can still give the root's digits.
 //
@@ -483,36 +281,6 @@ fn checked_root<T: Whole>(value: Quotient, max_roots: Size) -> Surd<T> fails Pro
     :inexact => fail :no_exact_root
     :too_hard => fail :root_too_hard
   }
-}
-
-// Adds up a list. On a long one that's much faster than calling `add` for each item, and only the
-// total has to fit.
-pub fn Surd.sum(values: [Surd<T>]) -> Surd<T> fails Problem {
-  spec exact = total(values.map(each => each.number()))
-
-  claim if succeeds { fits<T>(exact) } else { not (is_proper<T>() and fits<T>(exact)) }
-  claim if succeeds { result.number().equals(exact) } else { fails :overflow }
-
-  var items = values.map(each => each.value)
-  prove quotients.values_of(items) == values.map(each => each.number())
-
-  // Over a long common denominator, every term is long too. So first see whether it cancels,
-  // unless there's only one addition to do.
-  if items.size > 2 and not share_a_denominator<Int>(items) {
-    // A limit only saves time if it's much shorter than the denominators are together.
-    limit = beyond_range<T>(long_sums.denominator_bits(items) / 64)
-    items = like_terms.gather(items, limit) else {
-      proof if limit is some(most) { long_denominator_overflows<T>(exact, most) }
-      fail :overflow
-    }
-
-    if not share_a_denominator<T>(items) { fail :overflow }
-  }
-
-  spec gathered = total(quotients.values_of(items))
-  sum = Quotient.sum(items)
-  proof laws.equals_is_transitive(sum.value(), gathered, exact)
-  Surd.checked(sum)
 }
 
 // Returns -1 if the number is negative, 0 if it's zero, and 1 if it's positive.
