@@ -60,7 +60,7 @@ pub fn Surd.scaled(self, places: Size, rounding: Round = :down) -> T fails Probl
     is_rounded(result.to_big().value(), @number(), big.power(10, places), rounding, :itself)
   }
 
-  checked_digits<T>(@value, places, rounding, :itself)
+  checked_digits<T>(:itself(@value), places, rounding)
 }
 
 // Writes the number with that many decimal places. Its digits are those of `scaled`, so they have
@@ -93,7 +93,8 @@ pub fn Surd.max_places(self, rounding: Round = :down) -> Size? fails Problem {
       and no_digits_fit_from<T>(@number(), most + 1, rounding, :itself)
   }
 
-  most_places<T>(@value, rounding, :itself)
+  if not runs_out_of_places<T>(@value) { return none }
+  most_places<T>(:itself(@value), rounding)
 }
 
 // Returns the floor of the number's square root. This and the next four calls don't need the root
@@ -140,7 +141,7 @@ pub fn Surd.root_scaled(self, places: Size, rounding: Round = :down) -> T fails 
   }
 
   if @sign() < 0 { fail :negative_root }
-  checked_digits<T>(@value, places, rounding, :root)
+  checked_digits<T>(:root(@value), places, rounding)
 }
 
 // Like `decimal`, for the number's square root.
@@ -176,110 +177,123 @@ pub fn Surd.root_max_places(self, rounding: Round = :down) -> Size? fails Proble
   }
 
   if @sign() < 0 { fail :negative_root }
-  most_places<T>(@value, rounding, :root)
+  if not runs_out_of_places<T>(@value) { return none }
+  most_places<T>(:root(@value), rounding)
 }
 
-// Only the digits have to fit in a T, and not the value.
-fn checked_digits<T: Whole>(value: Quotient, places: Size, rounding: Round, of: Subject) -> T
-    fails Problem {
-  proved require of is :itself or value.value().sign() >= 0
+// What the digits are of. A distance is given by how far it is across and up.
+type Quantity = itself(read Quotient) | root(read Quotient) | distance(read Quotient, read Quotient)
 
-  looking_ahead<T>(places, count => fitting_digits<T>(value, count, rounding, of))
-}
-
-fn distance_digits<T: Whole>(dx: Quotient, dy: Quotient, places: Size, rounding: Round) -> T
-    fails Problem {
-  spec square = sum_of_squares(dx.value(), dy.value())
-
-  claim if fails { fails :overflow }
-  claim if is_proper<T>() { succeeds == digits_fit<T>(square, places, rounding, :root) }
-  claim if is_proper<T>() and succeeds {
-    is_rounded(result.to_big().value(), square, big.power(10, places), rounding, :root)
+// The number that's rounded, or whose root is.
+spec fn Quantity.number(self) -> Number {
+  match self {
+    :itself(value) | :root(value) => value.value()
+    :distance(dx, dy) => sum_of_squares(dx.value(), dy.value())
   }
-
-  looking_ahead<T>(places, count => {
-    digits = hypotenuse.scaled(dx, dy, count, rounding)
-    proof more_places_need_more_room<T>(square, count, rounding, digits, :root)
-    T.from_big(digits)
-  })
 }
 
-// Returns the digits to that many places, unless `fitting` gives none for those or for fewer.
+spec fn Quantity.subject(self) -> Subject {
+  if self is :itself(_) { :itself } else { :root }
+}
+
+spec fn Quantity.is_real(self) -> Bool { self is not :root(_) or @number().sign() >= 0 }
+
+// Only the digits have to fit in a T, and not the quantity.
 //
 // To save working out a huge number of digits only to refuse them, an eighth as many are tried
 // first, and an eighth of those before that. It's no use looking for the most that fit, since there
 // may be no end to them.
-fn looking_ahead<T: Whole>(places: Size, fitting: fn(Size) -> T?) -> T fails Problem {
+fn checked_digits<T: Whole>(quantity: Quantity, places: Size, rounding: Round) -> T fails Problem {
+  spec number = quantity.number()
+  spec of = quantity.subject()
+
+  proved require quantity.is_real()
+  claim if fails { fails :overflow }
+  claim if is_proper<T>() { succeeds == digits_fit<T>(number, places, rounding, of) }
+  claim if is_proper<T>() and succeeds {
+    is_rounded(result.to_big().value(), number, big.power(10, places), rounding, of)
+  }
+
   var share = 1
   while T.is_bounded and places / share > 100 { share *= 8 }
   while share > 1 {
-    if fitting(places / share) is none { fail :overflow }
+    if not has_room<T>(quantity, places / share, rounding) { fail :overflow }
     share /= 8
   }
 
-  fitting(places) else fail :overflow
+  fitting_digits<T>(quantity, places, rounding) else fail :overflow
 }
 
-fn most_places<T: Whole>(value: Quotient, rounding: Round, of: Subject) -> Size? fails Problem {
-  proved require of is :itself or value.value().sign() >= 0
-  claim if fails { fails :overflow }
-  claim if succeeds { (result is not none) == has_most_places<T>(value.value()) }
-  claim if is_proper<T>() and fails { no_digits_fit_from<T>(value.value(), 0, rounding, of) }
-  claim if is_proper<T>() and succeeds and result is some(most) {
-    digits_fit<T>(value.value(), most, rounding, of)
-      and no_digits_fit_from<T>(value.value(), most + 1, rounding, of)
-  }
+// More places take a number's digits further from 0, so they only run out if T has a limit on that
+// side. Zero's never do.
+fn runs_out_of_places<T: Whole>(value: Quotient) -> Bool {
+  claim result == has_most_places<T>(value.value())
 
   proof forms.is_zero_only_without_terms(value)
-  is_limited = if T.has_smallest != T.has_largest and signs.sign(value.numerator) < 0 {
-    T.has_smallest
-  } else {
-    T.has_largest
+  if value.numerator.is_zero() { return false }
+
+  // A sign can be slow to find, and it doesn't matter if T's two sides are alike.
+  if T.has_smallest == T.has_largest { return T.has_largest }
+  if signs.sign(value.numerator) < 0 { T.has_smallest } else { T.has_largest }
+}
+
+// This searches until the places run out, so ask `runs_out_of_places` first.
+fn most_places<T: Whole>(quantity: Quantity, rounding: Round) -> Size fails Problem {
+  spec number = quantity.number()
+  spec of = quantity.subject()
+
+  proved require quantity.is_real()
+  claim if fails { fails :overflow }
+  claim if is_proper<T>() and fails { no_digits_fit_from<T>(number, 0, rounding, of) }
+  claim if is_proper<T>() and succeeds {
+    digits_fit<T>(number, result, rounding, of)
+      and no_digits_fit_from<T>(number, result + 1, rounding, of)
   }
 
-  if value.numerator.is_zero() or not is_limited { return none }
-  if not has_room<T>(value, 0, rounding, of) { fail :overflow }
+  if not has_room<T>(quantity, 0, rounding) { fail :overflow }
 
   var most = 0, too_many = 1
-  while has_room<T>(value, too_many, rounding, of) {
-    invariant not is_proper<T>() or digits_fit<T>(value.value(), most, rounding, of)
+  while has_room<T>(quantity, too_many, rounding) {
+    invariant not is_proper<T>() or digits_fit<T>(number, most, rounding, of)
 
     (most, too_many) = (too_many, too_many * 2)
   }
 
   while too_many - most > 1 {
-    invariant not is_proper<T>() or no_digits_fit_from<T>(value.value(), too_many, rounding, of)
+    invariant not is_proper<T>() or no_digits_fit_from<T>(number, too_many, rounding, of)
 
     middle = (most + too_many) / 2
-    if has_room<T>(value, middle, rounding, of) { most = middle } else { too_many = middle }
+    if has_room<T>(quantity, middle, rounding) { most = middle } else { too_many = middle }
   }
 
   most
 }
 
-fn has_room<T: Whole>(value: Quotient, places: Size, rounding: Round, of: Subject) -> Bool {
-  proved require of is :itself or value.value().sign() >= 0
+fn has_room<T: Whole>(quantity: Quantity, places: Size, rounding: Round) -> Bool {
+  proved require quantity.is_real()
 
-  fitting_digits<T>(value, places, rounding, of) is not none
+  fitting_digits<T>(quantity, places, rounding) is not none
 }
 
 // Returns none if they don't fit.
-fn fitting_digits<T: Whole>(value: Quotient, places: Size, rounding: Round, of: Subject) -> T? {
-  proved require of is :itself or value.value().sign() >= 0
+fn fitting_digits<T: Whole>(quantity: Quantity, places: Size, rounding: Round) -> T? {
+  spec number = quantity.number()
+  spec of = quantity.subject()
+
+  proved require quantity.is_real()
   claim if is_proper<T>() and result is some(digits) {
-    is_rounded(digits.to_big().value(), value.value(), big.power(10, places), rounding, of)
-      and digits_fit<T>(value.value(), places, rounding, of)
+    is_rounded(digits.to_big().value(), number, big.power(10, places), rounding, of)
+      and digits_fit<T>(number, places, rounding, of)
   }
 
-  claim if is_proper<T>() and result is none {
-    no_digits_fit_from<T>(value.value(), places, rounding, of)
+  claim if is_proper<T>() and result is none { no_digits_fit_from<T>(number, places, rounding, of) }
+
+  digits = match quantity {
+    :itself(value) => scaled(value, places, rounding)
+    :root(value) => scaled_root(value, places, rounding)
+    :distance(dx, dy) => hypotenuse.scaled(dx, dy, places, rounding)
   }
 
-  digits = match of {
-    :itself => scaled(value, places, rounding)
-    :root => scaled_root(value, places, rounding)
-  }
-
-  proof more_places_need_more_room<T>(value.value(), places, rounding, digits, of)
+  proof more_places_need_more_room<T>(number, places, rounding, digits, of)
   T.from_big(digits)
 }

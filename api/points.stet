@@ -68,7 +68,7 @@ pub fn Point.distance_decimal(self, other: Point<T>, places: Size, rounding: Rou
     rounding,
     :root,
   )
-  notation.decimal(distance_digits<T>(dx, dy, places, rounding).to_big(), places)
+  notation.decimal(checked_digits<T>(:distance(dx, dy), places, rounding).to_big(), places)
 }
 
 fn Point.square_of_distance(self, other: Point<T>) -> Quotient {
