@@ -14,7 +14,7 @@ import ../theory/parts { is_part }
 import ../theory/sums { Radicand }
 import ./common_factors { long_gcd }
 import ./forms
-import ./quotients { Quotient, add_pairs, values_of }
+import ./quotients { Quotient, add_pairs_while, values_of }
 import ./root_sums { RootSum, coefficient_of }
 
 // Up to about this length, lowest terms cost little, and often keep the totals short. No answer
@@ -38,15 +38,7 @@ pub fn total_within(take items: List<Quotient>, limit: Nat) -> Quotient? {
     needs_denominator_over(exact, limit.value())
   }
 
-  while items.size > 1 and denominator_bits(items) / items.size < short_bits {
-    // Adding in pairs keeps the total.
-    invariant total(values_of(items)).equals(exact)
-
-    spec before = total(values_of(items))
-    items = add_pairs(items)
-    proof laws.equals_is_transitive(total(values_of(items)), before, exact)
-  }
-
+  add_pairs_while(edit items, totals => denominator_bits(totals) / totals.size < short_bits)
   sum = Unreduced.sum(items)
   spec value = sum.value()
   if sum.stays_over(limit) {

@@ -121,14 +121,7 @@ pub fn Quotient.sub(self, other: Quotient) -> Quotient {
 pub fn Quotient.sum(take items: List<Quotient>) -> Quotient {
   claim result.value().equals(total(values_of(old items)))
 
-  while items.size > 1 {
-    invariant total(values_of(items)).equals(total(values_of(old items)))
-
-    spec before = total(values_of(items))
-    items = add_pairs(items)
-    proof laws.equals_is_transitive(total(values_of(items)), before, total(values_of(old items)))
-  }
-
+  add_pairs_while(edit items, _ => true)
   spec last = total(values_of(items))
   answer = items.pop() else Quotient.zero()
   proof laws.equals_is_transitive(answer.value(), last, total(values_of(old items)))
@@ -137,8 +130,24 @@ pub fn Quotient.sum(take items: List<Quotient>) -> Quotient {
 
 pub spec fn values_of(items: [Quotient]) -> [Number] { items.map(item => item.value()) }
 
+// Halves the list again and again, until just one item is left or `should_go_on` returns false.
+pub fn add_pairs_while(edit items: List<Quotient>, should_go_on: fn([Quotient]) -> Bool) {
+  spec exact = total(values_of(old items))
+
+  claim total(values_of(items)).equals(exact)
+
+  while items.size > 1 and should_go_on(items) {
+    // Adding in pairs keeps the total.
+    invariant total(values_of(items)).equals(exact)
+
+    spec before = total(values_of(items))
+    items = add_pairs(items)
+    proof laws.equals_is_transitive(total(values_of(items)), before, exact)
+  }
+}
+
 // Adds each item to its neighbor, which halves the list.
-pub fn add_pairs(items: [Quotient]) -> List<Quotient> {
+fn add_pairs(items: [Quotient]) -> List<Quotient> {
   claim total(values_of(result)).equals(total(values_of(items)))
 
   var sums = List<Quotient>()
