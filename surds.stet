@@ -28,7 +28,7 @@ import ./exact/like_terms
 import ./exact/long_sums
 import ./exact/notation
 import ./exact/ordering
-import ./exact/quotients { Quotient }
+import ./exact/quotients { Quotient, values_of }
 import ./exact/rounding { scaled, scaled_root }
 import ./exact/samples
 import ./exact/signs
@@ -39,7 +39,7 @@ import ./theory/divisibility { divides, lowest_multiple }
 import ./theory/independence
 import ./theory/laws
 import ./theory/numbers { Number, total }
-import ./theory/parts { is_part }
+import ./theory/parts { is_part, is_share }
 import ./theory/roundings { Subject, is_rounded }
 import ./theory/squares { has_square_root, is_square_root }
 

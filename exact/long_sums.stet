@@ -41,6 +41,7 @@ pub fn total_within(take items: List<Quotient>, limit: Nat) -> Quotient? {
   add_pairs_while(edit items, totals => denominator_bits(totals) / totals.size < short_bits)
   sum = Unreduced.sum(items)
   spec value = sum.value()
+  proof laws.equals_is_transitive(value, total(values_of(items)), exact)
   if sum.stays_over(limit) {
     proof equals_needs_as_much(value, exact, limit.value())
     return none

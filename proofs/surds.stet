@@ -135,8 +135,10 @@ proof fn equals_keeps_overflow<T: Whole>(number: Number) {
   }
 }
 
-proof fn long_denominator_overflows<T: Whole>(number: Number, limit: Nat) {
-  require long_sums.needs_denominator_over(number, limit.value())
+proof fn long_denominator_overflows<T: Whole>(part: Number, whole: Number, limit: Nat) {
+  require long_sums.needs_denominator_over(part, limit.value()), is_part(part, whole)
   require T.from_big(limit.to_integer()) is none
-  claim if is_proper<T>() { not fits<T>(number) }
+  claim if is_proper<T>() { not fits<T>(whole) }
+
+  long_sums.whole_needs_as_much(part, whole, limit.value())
 }

@@ -75,7 +75,7 @@ proof fn groups_gain_term(before: Groups, after: Groups, whole: Number, key: Nat
   }
 }
 
-proof fn shares_are_everything(shares: [Quotient], keys: [Nat], whole: Number) {
+pub proof fn shares_are_everything(shares: [Quotient], keys: [Nat], whole: Number) {
   require shares.size == keys.size
   require every i in 0..shares.size { is_share(shares[i].value(), whole, keys[i].value()) }
   require every j in 0..keys.size {
