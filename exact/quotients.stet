@@ -101,6 +101,9 @@ pub fn Quotient.add(self, other: Quotient) -> Quotient {
 
   numerator = @numerator.times(other.denominator).add(other.numerator.times(@denominator))
   denominator = @denominator.mul(other.denominator)
+
+  // A denominator of one limb fits in 64 bits. Searching all of that for a common factor is quicker
+  // than the two searches below.
   if denominator.limbs.size == 1 { return Quotient(numerator, denominator) }
 
   // Searching two long numbers for a common factor takes the square of their length. But all that
@@ -192,25 +195,37 @@ fn Quotient.times_fraction(self, fraction: Quotient) -> Quotient {
 
   n = fraction.numerator.terms[0].coefficient
   prove fraction.value() == Number.fraction(n.value(), fraction.denominator.value())
-  (factor, left) = cancel(n.magnitude, @denominator)
-  down = @numerator.common_factor(fraction.denominator)
-  (top, right) = (@numerator.without_factor(down), without_factor(fraction.denominator, down))
-  numerator = if n.negative { top.neg().times(factor) } else { top.times(factor) }
+
+  // A top or a bottom is what's left of a numerator or a denominator once it's canceled.
+  (their_top, own_bottom) = cancel(n.magnitude, @denominator)
+  common = @numerator.common_factor(fraction.denominator)
+  (own_top, their_bottom) =
+    (@numerator.without_factor(common), without_factor(fraction.denominator, common))
+  numerator = if n.negative { own_top.neg().times(their_top) } else { own_top.times(their_top) }
   proof {
-    nothing_else_is_common(@numerator, fraction.denominator, down, top, right)
-    nothing_else_cancels(self, fraction, top, factor, left, right, numerator, down.value())
+    nothing_else_is_common(@numerator, fraction.denominator, common, own_top, their_bottom)
+    nothing_else_cancels(
+      self,
+      fraction,
+      own_top,
+      their_top,
+      own_bottom,
+      their_bottom,
+      numerator,
+      common.value(),
+    )
   }
 
-  answer = Quotient { numerator, denominator: left.mul(right) }
+  answer = Quotient { numerator, denominator: own_bottom.mul(their_bottom) }
   proof laws.cancels_across(
     @value(),
     n.value(),
     fraction.denominator.value(),
-    top.value(),
-    factor.value() * n.sign(),
-    left.value(),
-    right.value(),
-    down.value(),
+    own_top.value(),
+    their_top.value() * n.sign(),
+    own_bottom.value(),
+    their_bottom.value(),
+    common.value(),
     greatest_common(n.magnitude.value(), @denominator.value()),
     answer.value(),
   )

@@ -111,17 +111,17 @@ proof fn sum_only_cancels_square(x: Quotient, y: Quotient, numerator: RootSum, k
   divides_multiplier(k, d * d, x)
 }
 
-// x · fraction is top · factor / (left · right), once each numerator is canceled with the other's
-// denominator.
+// x · fraction is own_top · their_top / (own_bottom · their_bottom), once each numerator is
+// canceled with the other's denominator.
 proof fn nothing_else_cancels(
   x: Quotient,
   fraction: Quotient,
-  top: RootSum,
-  factor: Nat,
-  left: Nat,
-  right: Nat,
+  own_top: RootSum,
+  their_top: Nat,
+  own_bottom: Nat,
+  their_bottom: Nat,
   scaled: RootSum,
-  down: Int,
+  common: Int,
 ) {
   require fraction.numerator.terms.size == 1
 
@@ -132,46 +132,47 @@ proof fn nothing_else_cancels(
   )
   spec across = greatest_common(n, b)
 
-  require down >= 1,
-    factor.value() * across == n,
-    left.value() * across == b,
-    right.value() * down == d
-  require is_multiple(x.numerator.terms, top.terms, down), scaled.terms.size == top.terms.size
-  require every i in 0..top.terms.size {
+  require common >= 1,
+    their_top.value() * across == n,
+    own_bottom.value() * across == b,
+    their_bottom.value() * common == d
+  require is_multiple(x.numerator.terms, own_top.terms, common),
+    scaled.terms.size == own_top.terms.size
+  require every i in 0..own_top.terms.size {
     scaled.terms[i].coefficient.magnitude.value()
-      == top.terms[i].coefficient.magnitude.value() * factor.value()
+      == own_top.terms[i].coefficient.magnitude.value() * their_top.value()
   }
 
-  require is_in_lowest_terms(top.terms, right.value())
+  require is_in_lowest_terms(own_top.terms, their_bottom.value())
 
-  claim is_in_lowest_terms(scaled.terms, left.value() * right.value())
+  claim is_in_lowest_terms(scaled.terms, own_bottom.value() * their_bottom.value())
 
-  (m, p, q) = (factor.value(), left.value(), right.value())
+  (m, p, q) = (their_top.value(), own_bottom.value(), their_bottom.value())
   divisibility.cofactors(n, b)
   prove m >= 1 and p >= 1 and q >= 1 and greatest_common(m, p) == 1
   prove every k in 2..=p * q { not (divides(k, p * q) and divides_all(k, scaled.terms)) } by {
     if divides(k, p * q) and divides_all(k, scaled.terms) {
-      // Since x is in lowest terms, k divides `right`.
-      prove every i in 0..top.terms.size {
+      // Since x is in lowest terms, k divides `their_bottom`.
+      prove every i in 0..own_top.terms.size {
         divides(k, q * m * x.numerator.terms[i].coefficient.magnitude.value())
       } by {
         prove x.numerator.terms[i].coefficient.magnitude.value()
-          == top.terms[i].coefficient.magnitude.value() * down
+          == own_top.terms[i].coefficient.magnitude.value() * common
       }
 
       divides_multiplier(k, q * m, x)
       divisibility.divides_common_multiple(k, q, m, p)
       prove divides(k, q)
 
-      // Since the fraction is too, k divides all of `top`.
-      prove every i in 0..top.terms.size {
-        divides(k, top.terms[i].coefficient.magnitude.value())
+      // Since the fraction is too, k divides all of `own_top`.
+      prove every i in 0..own_top.terms.size {
+        divides(k, own_top.terms[i].coefficient.magnitude.value())
       } by {
-        a = top.terms[i].coefficient.magnitude.value()
+        a = own_top.terms[i].coefficient.magnitude.value()
         divides_multiplier(k, a, fraction)
       }
 
-      prove divides_all(k, top.terms) and k <= q
+      prove divides_all(k, own_top.terms) and k <= q
     }
   }
 }
