@@ -17,6 +17,13 @@ import ./quotients { Quotient }
 import ./root_sums { RootSum }
 import ./rounding { divide, scaled_root }
 
+// Sides with fewer terms than this between them are quicker to square than to bound.
+const min_terms_for_bounds = 8
+
+// Squaring takes a product for each pair of terms, so the more terms there are, the more bits it's
+// worth narrowing the bounds to. No answer depends on this number, or on the one above.
+const bits_per_term = 4
+
 // Returns a - b or b - a, whichever has a positive first term. The sign doesn't matter to a square,
 // and this way a distance takes the very same steps from either end.
 pub fn side(a: Quotient, b: Quotient) -> Quotient {
@@ -53,18 +60,22 @@ pub fn scaled(x: Quotient, y: Quotient, places: Size, rounding: Round) -> Intege
 
   claim is_rounded(result.value(), exact, scale, rounding, :root)
 
-  // Bounds never settle an answer that's right on a rounding's boundary, so they're only narrowed
-  // while that costs less than squaring would. With under 8 terms, they aren't tried at all.
+  // Squaring costs little beside a great many places, so then it's done first. If it leaves no more
+  // terms than the sides have, bounds on the sides would save nothing.
   terms = x.numerator.terms.size + y.numerator.terms.size
-  var bits = 32
-  while bits <= 4 * terms {
-    // Squaring costs little beside this many places, and it may leave fewer terms to work on.
-    if places > terms * terms and square(x, y).numerator.terms.size <= terms { break }
-    if by_bounds(x, y, places, rounding, bits) is some(digits) { return digits }
-    bits *= 2
+  early_square: Quotient? = if places > terms * terms { square(x, y) } else { none }
+  is_square_short = early_square is some(made) and made.numerator.terms.size <= terms
+  if not is_square_short {
+    // Bounds never settle an answer that's right on a rounding's boundary, so they're only narrowed
+    // while that costs less than squaring would.
+    var bits = min_terms_for_bounds * bits_per_term
+    while bits <= terms * bits_per_term {
+      if by_bounds(x, y, places, rounding, bits) is some(digits) { return digits }
+      bits *= 2
+    }
   }
 
-  total = square(x, y)
+  total = early_square else square(x, y)
   proof roundings.equals_round_alike(total.value(), exact, scale, rounding, :root)
   scaled_root(total, places, rounding)
 }
