@@ -11,7 +11,7 @@ import ./integers { one, without_factor }
 pub fn gcd(a: Nat, b: Nat) -> Nat {
   claim result.value() == greatest_common(a.value(), b.value())
 
-  short_gcd(a, b) else long_gcd(a, b, Nat.zero()) else panic("nothing is below 0")
+  short_gcd(a, b) else shrink_below(a, b, one).0
 }
 
 // Returns the lowest common multiple of two positive numbers.
@@ -47,14 +47,15 @@ fn short_gcd(a: Nat, b: Nat) -> Nat? {
   Nat.from_u64(x)
 }
 
-// Like `gcd`, but gives up as soon as the answer is known to be below `least`. So it takes few
-// steps if that's nearly as long as the numbers are.
+// Takes Euclid's steps until the smaller number is 0 or below `limit`, and returns the larger and
+// the smaller. They have the same greatest common divisor as a and b, so if the smaller is 0,
+// that's the larger. It takes few steps if the limit is nearly as long as the numbers are.
 //
-// This is Lehmer's algorithm. It's Euclid's, but takes many steps at once where it can.
-pub fn long_gcd(a: Nat, b: Nat, least: Nat) -> Nat? {
+// This is Lehmer's algorithm, which takes many steps at once where it can.
+pub fn shrink_below(a: Nat, b: Nat, limit: Nat) -> (Nat, Nat) {
   spec greatest = greatest_common(a.value(), b.value())
 
-  claim if result is some(common) { common.value() == greatest } else { greatest < least.value() }
+  claim if result.1.is_zero() { result.0.value() == greatest } else { greatest < limit.value() }
 
   var x = copy a, y = copy b
   loop {
@@ -62,13 +63,13 @@ pub fn long_gcd(a: Nat, b: Nat, least: Nat) -> Nat? {
 
     proof divisibility.order_keeps_common(x.value(), y.value())
     if x.compare(y) < 0 { swap(edit x, edit y) }
-    if y.is_zero() { return x }
-    if y.compare(least) < 0 {
+    if y.is_zero() { return (x, y) }
+    if y.compare(limit) < 0 {
       proof divisibility.common_factor(greatest, x.value(), y.value())
-      return none
+      return (x, y)
     }
 
-    if short_gcd(x, y) is some(common) { return common }
+    if short_gcd(x, y) is some(common) { return (common, Nat.zero()) }
     if leading_steps(x, y) is some(steps) {
       spec (x_before, y_before) = (x.value(), y.value())
       steps.apply(edit x, edit y)

@@ -12,7 +12,7 @@ import ../theory/laws
 import ../theory/numbers { Number, total }
 import ../theory/parts { is_part }
 import ../theory/sums { Radicand }
-import ./common_factors { long_gcd }
+import ./common_factors { shrink_below }
 import ./forms
 import ./quotients { Quotient, add_pairs_while, values_of }
 import ./root_sums { RootSum, coefficient_of }
@@ -94,7 +94,10 @@ fn Unreduced.stays_over(self, limit: Nat) -> Bool {
 
   term = @numerator.terms.first() else return false
   least = (@denominator.div_rem(limit) else return false).quotient
-  if long_gcd(@denominator, term.coefficient.magnitude, least) is not none { return false }
+
+  // What cancels is a factor of `rest`, so it's below `least` too, unless `rest` is 0.
+  (_, rest) = shrink_below(@denominator, term.coefficient.magnitude, least)
+  if rest.is_zero() { return false }
   proof first_term_needs_more(self, limit.value())
   true
 }
