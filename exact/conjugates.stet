@@ -16,18 +16,19 @@ import ./common_factors { gcd }
 import ./integers { one }
 import ./root_sums { RootSum, Term }
 
-pub data Halves { without_root: RootSum, with_root: RootSum }
+// A sum, written as the a + b above.
+pub data Binomial { without_root: RootSum, with_root: RootSum }
 
 // a + b
-pub spec fn Halves.total(self) -> [Root] { @without_root.value() + @with_root.value() }
+pub spec fn Binomial.total(self) -> [Root] { @without_root.value() + @with_root.value() }
 
 // a - b
-pub spec fn Halves.difference(self) -> [Root] {
+pub spec fn Binomial.difference(self) -> [Root] {
   multiple(@with_root.value(), -1) + @without_root.value()
 }
 
 // Splits a sum by one of the primes under its roots. Returns none if it has no roots.
-pub fn halves(sum: RootSum) -> Halves? {
+pub fn as_binomial(sum: RootSum) -> Binomial? {
   claim if result is some(found) { same(found.total(), sum.value()) }
   claim if result is some(found) {
     are_split(found.without_root.value(), found.with_root.value())
@@ -36,19 +37,19 @@ pub fn halves(sum: RootSum) -> Halves? {
   claim (result is none) == every term in sum.terms { term.radicand == one }
 
   factor = try splitting_factor(sum.terms)
-  (with_root, without_root) = sum.partition(term => has_factor(term, factor))
+  (with_root, without_root) = sum.partition(term => has_under_root(term, factor))
   proof any_of_its_primes_splits(without_root, with_root, factor.value())
-  Halves { without_root, with_root }
+  Binomial { without_root, with_root }
 }
 
-pub fn Halves.conjugate(self) -> RootSum {
+pub fn Binomial.conjugate(self) -> RootSum {
   claim same(result.value(), @difference())
 
   @without_root.add(@with_root.neg())
 }
 
 // Returns the sum times its conjugate.
-pub fn Halves.difference_of_squares(self) -> RootSum {
+pub fn Binomial.difference_of_squares(self) -> RootSum {
   claim same(result.value(), product(@total(), @difference()))
 
   proof products.difference_of_squares(@without_root.value(), @with_root.value())
@@ -63,9 +64,10 @@ pub fn has_more_independent_roots(sum: RootSum, limit: Size) -> Bool {
   while splitting_factor(terms) is some(factor) {
     count += 1
     if count > limit { return true }
-    pivot = terms.first_where(term => has_factor(term, factor)) else panic("a term gave the factor")
+    pivot =
+      terms.first_where(term => has_under_root(term, factor)) else panic("a term gave the factor")
     terms = terms.map(term => {
-      if has_factor(term, factor) { term.mul(pivot).root() } else { term }
+      if has_under_root(term, factor) { term.mul(pivot).root() } else { term }
     })
   }
 
@@ -93,7 +95,7 @@ fn splitting_factor(terms: [Term]) -> Nat? {
 }
 
 // This is only for a factor that `splitting_factor` chose.
-fn has_factor(term: Term, factor: Nat) -> Bool {
+fn has_under_root(term: Term, factor: Nat) -> Bool {
   claim result == (greatest_common(term.radicand.value(), factor.value()) != 1)
 
   common = gcd(term.radicand, factor)

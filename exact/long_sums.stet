@@ -75,7 +75,7 @@ fn Unreduced.sum(items: [Quotient]) -> Unreduced {
   middle = items.size / 2
   (left, right) = (Unreduced.sum(items[..middle]), Unreduced.sum(items[middle..]))
   sum = left.add(right)
-  proof halves_add_up(items, middle, left.value(), right.value(), sum.value())
+  proof sublists_add_up(items, middle, left.value(), right.value(), sum.value())
   sum
 }
 

@@ -251,7 +251,7 @@ pub fn Quotient.reciprocal(self) -> Quotient {
   proof scale_leaves_sum(self, factor, sum, scale.value())
 
   // With no roots left, the sum is 1 or -1, which is its own reciprocal.
-  halves = conjugates.halves(sum) else {
+  binomial = conjugates.as_binomial(sum) else {
     proof only_a_sign_is_left(@numerator, factor, sum)
     spec sign = Number.of(sum.value())
     answer = scale.mul(Quotient.of(sum))
@@ -260,8 +260,8 @@ pub fn Quotient.reciprocal(self) -> Quotient {
   }
 
   // sum · conjugate is `simpler`, so sum · conjugate · rest is 1.
-  simpler = Quotient.of(halves.difference_of_squares())
-  conjugate = Quotient.of(halves.conjugate())
+  simpler = Quotient.of(binomial.difference_of_squares())
+  conjugate = Quotient.of(binomial.conjugate())
 
   // allow(may-not-terminate): `simpler` has fewer independent roots than `sum`.
   rest = simpler.reciprocal()
@@ -271,7 +271,7 @@ pub fn Quotient.reciprocal(self) -> Quotient {
   answer = scale.mul(of_sum)
   proof {
     (whole, unit) = (Number.of(sum.value()), Number.whole(1))
-    conjugate_gives_simpler(sum, halves, conjugate, simpler)
+    conjugate_gives_simpler(sum, binomial, conjugate, simpler)
     laws.one_more_factor(
       whole,
       conjugate.value(),

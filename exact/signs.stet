@@ -6,7 +6,7 @@ import ../theory/order { true_sign }
 import ../theory/sign_laws
 import ../theory/sums { product, same }
 import ./bounds
-import ./conjugates { Halves }
+import ./conjugates { Binomial }
 import ./root_sums { RootSum }
 
 // Each independent root makes squaring about four times as slow, so a sum with more than this many
@@ -39,18 +39,18 @@ pub fn sign(sum: RootSum) -> Int {
 fn sign_by_squaring(sum: RootSum) -> Int {
   claim result == true_sign(sum.value())
 
-  halves = conjugates.halves(sum) else return sign(sum)
-  a = sign(halves.without_root)
+  binomial = conjugates.as_binomial(sum) else return sign(sum)
+  a = sign(binomial.without_root)
 
   // Multiplying b by one of its own roots keeps its sign, and removes the prime that its terms
   // share.
-  root = RootSum.of(halves.with_root.terms[0].root())
-  simpler = halves.with_root.mul(root)
+  root = RootSum.of(binomial.with_root.terms[0].root())
+  simpler = binomial.with_root.mul(root)
   b = sign(simpler)
-  proof signs_of_halves(sum, halves, root, simpler)
+  proof signs_of_binomial(sum, binomial, root, simpler)
   if a == 0 or a == b { return b }
-  squares = halves.difference_of_squares()
-  proof sign_of_squares(halves, squares)
+  squares = binomial.difference_of_squares()
+  proof sign_of_squares(binomial, squares)
   a * sign(squares)
 }
 

@@ -39,7 +39,7 @@ pub fn split(n: Int) -> Split {
   }
 
   // What's left has at most two prime factors, so it has a square factor only if it's a square.
-  root = whole_root(rest)
+  root = floor_of_int_root(rest)
   if root * root == rest {
     Split { outside: outside * root, inside }
   } else {
@@ -53,7 +53,7 @@ pub fn split(n: Int) -> Split {
 }
 
 // Returns √n, rounded down. Int.isqrt would do, but it starts from a float.
-fn whole_root(n: Int) -> Int {
+fn floor_of_int_root(n: Int) -> Int {
   require n >= 0
   claim result >= 0 and result * result <= n < (result + 1) * (result + 1)
 

@@ -13,8 +13,8 @@ import ../theory/flips { has_only, lacks }
 import ../theory/laws
 import ../theory/numbers { Number }
 import ../theory/order { true_sign }
-import ../theory/patterns { Prime, is_within }
-import ../theory/primitives { has_factor }
+import ../theory/patterns { Prime, has_primes_among }
+import ../theory/primitives { has_common_factor }
 import ../theory/products
 import ../theory/sign_laws
 import ../theory/squares { has_square_root, is_square_root, squares_to, whole_root }
@@ -78,7 +78,7 @@ fn with_primes(sum: RootSum, primes: Term) -> Quotient? {
 
   proof negative_has_no_root(x, allowed)
   if signs.sign(sum) < 0 { return none }
-  halves = conjugates.halves(sum) else {
+  binomial = conjugates.as_binomial(sum) else {
     proof is_whole(sum)
     whole = try whole_roots.with_primes(sum.terms[0].coefficient.magnitude, primes)
     spec exact = whole.value()
@@ -88,9 +88,9 @@ fn with_primes(sum: RootSum, primes: Term) -> Quotient? {
   }
 
   // The gap is u² - v². If it could have other primes, √(2 + √2) would ask for itself forever.
-  spec (a, b) = (halves.without_root.value(), halves.with_root.value())
-  norm = halves.difference_of_squares()
-  fewer = primes_under(norm, primes_under(halves.without_root, Term.sqrt(1)))
+  spec (a, b) = (binomial.without_root.value(), binomial.with_root.value())
+  norm = binomial.difference_of_squares()
+  fewer = primes_under(norm, primes_under(binomial.without_root, Term.sqrt(1)))
   proof denesting.root_gives_gap(x, a, b, norm.value(), allowed, fewer.radicand.value())
 
   // allow(may-not-terminate): `norm`, `upper` and `lower` have fewer primes under them than `sum`.
@@ -98,7 +98,7 @@ fn with_primes(sum: RootSum, primes: Term) -> Quotient? {
 
   // u² and v² are (a ± gap)/2. Multiplying by scale² leaves them no denominator.
   scale = gap.denominator.mul(Nat.from_u64(2))
-  middle = halves.without_root.times(gap.denominator)
+  middle = binomial.without_root.times(gap.denominator)
   upper = middle.add(gap.numerator).times(scale)
   lower = middle.add(gap.numerator.neg()).times(scale)
   proof denesting.root_gives_half(x, a, b, gap.value(), upper.value(), 1, allowed)
@@ -107,7 +107,7 @@ fn with_primes(sum: RootSum, primes: Term) -> Quotient? {
   smaller = try with_primes(lower, primes)
 
   // Since b is 2uv, its sign says whether u and v pull the same way.
-  is_sum = signs.sign(halves.with_root) > 0
+  is_sum = signs.sign(binomial.with_root) > 0
   total = if is_sum { larger.add(smaller) } else { larger.sub(smaller) }
   spec scaled = total.value()
   answer = Quotient(total.numerator, total.denominator.mul(scale))
@@ -124,12 +124,12 @@ fn with_primes(sum: RootSum, primes: Term) -> Quotient? {
 // Returns the primes under any of a sum's roots, along with some others.
 fn primes_under(sum: RootSum, others: Term) -> Term {
   claim has_only(sum.value(), result.radicand.value())
-  claim is_within(others.radicand.value(), result.radicand.value())
+  claim has_primes_among(others.radicand.value(), result.radicand.value())
 
   var primes = others
   for at, term in sum.terms {
     invariant every done in sum.terms[..at] {
-      is_within(done.radicand.value(), primes.radicand.value())
+      has_primes_among(done.radicand.value(), primes.radicand.value())
     }
 
     // A product loses the primes that both of its factors have, so those are put back.

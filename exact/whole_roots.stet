@@ -6,7 +6,7 @@ import big { Nat }
 import ../theory/denesting { has_root_with }
 import ../theory/divisibility { greatest_common }
 import ../theory/numbers { Number }
-import ../theory/patterns { is_within }
+import ../theory/patterns { has_primes_among }
 import ../theory/products
 import ../theory/squares { whole_root }
 import ./integers { floor_of_root, one }
@@ -71,7 +71,7 @@ spec fn Partial.is_root_of(self, n: Int) -> Bool {
 }
 
 spec fn Partial.has_only(self, primes: Term) -> Bool {
-  is_within(@root.radicand.value(), primes.radicand.value())
+  has_primes_among(@root.radicand.value(), primes.radicand.value())
 }
 
 fn Partial.of(n: Nat) -> Partial { Partial { root: Term.whole(one.to_integer()), rest: n } }
@@ -93,13 +93,13 @@ fn Partial.pull_out(edit self, primes: Term) {
     loop {
       invariant @is_root_of(n) and (@has_only(primes) or not (old self).has_only(primes))
       invariant power.coefficient.value() >= 1
-      invariant is_within(power.radicand.value(), primes.radicand.value())
+      invariant has_primes_among(power.radicand.value(), primes.radicand.value())
 
       square = power.mul(power)
       proof {
         products.root_squared(power.value())
         if @has_only(primes) {
-          patterns.product_is_within(@root.value(), power.value(), primes.radicand.value())
+          patterns.product_has_primes_among(@root.value(), power.value(), primes.radicand.value())
         }
 
         squares.roots_multiply(@root.value(), @known(), power.value(), square.coefficient.value())

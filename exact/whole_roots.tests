@@ -15,8 +15,8 @@ test "a root is found just if it needs only the primes that are given" {
   for primes in [1, 2, 3, 6, 35, 210] {
     for n in 1..2000 {
       root = Term.sqrt(n)
-      is_within = primes % (root.radicand.to_integer().to_int() else panic("it's small")) == 0
-      expect with_primes(nat(n), Term.sqrt(primes)) == if is_within { root } else { none }
+      is_allowed = primes % (root.radicand.to_integer().to_int() else panic("it's small")) == 0
+      expect with_primes(nat(n), Term.sqrt(primes)) == if is_allowed { root } else { none }
     }
   }
 }

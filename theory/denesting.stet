@@ -343,7 +343,7 @@ proof fn gap_lacks(root: Number, a: [Root], b: [Root], p: Int, q: Int) {
 
 // A factor that isn't a square, and has none of the primes, puts some other prime under the root.
 pub proof fn needs_another_prime(root: Root, known: Int, rest: Int, primes: Int) {
-  require root.is_root_of(known), patterns.is_within(root.radicand, primes)
+  require root.is_root_of(known), patterns.has_primes_among(root.radicand, primes)
   require primes >= 1, rest >= 1, greatest_common(primes, rest) == 1, whole_root(rest).radicand != 1
   claim not has_root_with(Number.whole(known * rest).sum, primes)
 

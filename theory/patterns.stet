@@ -36,12 +36,12 @@ pub proof fn primes_cancel(a: Root, b: Root, p: Int) {
 }
 
 // Whether each prime that divides n is a factor of `primes`.
-pub spec fn is_within(n: Int, primes: Int) -> Bool {
+pub spec fn has_primes_among(n: Int, primes: Int) -> Bool {
   every p: Prime { not divides(p.value, n) or divides(p.value, primes) }
 }
 
-pub proof fn product_is_within(a: Root, b: Root, primes: Int) {
-  require is_within(a.radicand, primes), is_within(b.radicand, primes)
+pub proof fn product_has_primes_among(a: Root, b: Root, primes: Int) {
+  require has_primes_among(a.radicand, primes), has_primes_among(b.radicand, primes)
   claim every p: Prime {
     not divides(p.value, a.times(b).radicand) or divides(p.value, primes)
   } by {

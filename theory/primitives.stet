@@ -10,12 +10,12 @@ import ./squares { square, squares_to }
 import ./sums { Radicand, Root, coefficient, multiple, product, same }
 
 // Whether q divides every coefficient, once like terms are gathered.
-pub spec fn has_factor(sum: [Root], q: Int) -> Bool {
+pub spec fn has_common_factor(sum: [Root], q: Int) -> Bool {
   every r: Radicand { divides(q, coefficient(sum, r.value)) }
 }
 
 pub proof fn root_lacks(root: Number, sum: [Root], q: Int) {
-  require is_prime(q), q != 2, squares_to(root, sum), lacks(sum, q), not has_factor(sum, q)
+  require is_prime(q), q != 2, squares_to(root, sum), lacks(sum, q), not has_common_factor(sum, q)
   claim lacks(root.sum, q)
 
   flips.root_is_pure(root.sum, q)
@@ -27,7 +27,7 @@ pub proof fn root_lacks(root: Number, sum: [Root], q: Int) {
 
 // If w² is q·m²·sum, then q divides both w and m, and so the same holds of a smaller m.
 proof fn descend(w: [Root], sum: [Root], m: Int, q: Int) {
-  require is_prime(q), q != 2, m >= 1, lacks(w, q), not has_factor(sum, q)
+  require is_prime(q), q != 2, m >= 1, lacks(w, q), not has_common_factor(sum, q)
   require same(square(w), multiple(multiple(sum, m * m), q))
   decreases m
   claim false
@@ -61,10 +61,10 @@ proof fn factor_cancels(a: Int, b: Int, m: Int, smaller: Int, q: Int) {
 // An odd prime that's under none of a sum's roots only divides its square if it divides the sum.
 // The proof takes the other primes one at a time, from the largest down.
 proof fn factor_of_square(w: [Root], q: Int, from: Int) {
-  require is_prime(q), q != 2, from >= 2, lacks(w, q), has_factor(square(w), q)
+  require is_prime(q), q != 2, from >= 2, lacks(w, q), has_common_factor(square(w), q)
   require every p: Prime { p.value < from or lacks(w, p.value) }
   decreases from
-  claim has_factor(w, q)
+  claim has_common_factor(w, q)
 
   p = from - 1
   if from == 2 {
@@ -74,7 +74,7 @@ proof fn factor_of_square(w: [Root], q: Int, from: Int) {
       (flipped, own) = (flip(w, p), Prime { value: q })
       (crossed, even, odd) = (product(w, flipped), w + flipped, w + multiple(flipped, -1))
       flips.of_product(w, w, p)
-      prove has_factor(square(flipped), q)
+      prove has_common_factor(square(flipped), q)
 
       flips.times_flip_lacks(w, p)
       squares.of_product(w, flipped)
@@ -101,8 +101,8 @@ proof fn factor_of_square(w: [Root], q: Int, from: Int) {
 }
 
 proof fn factor_of_whole_square(w: [Root], q: Int) {
-  require is_prime(q), has_factor(square(w), q), every p: Prime { lacks(w, p.value) }
-  claim has_factor(w, q)
+  require is_prime(q), has_common_factor(square(w), q), every p: Prime { lacks(w, p.value) }
+  claim has_common_factor(w, q)
 
   (whole, unit) = (Root { coefficient: coefficient(w, 1), radicand: 1 }, Radicand { value: 1 })
   prove every r: Radicand { r.value == 1 or coefficient(w, r.value) == 0 } by {
@@ -147,8 +147,8 @@ proof fn times_prime(sum: [Root], p: Int) {
 }
 
 proof fn factor_skips_prime(sum: [Root], p: Int, q: Int) {
-  require is_prime(p), is_prime(q), p != q, has_factor(with_prime(sum, p), q)
-  claim has_factor(sum, q)
+  require is_prime(p), is_prime(q), p != q, has_common_factor(with_prime(sum, p), q)
+  claim has_common_factor(sum, q)
 
   root = Root { coefficient: 1, radicand: p }
   product_has_factor([root], with_prime(sum, p), q)
@@ -159,8 +159,8 @@ proof fn factor_skips_prime(sum: [Root], p: Int, q: Int) {
 }
 
 proof fn factor_skips_multiple(sum: [Root], p: Int, q: Int) {
-  require is_prime(p), is_prime(q), p != q, has_factor(multiple(sum, p), q)
-  claim has_factor(sum, q)
+  require is_prime(p), is_prime(q), p != q, has_common_factor(multiple(sum, p), q)
+  claim has_common_factor(sum, q)
 
   prove every r: Radicand { divides(q, coefficient(sum, r.value)) } by {
     divides_a_factor(q, coefficient(sum, r.value), p)
@@ -177,15 +177,17 @@ proof fn divides_a_factor(q: Int, a: Int, b: Int) {
 
 proof fn square_of_sum_has_factor(total: [Root], a: [Root], b: [Root], side: Int, q: Int) {
   require side == 1 or side == -1, same(total, a + multiple(b, side))
-  require has_factor(square(a), q), has_factor(square(b), q), has_factor(product(a, b), q)
-  claim has_factor(square(total), q)
+  require has_common_factor(square(a), q),
+    has_common_factor(square(b), q),
+    has_common_factor(product(a, b), q)
+  claim has_common_factor(square(total), q)
 
   squares.of_sum(total, a, b, side)
 }
 
 proof fn product_has_factor(a: [Root], b: [Root], q: Int) {
-  require q >= 1, has_factor(b, q)
-  claim has_factor(product(a, b), q)
+  require q >= 1, has_common_factor(b, q)
+  claim has_common_factor(product(a, b), q)
 
   products.product_scales(a, b, divided(b, q), q)
 }
@@ -196,7 +198,7 @@ proof fn multiple_has_factor(scaled: [Root], sum: [Root], q: Int) {
 }
 
 proof fn combination_has_factor(total: [Root], a: [Root], times: Int, b: [Root], q: Int) {
-  require same(total, multiple(a, times) + b), has_factor(a, q), has_factor(b, q)
+  require same(total, multiple(a, times) + b), has_common_factor(a, q), has_common_factor(b, q)
   claim every r: Radicand { divides(q, coefficient(total, r.value)) }
 }
 

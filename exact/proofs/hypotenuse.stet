@@ -48,20 +48,20 @@ proof fn first_term_is_later(a: Quotient, b: Quotient) {
 }
 
 // Whether low <= sum · unit <= high.
-spec fn is_within(sum: [Root], low: Int, high: Int, unit: Int) -> Bool {
+spec fn is_enclosed(sum: [Root], low: Int, high: Int, unit: Int) -> Bool {
   versus(sum, low, unit) >= 0 and versus(sum, high, unit) <= 0
 }
 
 spec fn hold_square(found: Bounds, sum: [Root], unit: Int) -> Bool {
   found.low.value() >= 0
     and found.high.value() >= 0
-    and is_within(squares.square(sum), found.low.value(), found.high.value(), unit * unit)
+    and is_enclosed(squares.square(sum), found.low.value(), found.high.value(), unit * unit)
 }
 
 proof fn square_is_between(sum: [Root], low: Int, high: Int, unit: Int, least: Int, most: Int) {
-  require unit >= 1, low <= high, is_within(sum, low, high, unit)
+  require unit >= 1, low <= high, is_enclosed(sum, low, high, unit)
   require least == max(max(low, -high), 0), most == max(high, -low)
-  claim is_within(squares.square(sum), least * least, most * most, unit * unit)
+  claim is_enclosed(squares.square(sum), least * least, most * most, unit * unit)
 
   number = Number.of(sum)
   (size, squared) =
@@ -76,7 +76,7 @@ proof fn square_is_between(sum: [Root], low: Int, high: Int, unit: Int, least: I
   comparisons.with_other_fraction(size.sum, to, unit, 0, 1)
   comparisons.with_other_fraction(size.sum, 0, 1, least, unit)
   comparisons.with_other_fraction(size.sum, to, unit, most, unit)
-  prove to >= 0 and is_within(size.sum, least, most, unit)
+  prove to >= 0 and is_enclosed(size.sum, least, most, unit)
 
   squares.root_keeps_order(size, squared, least, unit)
   squares.root_keeps_order(size, squared, most, unit)
@@ -126,7 +126,7 @@ proof fn roots_enclose(
   require unit >= 1, hold_square(a, across, unit), hold_square(b, up, unit)
   require low * low <= least, most <= high * high
 
-  claim is_within(first + second, low * low, high * high, unit * unit)
+  claim is_enclosed(first + second, low * low, high * high, unit * unit)
 
   comparisons.of_sum(first, a.low.value(), second, b.low.value(), unit * unit)
   comparisons.of_sum(first, a.high.value(), second, b.high.value(), unit * unit)
@@ -157,7 +157,7 @@ proof fn root_is_between(
 ) {
   require scale >= 1, unit >= 1, d >= 1, low >= 0, high >= 0, number.denominator == d * d
   require same(total, multiple(number.sum, scale * scale))
-  require is_within(total, low * low, high * high, unit * unit)
+  require is_enclosed(total, low * low, high * high, unit * unit)
   claim root_is_within(number, scale, low, high, d * unit)
 
   prove every halves: Halves {

@@ -2,7 +2,7 @@
 
 part of long_sums
 
-proof fn halves_add_up(items: [Quotient], middle: Int, left: Number, right: Number, sum: Number) {
+proof fn sublists_add_up(items: [Quotient], middle: Int, left: Number, right: Number, sum: Number) {
   require 0 <= middle <= items.size
 
   spec (first, second) = (values_of(items[..middle]), values_of(items[middle..]))

@@ -221,21 +221,21 @@ proof fn only_a_sign_is_left(numerator: RootSum, common: Int, sum: RootSum) {
 
 proof fn conjugate_gives_simpler(
   sum: RootSum,
-  halves: conjugates.Halves,
+  binomial: conjugates.Binomial,
   conjugate: Quotient,
   simpler: Quotient,
 ) {
-  require same(halves.total(), sum.value())
-  require conjugate.denominator == one, same(conjugate.value().sum, halves.difference())
+  require same(binomial.total(), sum.value())
+  require conjugate.denominator == one, same(conjugate.value().sum, binomial.difference())
   require simpler.denominator == one,
-    same(simpler.value().sum, product(halves.total(), halves.difference()))
+    same(simpler.value().sum, product(binomial.total(), binomial.difference()))
   claim Number.of(sum.value()).times(conjugate.value()).equals(simpler.value())
 
   products.product_keeps_same(
     sum.value(),
     conjugate.value().sum,
-    halves.total(),
-    halves.difference(),
+    binomial.total(),
+    binomial.difference(),
   )
 }
 

@@ -74,8 +74,8 @@ proof fn is_primitive(numerator: RootSum, common: Int, sum: RootSum) {
     if divides_all(k.value, numerator.terms) { divides(k.value, common) }
   }
 
-  claim every q: Prime { not has_factor(sum.value(), q.value) } by {
-    if has_factor(sum.value(), q.value) {
+  claim every q: Prime { not has_common_factor(sum.value(), q.value) } by {
+    if has_common_factor(sum.value(), q.value) {
       larger = Factor { value: q.value * common }
       prove every i in 0..sum.terms.size {
         divides(larger.value, numerator.terms[i].coefficient.magnitude.value())
@@ -91,8 +91,8 @@ proof fn root_needs_no_other_primes(value: Number, sum: [Root], common: Int, pri
   require common >= 1,
     same(value.sum, multiple(sum, common)),
     has_only(sum, primes),
-    is_within(2, primes)
-  require every q: Prime { not has_factor(sum, q.value) }
+    has_primes_among(2, primes)
+  require every q: Prime { not has_common_factor(sum, q.value) }
   claim if has_square_root(value) { has_root_with(sum, primes) }
 
   prove every root: Number {
