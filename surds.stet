@@ -22,7 +22,7 @@ part proofs/surds
 import big { Integer, Nat }
 import ./exact/common_factors { lcm }
 import ./exact/conjugates
-import ./exact/forms
+import ./exact/proofs/forms
 import ./exact/hypotenuse
 import ./exact/like_terms
 import ./exact/long_sums

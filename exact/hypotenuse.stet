@@ -11,7 +11,7 @@ import ../theory/sign_laws
 import ../theory/squares
 import ../theory/sums { Radicand, Root, coefficient, multiple, same }
 import ./bounds { Bounds }
-import ./forms
+import ./proofs/forms
 import ./integers { floor_of_root }
 import ./quotients { Quotient }
 import ./root_sums { RootSum }

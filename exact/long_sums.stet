@@ -13,7 +13,7 @@ import ../theory/numbers { Number, total }
 import ../theory/parts { is_part }
 import ../theory/sums { Radicand }
 import ./common_factors { shrink_below }
-import ./forms
+import ./proofs/forms
 import ./quotients { Quotient, add_pairs_while, values_of }
 import ./root_sums { RootSum, coefficient_of }
 

@@ -11,7 +11,7 @@ import ../theory/sign_laws
 import ../theory/sums { Radicand, multiple, product, same }
 import ./common_factors { cancel, gcd }
 import ./conjugates
-import ./forms
+import ./proofs/forms
 import ./integers { one, without_factor }
 import ./root_sums { Factor, RootSum, Term, coefficient_of, divides_all, is_multiple }
 

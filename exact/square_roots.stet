@@ -20,7 +20,7 @@ import ../theory/sign_laws
 import ../theory/squares { has_square_root, is_square_root, squares_to, whole_root }
 import ../theory/sums { Radicand, Root, coefficient, multiple, same }
 import ./conjugates
-import ./forms
+import ./proofs/forms
 import ./integers { one }
 import ./quotients { Quotient }
 import ./root_sums { Factor, RootSum, Term, divides_all, is_multiple }

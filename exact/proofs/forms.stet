@@ -1,11 +1,11 @@
 // Shows that each number has just one form. None of this is compiled.
 
-import ../theory/divisibility { divides, greatest_common }
-import ../theory/numbers { Number }
-import ../theory/parts { is_part }
-import ../theory/sums { Radicand }
-import ./quotients { Quotient }
-import ./root_sums { Term, are_tidy, coefficient_of, divides_all }
+import ../../theory/divisibility { divides, greatest_common }
+import ../../theory/numbers { Number }
+import ../../theory/parts { is_part }
+import ../../theory/sums { Radicand }
+import ../quotients { Quotient }
+import ../root_sums { Term, are_tidy, coefficient_of, divides_all }
 
 pub proof fn is_unique(a: Quotient, b: Quotient) {
   claim a.value().equals(b.value()) == (a == b)
