@@ -11,7 +11,9 @@ import ./integers { one, without_factor }
 pub fn gcd(a: Nat, b: Nat) -> Nat {
   claim result.value() == greatest_common(a.value(), b.value())
 
-  short_gcd(a, b) else shrink_below(a, b, one).0
+  if short_gcd(a, b) is some(common) { return common }
+  (common, _) = shrink_below(a, b, Nat.zero())
+  common
 }
 
 // Returns the lowest common multiple of two positive numbers.
