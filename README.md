@@ -1,10 +1,17 @@
 # surds
 
-Exact numbers built from fractions and square roots of integers, for Stet programs. It pulls out
-square factors, clears roots from denominators, and finds signs, floors and decimal digits without
-any floats.
+This Stet package calculates exactly with fractions and square roots of whole numbers, such as
+(1 + √5)/2. It's for programs like geometry tools and math tutors, which need to know whether one path
+is really longer than another, or to show an answer in its simplest form.
 
-Add it to your project with `stet add PATH/TO/THIS/FOLDER local/surds`, and then:
+You can add, subtract, multiply, divide and compare these numbers, take their square roots, and find
+distances between points. The package pulls out square factors, clears roots from denominators, and
+gives as many correct decimal digits as your integer type can hold. It never uses floats.
+
+## Getting started
+
+Add the package to your project with `stet add PATH/TO/THIS/FOLDER local/surds`. This program then
+prints what its comments show.
 
 ```stet
 import big
@@ -59,7 +66,7 @@ fn main() {
 
 | Call | What it gives |
 |-|-|
-| `Surd.whole(n)`, `Surd.fraction(n, d)`, `Surd.sqrt(n)` | A number, from Ints |
+| `Surd.whole(n)`, `Surd.fraction(n, d)`, `Surd.sqrt(n)` | A number, from Ints, whichever integer type you chose |
 | `Surd.from_integer(n)` | A whole number, from the chosen integer type |
 | `add`, `sub`, `mul`, `div`, `neg`, `reciprocal` | The exact answer |
 | `square_root()` | The exact root, if it's a sum of fractions times roots of whole numbers |
@@ -101,7 +108,7 @@ have to fit in that type, as do floors and digits. So √2 has 9 places in an i3
 in an i128.
 
 The working is done in integers of any size, so a call reports overflow only if its answer doesn't
-fit. With `big.Integer` nothing overflows, and it's up to you to limit input from outside.
+fit. With `big.Integer` nothing overflows.
 
 If your own type is limited on one side only, say so with `has_largest = false` or
 `has_smallest = false`. Both are the same as `is_bounded` unless you set them.
@@ -126,79 +133,55 @@ expect Surd<Balance>.sqrt(2).max_places() is none
 expect Surd<Balance>.whole(1).sub(Surd.sqrt(2)).max_places() == 2  // It's -0.41…
 ```
 
-Only `max_places` and `root_max_places` need to be told. The package can't tell a side with no limit
-from one with a very large limit, so if you leave that line out, they search that side forever.
-
 ## What it costs
-
-A sign is read from rough integer bounds if it can be, and otherwise settled by repeated squaring.
-Squaring gets slow beyond six independent roots, so there the bounds are narrowed until they decide.
-Both ways are exact. (√2 + √3 + √6 has two independent roots, since √6 is √2·√3.)
-
-Two fractions are compared by multiplying across. Long numbers with roots are estimated first, and
-only subtracted if they're extremely near.
-
-Adding, subtracting, multiplying or dividing a long number and a short fraction takes time in
-proportion to the length. Keeping lowest terms between two long numbers takes its square, and so can
-dividing by a long number that has roots.
-
-With a type that has a largest value, `sum` takes a few seconds for a million fractions, whether the
-total fits or overflows. With any other, a total that's long takes the square of its length.
-
-Dividing is the costly operation, since each independent root in the divisor can double the answer's
-terms and their length. A divisor with more than 12 fails with `:too_many_roots`, unless you raise
-the limit, as in `a.div(b, max_roots: 14)`. Within the limit, a division can still take minutes if
-the divisor has thousands of terms, or take gigabytes if the dividend has.
-
-An exact root's work grows about fourfold with each independent root, and also with the length of
-the number's coefficients. A root's digits cost about as much as twice as many of the number's own.
-
-An exact distance starts by squaring both differences, even if it's then refused. So its time and
-memory grow with the square of the number of terms in the points. A distance's digits cost about as
-much as the coordinates' own. But if it's on a rounding's boundary, or extremely near one, they need
-that squaring too.
-
-**When a root is too hard.** Two whole numbers may have to be factored: the denominator, and the
-greatest common divisor of the coefficients. Each loses the primes below 2²¹ (2,097,152), and those
-under the number's own roots. If what's left of either is neither a perfect square nor below 2⁶³,
-the root fails with `:root_too_hard`. So that never happens to a number that would fit a `Surd<Int>`,
-nor to the square of a fraction or a whole number. A refusal takes about 0.3 ms for each digit.
-A distance's square can be beyond an Int where its points aren't, so the exact distance from (0, 0) to
-(10000000000, 19) is too hard.
-
-Zero and its root have any number of places in every type, so limit a count of places that comes
-from outside. Otherwise `decimal`, `root_decimal` and `distance_decimal` can run out of memory.
 
 | Job | Rough time |
 |-|-|
 | One operation on numbers of two terms | 0.2 to 3 µs |
-| The root of the largest prime Int | 6 ms |
-| Adding up √1 to √1000000 | 2 s |
-| Comparing that total with a fraction that's within 10⁻⁹ of it | 0.4 s |
+| A small exact root or distance, or its digits to 9 places | 2 to 15 µs |
+| Multiplying by a short fraction, 10,000 times over | 0.1 s |
+| Dividing by a sum of 12 roots | 0.1 to 0.5 s |
 | A million digits of √2 | 0.5 s |
-| Adding up 100,000 roots with different denominators, to an overflow | 0.2 s |
-| Adding up a million plain fractions in an Int, whether they cancel or overflow | 2 to 4 s |
-| The same in an i128, with denominators of 38 digits | 8 s |
-| Adding up 1/n in a `big.Integer`, for n up to a million | 6 s |
-| Multiplying or dividing by 10001/10000, 10,000 times over | 0.1 s |
-| 30,000 steps of a running total of 1/n, or of taking x to 1 + 1/x | 0.2 s |
-| Taking x to 1 + 1/x 30,000 times, from 1 + √2 | 3 s |
-| Dividing one whole number of a million digits by another, in lowest terms | 6 s |
-| Comparing that fraction with 5, with another like it, or with a root that matches all its digits | 0.1 ms, 20 ms or 0.3 s |
-| Dividing by a sum of 12 small roots, or of 12 roots of 19-digit numbers | 0.1 s, or 0.5 s |
-| Dividing 10,000 terms by a sum of 12 roots, to an overflow | 0.5 s |
-| Dividing 3,500 terms by a sum of 12 roots, where the answer fits | 9 s and 550 MB |
-| Dividing by 4,096 terms that have 12 independent roots | 90 s or more |
-| 10,000 exact roots of 2 - √3, or their digits to 9 places | 70 ms, or 20 ms |
-| A million digits of the root of 2 - √2 | 1.3 s |
-| The exact root of a fraction of two 19-digit primes | 8 ms |
-| Refusing a number of 38, 1,000 or 100,000 digits as too hard | 30 ms, 0.3 s or 30 s |
-| The exact root of the square of a sum of 13 small roots, or of 13 roots of 19-digit numbers | 2 s, or 6 s |
-| The exact root of 4,096 terms that have 12 independent roots, or finding that there's none | 20 s, or 3 s |
-| The exact root of 256 terms of 1,900 digits that nearly cancel | 6 s |
-| 10,000 exact sides of the 12-sided polygon above, or their digits to 9 places | 150 ms, or 50 ms |
-| A distance's digits, from a point with 3,000 or 100,000 terms | 1 ms, or 40 ms |
-| Refusing an exact distance for too many roots, with 100, 1,000 or 3,000 terms | 6 ms, 1 s, or 16 s and 1.5 GB |
+| Adding up a million roots, or a million fractions in an Int, with `sum` | 2 to 4 s |
+
+## Limits and warnings
+
+The package refuses two kinds of call, even where the answer would fit.
+
+- **There are too many roots.** Each independent root can double a quotient's terms, and makes an exact
+  root about four times as slow. (√2 + √3 + √6 has two independent roots, since √6 is √2·√3.) So a
+  divisor with more than 12 fails with `:too_many_roots`, and a number under an exact root with
+  `:too_many_nested_roots`. You can raise the limit, as in `a.div(b, max_roots: 14)`.
+- **A root is too hard.** An exact root may have to factor two whole numbers: the denominator, and the
+  greatest common divisor of the coefficients. Each loses the primes below 2²¹ (2,097,152), and those
+  under the number's own roots. If what's left of either is neither a perfect square nor below 2⁶³,
+  the root fails with `:root_too_hard`. That never happens to a number that would fit a `Surd<Int>`,
+  nor to the square of a fraction or a whole number. But a distance's square can be beyond an Int
+  where its points aren't, so the exact distance from (0, 0) to (10000000000, 19) is too hard. You can
+  still have its digits.
+
+Nothing else limits a call's time or memory, and **a small integer type limits the answer, but not
+always the work.** So if your input comes from outside, limit its terms, its digits and its places.
+
+- **A product can take over a gigabyte.** Squaring a sum of 4,000 roots takes about 15 s and 1.2 GB to
+  overflow, even in an i32.
+- **A division can be slow with just 100 terms,** if their coefficients are large. The reciprocal of
+  100 terms with 19-digit coefficients and 12 independent roots takes 25 s or more, and over 300 MB, to
+  overflow an Int. A divisor with thousands of terms can take minutes, and such a dividend gigabytes.
+- **An exact distance squares both differences,** even if it's then refused. With 3,000 terms that
+  takes 16 s and 1.5 GB. A distance's digits usually cost about as much as the coordinates' own, but
+  they need that squaring too if the distance is on a rounding's boundary, or extremely near one.
+- **An exact root can take tens of seconds.** One with 4,096 terms takes 20 s, and refusing a number of
+  100,000 digits as too hard takes 30 s.
+- **Keeping lowest terms between two long numbers takes the square of their length,** which is 6 s
+  for a million digits. So can dividing by a long number that has roots, and a `sum` with a long total
+  in a type that has no largest value.
+- **Places can use up your memory.** Zero has any number of them in every type, whether it's a number,
+  a root or a distance, and so has every number in a `big.Integer`.
+- **A type that's limited on one side has to say so** before you call `max_places` or
+  `root_max_places`. They can't tell a side with no limit from one with a very large limit, so without
+  `has_largest = false` or `has_smallest = false` they search that side forever. No other call needs
+  to be told.
 
 ## What's proved, and what's tested
 
@@ -234,7 +217,7 @@ These are proved, of every call that returns:
   Nothing else gives either.
 
 They hold for the four integer types, and for one of your own if it does what `Whole` asks. The rules
-are in proved.stet, and beside each call in surds.stet.
+are in proved.stet, and beside each call in surds.stet and api/.
 
 The proofs stop here:
 - **They don't say that a call ends, how long it takes, or that it doesn't panic.** That's only tested.
@@ -260,12 +243,22 @@ These are only tested:
   dividing hundreds of terms by a sum of 8 or 9 roots, where the answer overflows, and so do the
   digits of a distance with thousands of terms. There are limits on the time of those digits, of long
   sums of fractions, of steps with a short fraction, of long comparisons, and of digits in a type
-  that's limited on one side. But a small integer type doesn't limit all the work: a divisor of 100
-  terms can take hundreds of megabytes to overflow, and a product of thousands of terms over a
-  gigabyte.
+  that's limited on one side. All of those are in tests/costs.tests.
 
 The tests also compare generated calculations, roots, distances and every rounding with a model that
 works to 600 places. They try the ends of the integer types, and numbers that agree to 3,000 digits.
 The scripts in test/ run large sums, divisions, roots, distances, decimals, chains of steps and
 comparisons. The gate doesn't run slow/roots.stet, which has the largest roots and times the small
 ones, or slow/sums.stet, which times sums of a million fractions.
+
+## Finding your way around
+
+| Where | What's there |
+|-|-|
+| surds.stet and api/ | The calls that other programs make, with their claims |
+| exact/ | The working, in integers of any size |
+| proved.stet | The rules that span several calls |
+| theory/ | What the claims mean, and the mathematics behind them. It imports none of the code |
+| proofs/ and exact/proofs/ | Lemmas about the code |
+| surds.tests and tests/ | The tests, with a file for each subject. They share helpers.stet, overlaps.tests and ranges.tests |
+| test/ and slow/ | Scripts that run the largest inputs |

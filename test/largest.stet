@@ -1,4 +1,4 @@
-// Runs most of the large jobs that README.md gives times for. The proofs are about calls that
+// Runs large sums, divisions, roots, distances and decimals. The proofs are about calls that
 // return, so this is what shows that these do.
 
 import big { Integer }

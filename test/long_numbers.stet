@@ -1,5 +1,5 @@
-// Runs the long chains, sums and comparisons that README.md gives times for, apart from those in
-// slow/sums.stet. The digits are from Python.
+// Runs long chains of steps, long sums and long comparisons. slow/sums.stet has more of those sums.
+// The digits are from Python.
 
 import surds { Surd }
 import ../tests/helpers { Exact, after, check, cut_root, series }
