@@ -34,14 +34,7 @@ pub fn square_root(value: Quotient) -> Outcome {
   claim if result is :exact(root) { is_square_root(root.value(), value.value()) }
   claim (result is :inexact) == not has_square_root(value.value())
 
-  if value.numerator.is_zero() {
-    proof {
-      sign_laws.of_whole([], 0)
-      prove is_square_root(value.value(), value.value())
-    }
-
-    return :exact(Quotient.zero())
-  }
+  if value.numerator.is_zero() { return :exact(Quotient.zero()) }
 
   // Without a common factor, a sum's root has no primes under it but 2 and the sum's own. So
   // whether there's a root is settled before anything has to be factored.

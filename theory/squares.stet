@@ -61,7 +61,6 @@ pub proof fn of_multiple(sum: [Root], scaled: [Root], factor: Int) {
 pub proof fn of_product(a: [Root], b: [Root]) {
   claim same(square(product(a, b)), product(square(a), square(b)))
 
-  products.product_associates(a, b, product(a, b))
   products.product_commutes(b, a)
   products.product_associates(a, b, b)
   products.product_keeps_same(a, product(b, product(a, b)), a, product(a, square(b)))

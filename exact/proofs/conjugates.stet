@@ -45,7 +45,6 @@ proof fn any_of_its_primes_splits(without_root: RootSum, with_root: RootSum, fac
   require every term in with_root.terms { divides(factor, term.radicand.value()) }
   claim are_split(without_root.value(), with_root.value())
 
-  divisibility.first_factor_is_prime(factor, divisibility.first_factor(factor, 2))
   p = Prime { value: divisibility.first_factor(factor, 2) }
   prove every term in without_root.terms { not divides(p.value, term.radicand.value()) } by {
     divisibility.common_factor(p.value, term.radicand.value(), factor)

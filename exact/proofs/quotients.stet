@@ -79,12 +79,15 @@ proof fn sum_only_cancels_shared(x: Quotient, y: Quotient, numerator: RootSum) {
     }
   } by {
     if divides(k.value, b * d) and divides_all(k.value, numerator.terms) {
+      // k divides both b² and d².
       sum_only_cancels_square(x, y, numerator, k.value)
       sum_only_cancels_square(y, x, numerator, k.value)
 
-      // So k divides b · shared and d · shared, and so shared².
+      // So k divides b · shared and d · shared.
       divisibility.divides_common_multiple(k.value, b, b, d)
       divisibility.divides_common_multiple(k.value, d, b, d)
+
+      // And so it divides shared².
       divisibility.divides_common_multiple(k.value, shared, b, d)
     }
   }
