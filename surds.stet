@@ -22,12 +22,12 @@ part proofs/surds
 import big { Integer, Nat }
 import ./exact/common_factors { lcm }
 import ./exact/conjugates
-import ./exact/proofs/forms
 import ./exact/hypotenuse
 import ./exact/like_terms
 import ./exact/long_sums
 import ./exact/notation
 import ./exact/ordering
+import ./exact/proofs/forms
 import ./exact/quotients { Quotient, values_of }
 import ./exact/rounding { scaled, scaled_root }
 import ./exact/samples

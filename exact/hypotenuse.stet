@@ -11,8 +11,8 @@ import ../theory/sign_laws
 import ../theory/squares
 import ../theory/sums { Radicand, Root, coefficient, multiple, same }
 import ./bounds { Bounds }
-import ./proofs/forms
 import ./integers { floor_of_root }
+import ./proofs/forms
 import ./quotients { Quotient }
 import ./root_sums { RootSum }
 import ./rounding { divide, scaled_root }

@@ -11,8 +11,8 @@ import ../theory/sign_laws
 import ../theory/sums { Radicand, multiple, product, same }
 import ./common_factors { cancel, gcd }
 import ./conjugates
-import ./proofs/forms
 import ./integers { one, without_factor }
+import ./proofs/forms
 import ./root_sums { Factor, RootSum, Term, coefficient_of, divides_all, is_multiple }
 
 // Always in lowest terms, so each number has just one form. Zero is 0/1.

@@ -20,8 +20,8 @@ import ../theory/sign_laws
 import ../theory/squares { has_square_root, is_square_root, squares_to, whole_root }
 import ../theory/sums { Radicand, Root, coefficient, multiple, same }
 import ./conjugates
-import ./proofs/forms
 import ./integers { one }
+import ./proofs/forms
 import ./quotients { Quotient }
 import ./root_sums { Factor, RootSum, Term, divides_all, is_multiple }
 import ./signs

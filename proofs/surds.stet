@@ -1,4 +1,4 @@
-// Lemmas for the claims in surds.stet.
+// Lemmas for the claims in surds.stet and api/.
 
 part of surds
 
